@@ -1,0 +1,35 @@
+# Notes
+
+## Open questions for the owner
+- **Which moving phantoms?** The name covers a family of methods. The brief's phantoms "slide upward together", so this is the *ladder* of Freeman and Schmidt-Kraepelin. For n proposals there are n + 1 phantoms, a nth of the fund apart, which rise at one speed and count as nothing while they're below zero. Another member of the family, such as independent markets, would give other awards.
+- **Are three proposals enough to keep them private?** With one, the result would be that member's proposal. With two, each member could work out the other's from the average. So a round needs three to be counted. Even then, a result says something: an average of nothing shows that nobody gave much, and if all the others pool their proposals, they can work out the last one.
+- **Should a proposal count after its member has left?** It does. Otherwise the board could change a result, or single out a proposal, by disabling people.
+
+## Rules that always hold
+Who may see and do what:
+- A **visitor** can read how the method works, and ask to join.
+- An **applicant** has asked to join, and sees nothing of the cooperative until the board lets them in.
+- A **member** sees each round that has been opened, how many proposals it has, their own proposal, and the result.
+- The **board** are members who also draft, open, reschedule, close and cancel rounds, and let in, invite and disable members.
+- An **admin** is on the board, and also gives out roles.
+
+Proposals:
+1. Nobody sees another member's proposal, not even the board or an admin.
+2. Only a member can send a proposal, and only they can change or withdraw it.
+3. Each member has at most one proposal in a round, which is their latest.
+4. A proposal divides the whole fund among the round's causes, to the cent.
+5. Proposals change only while their round is open, and before its closing time.
+
+Rounds:
+
+6. Only the board changes a round, except that one closes by itself when its time comes.
+7. Once a round is opened, its fund and its causes never change, and it's never deleted.
+8. A round that's closed or canceled never changes again.
+9. There's no result before closing, and none from fewer than three proposals.
+
+Awards:
+
+10. The awards are the moving-phantom medians of the proposals that stood at closing.
+11. The awards total the fund, to the cent. So do the averages beside them.
+12. A cause that everyone gave nothing gets nothing.
+13. If everyone submits the same division, that is the result.
