@@ -1,0 +1,15 @@
+// Sums of money. People type them as decimals, and the arithmetic is done in whole cents.
+pub type Money = Decimal(2)
+
+pub type Fund = Money where 0 < it <= 1_000_000_000, "Enter an amount from 0.01 to a billion."
+
+// Each of these has a hundred cents to the unit.
+pub table Currency | code: Str | label: Str {
+  usd              | "USD"     | "US dollars"
+  eur              | "EUR"     | "Euros"
+  gbp              | "GBP"     | "Pounds sterling"
+  cad              | "CAD"     | "Canadian dollars"
+  aud              | "AUD"     | "Australian dollars"
+  nzd              | "NZD"     | "New Zealand dollars"
+  chf              | "CHF"     | "Swiss francs"
+}

@@ -1,0 +1,20 @@
+// What the board puts to the members. A form shows the message that follows each `where`.
+import ../share/money { Currency, Fund }
+
+pub type Name = Text
+  where not it.is_blank() and it.char_count() <= 80, "Enter a name of up to 80 characters."
+
+pub type Description = Text where it.char_count() <= 600, "Keep this to 600 characters."
+
+// The id only lets two people's edits to a draft be matched. Amounts go by a cause's position.
+pub data Cause { key id: Int, name: Name, description: Description = "" }
+
+pub type Causes = List<Cause> where 2 <= it.size <= 40, "List from 2 to 40 causes."
+
+pub data Plan {
+  title: Name,
+  message: Description = "",
+  fund: Fund,
+  currency: Currency = :usd,
+  causes: Causes,
+}
