@@ -1,12 +1,14 @@
 // Who may see and do what. Queries and mutations get their rows from these functions, and don't
 // test the user themselves.
 import server/backend { User }
-import ./roles { Role }
+import ./roles
 import ./round { Round }
 import ./state { State }
 
+pub fn is_on_board(user: User) -> Bool { roles.is_at_least(user.role, :board) }
+
 fn may_see(user: User, round: Round) -> Bool {
-  round.stage is not :draft or user.role >= Role.staff.rank()
+  roles.is_at_least(user.role, if round.stage is :draft { :board } else { :member })
 }
 
 // The rounds that the user may see, with their ids, newest first.

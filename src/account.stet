@@ -2,6 +2,7 @@
 import calls
 import server/backend { Password, Session, User }
 import ../share/joining { anyone_may_join }
+import ./access
 import ./account_mail
 import ./roles { Role }
 import ./state { database, State }
@@ -12,15 +13,15 @@ pub fn name_of(db: State, user_id: Str) -> Text { db.names.get(user_id) else "" 
 
 export query my_name(user: User, db: State) -> Text { name_of(db, user.id) }
 
-pub data Me { name: Text, is_staff: Bool, is_admin: Bool }
+pub data Me { name: Text, role: Role, is_on_board: Bool }
 
 // This is none for a visitor.
 export query me(user: User?, db: State) -> Me? by anyone {
   caller = try user
   Me {
     name: name_of(db, caller.id),
-    is_staff: caller.role >= Role.staff.rank(),
-    is_admin: caller.role >= Role.admin.rank(),
+    role: roles.with_rank(caller.role),
+    is_on_board: access.is_on_board(caller),
   }
 }
 

@@ -5,13 +5,13 @@ import ./main { play }
 
 with scenarios
 
-test "a new member finds no rounds yet, and a sign-out clears every tab" with test_tabs {
+test "someone who joins is told to wait, and a sign-out clears every tab" with test_tabs {
   play(() => {
     tab = open_tab("/")
     join_by_form(tab, "ann")
-    expect tab.is_visible("No rounds yet")
+    expect tab.is_visible("Waiting for the board")
     open_tab("/").click("Sign out")
-    expect tab.is_visible("Sign in") and not tab.is_visible("No rounds yet")
+    expect tab.is_visible("Sign in") and not tab.is_visible("Waiting for the board")
   })
 }
 

@@ -2,6 +2,7 @@
 import avatar { Avatar }
 import icons { Icon }
 import router
+import widgets/toasts
 import ../../src/account
 import ./sign_in { SignInAgain }
 
@@ -31,7 +32,7 @@ pub view Shell(children: view()) in Layout {
         <a href="/" aria-current={if @section is "" | "rounds" { "page" }}>
           <Icon name={icons.coins}/>"Rounds"
         </a>
-        if @me?.is_staff == true {
+        if @me?.is_on_board == true {
           <a href="/people" aria-current={if @section == "people" { "page" }}>
             <Icon name={icons.users}/>"People"
           </a>
@@ -48,6 +49,7 @@ pub view Shell(children: view()) in Layout {
       }
     </header>
     <main class="flow">children()</main>
+    <toasts.ToastList/>
   </div>
 }
 

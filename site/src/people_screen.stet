@@ -1,77 +1,150 @@
-// The staff's list of accounts. For anyone else the query is refused, and they get the error page.
+// The board's list of accounts. For anyone else the query is refused, and they get the error page.
+import fields
+import icons { Icon }
+import extra/data_table { DataTable }
+import widgets/dialog
+import widgets/menus
+import widgets/toasts
 import ../../src/account
 import ../../src/people { Person }
 import ../../src/roles { Role }
 import ./layout { Field, Shell }
 
+data PersonRow { person: Person, role: Text, status: Text }
+
+PersonRow is fields.Fields
+
 view PeopleScreen() at "/people" in Shell {
   live everyone = await Server.people.list()
   live me = await Server.account.me()
-  live is_admin = @me?.is_admin == true
+  live is_admin = @me?.role == :admin
+  live applicants = @everyone.filter(is_waiting)
+  var is_inviting = false
 
-  <title>"People"</title>
-  <h1>"People"</h1>
-  <ul class="list">
-    for person in @everyone { <PersonRow person={person} is_admin={@is_admin}/> }
-  </ul>
-  <h2>"Invite someone"</h2>
-  <form
-    class="card"
-    on.submit={
-      await Server.people.invite(form)
-      form.reset()
-    }
-  >
-    <Field label="Their name" name="name" required autocomplete="off"/>
-    <Field label="Their email" name="email" type="email" required autocomplete="off"/>
-    <label>
-      "Their role"
-      <select name="role">
-        for role in Role.all.filter(it => @is_admin or it is :member) key role {
-          <option value={role}>{role.name}</option>
-        }
-      </select>
-    </label>
-    if @is_admin {
-      <p class="muted">"An admin can demote or disable any other admin, including you."</p>
-    }
-    <button class="primary">"Invite"</button>
-  </form>
+  <title>"People · Giving Split"</title>
+  <header>
+    <hgroup><h1>"People"</h1><p>"Each member has one proposal in every round."</p></hgroup>
+    <button class="primary" on.click={@is_inviting = true}>"Invite someone"</button>
+  </header>
+  if not @applicants.is_empty() { <Applicants applicants={@applicants}/> }
+  <PeopleTable listed={@everyone.filter(person => not is_waiting(person))} is_admin={@is_admin}/>
+  if @is_inviting {
+    <InviteDialog is_admin={@is_admin} on.close={@is_inviting = false}/>
+  }
 }
 
-view PersonRow(person: Person, is_admin: Bool) {
-  <li tabindex="-1">
-    <div>
-      "{person.name} ({person.email})"
-      <small>
-        {person.role.name}
-        if person.is_invited { ", invited" }
-      </small>
-    </div>
-    if person.may_change {
-      for role in Role.all.filter(it => is_admin and it != person.role) key role {
-        <button
-          aria-label="Make {person.email} {role.name}"
-          on.click={await Server.people.set_role(person.id, role)}
-        >
-          "Make {role.name}"
-        </button>
+fn is_waiting(person: Person) -> Bool { person.role is :applicant and not person.is_disabled }
+
+fn status_of(person: Person) -> Text {
+  if person.is_disabled { "Disabled" } else if person.is_invited { "Invited" } else { "Active" }
+}
+
+view Applicants(applicants: List<Person>) {
+  <div class="card stack">
+    <hgroup>
+      <h2>"Waiting to be let in"</h2>
+      <p>"Check that each belongs to the cooperative, and has no other account here."</p>
+    </hgroup>
+    <ul class="list">
+      for person in applicants {
+        <li>
+          <div>{person.name}<small>{person.email}</small></div>
+          <button
+            aria-label="Let in {person.email}"
+            on.click={await Server.people.let_in(person.id)}
+          >
+            "Let in"
+          </button>
+          <button
+            class="ghost"
+            aria-label="Turn down {person.email}"
+            on.click={await Server.people.set_disabled(person.id, true)}
+          >
+            "Turn down"
+          </button>
+        </li>
       }
-      verb = if person.is_disabled { "Enable" } else { "Disable" }
-      <button
-        aria-label="{verb} {person.email}"
-        on.click={await Server.people.set_disabled(person.id, not person.is_disabled)}
-      >
-        {verb}
-      </button>
-      if person.is_invited {
-        <button
-          aria-label="Delete {person.email}"
-          on.click={await Server.people.withdraw(person.id)}
-        >
-          "Delete"
-        </button>
+    </ul>
+  </div>
+}
+
+view PeopleTable(listed: List<Person>, is_admin: Bool) {
+  live rows =
+    listed.map(person => PersonRow { person, role: person.role.label, status: status_of(person) })
+  live columns = [
+    data_table.column("person.name", "Name"),
+    data_table.column("person.email", "Email"),
+    data_table.column("role", "Role", filter: true),
+    data_table.column("status", "Status", filter: true),
+    data_table.actions_column("Change"),
+  ]
+  live table = data_table.table(@rows, row => row.person.id, @columns, default_sort: "person.name")
+
+  <DataTable table={@table} label="People">
+    view cell(row, field) {
+      if field != "actions" {
+        {@table.cell_text(row, field)}
+      } else if row.person.may_change {
+        <PersonMenu person={row.person} is_admin={is_admin}/>
       }
     }
-  </li>
+  </DataTable>
+}
+
+// Only an admin gives a role above a member's.
+fn roles_to_give(is_admin: Bool) -> List<Role> {
+  if is_admin { [:member, :board, :admin] } else { [:member] }
+}
+
+view PersonMenu(person: Person, is_admin: Bool) {
+  <menus.Menu class="ghost icon small" aria-label="Change {person.email}">
+    view label() { <Icon name={icons.ellipsis}/> }
+    for role in roles_to_give(is_admin) if is_admin key role {
+      <menus.RadioItem
+        checked={role == person.role}
+        on.click={await Server.people.set_role(person.id, role)}
+      >
+        {role.label}
+      </menus.RadioItem>
+    }
+    <menus.MenuItem on.click={await Server.people.set_disabled(person.id, not person.is_disabled)}>
+      if person.is_disabled { "Enable" } else { "Disable" }
+    </menus.MenuItem>
+    if person.is_invited {
+      <menus.MenuItem on.click={await Server.people.withdraw(person.id)}>
+        "Withdraw the invitation"
+      </menus.MenuItem>
+    }
+  </menus.Menu>
+}
+
+view InviteDialog(is_admin: Bool, on.close) {
+  <dialog.Dialog aria-label="Invitation" on.close={on.close()}>
+    <form
+      on.submit={
+        await Server.people.invite(form)
+        toasts.show("The invitation is on its way.", kind: :success)
+        await on.close()
+      }
+    >
+      <h2>"Invite someone"</h2>
+      <Field label="Their name" name="name" required autocomplete="off"/>
+      <Field label="Their email" name="email" type="email" required autocomplete="off"/>
+      <label>
+        "Their role"
+        <select name="role">
+          for role in roles_to_give(is_admin) key role {
+            <option value={role}>{role.label}</option>
+          }
+        </select>
+      </label>
+      if is_admin {
+        <p class="muted">"An admin can demote or disable any other admin, including you."</p>
+      }
+      <footer>
+        <button type="button" on.click={on.close()}>"Cancel"</button>
+        <button class="primary">"Invite"</button>
+      </footer>
+    </form>
+  </dialog.Dialog>
 }
