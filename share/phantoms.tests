@@ -1,0 +1,78 @@
+import ./poll { Sketch, Weights, poll_of }
+
+test "one member can't take the fund for a cause that four others passed over" {
+  // The phantoms stop at 0, 0, 100, 300, 500 and 700.
+  halves: Division = [500, 500, 0]
+  expect awards(poll_of([halves, halves, halves, halves, [0, 0, 1000]])) == [500, 500, 0]
+}
+
+test "plain medians that fall short are lifted to the fund" {
+  // The plain medians are 300, 300 and 0. The phantoms stop at 0, 300, 600 and 900.
+  expect awards(poll_of([[600, 300, 0], [300, 600, 0], [0, 0, 900]])) == [300, 300, 300]
+}
+
+test "members who each back one cause share the fund by their numbers" {
+  expect awards(poll_of([[800, 0, 0], [800, 0, 0], [800, 0, 0], [0, 0, 800]])) == [600, 0, 200]
+}
+
+test "an odd cent goes to the cause that's nearest to it, and in a tie to the earliest" {
+  expect awards(poll_of([[100, 0], [0, 100], [0, 100]])) == [33, 67]
+  expect awards(poll_of([[0, 100, 0, 0], [0, 0, 100, 0], [0, 0, 0, 100]])) == [0, 34, 33, 33]
+}
+
+test "the smallest fund and the largest are both divided" {
+  expect awards(poll_of([[0, 1], [0, 1], [1, 0]])) == [0, 1]
+  most = 100_000_000_000
+  expect awards(poll_of([[most, 0], [most, 0], [0, most]])) == [66_666_666_667, 33_333_333_333]
+}
+
+// The method as it's published, in real numbers. Keep this apart from the code that it checks.
+fn exact_awards(poll: Poll) -> List<F64> {
+  var low = 0.0, high = 1.0
+  for _ in 0..50 {
+    time = (low + high) / 2.0
+    if exact_medians(poll, time).sum() < F64(poll.fund) { low = time } else { high = time }
+  }
+
+  exact_medians(poll, high)
+}
+
+fn exact_medians(poll: Poll, time: F64) -> List<F64> {
+  n = poll.proposals.size
+  List.filled_by(poll.cause_count, cause => {
+    var amounts = poll.proposals.map(proposal => F64(proposal[cause]))
+    for k in 0..=n {
+      amounts.push(F64(poll.fund) * max(time - F64(k) / F64(n), 0.0))
+    }
+
+    amounts.sort_with((a, b) => a < b)
+    amounts[n]
+  })
+}
+
+test "each award is the exact method's, rounded up or down to a cent" (sketch: Sketch) {
+  poll = sketch.poll()
+  exact = exact_awards(poll)
+  expect awards(poll).sum() == poll.fund
+  for cause, award in awards(poll) { expect (F64(award) - exact[cause]).abs() < 0.99999 }
+}
+
+test "the order of the proposals makes no difference" (sketch: Sketch) {
+  poll = sketch.poll()
+  expect awards(poll) == awards(poll_of(poll.proposals.sorted()))
+}
+
+fn distance(a: Division, b: Division) -> Int {
+  List.filled_by(a.size, cause => (a[cause] - b[cause]).abs()).sum()
+}
+
+test "nobody brings the awards closer to what they want by proposing something else" (
+  sketch: Sketch,
+  bluff: Weights,
+) {
+  honest = sketch.poll()
+  wanted = honest.proposals[0]
+  var proposals = copy honest.proposals
+  proposals[0] = sketch.division(bluff)
+  expect distance(awards(honest), wanted) <= distance(awards(poll_of(proposals)), wanted)
+}

@@ -1,0 +1,16 @@
+// The proposals for one fund, with nothing to say whose they are.
+import ./money { Cents }
+
+// An amount for each cause, in the order that the causes are listed.
+pub type Division = List<Cents>
+
+pub fn divides(division: [Cents], fund: Int, cause_count: Int) -> Bool {
+  claim result == (division.size == cause_count and division.sum() == fund)
+
+  division.size == cause_count and division.sum(cents => i128(cents)) == fund
+}
+
+pub data Poll { fund: Cents, cause_count: Size, proposals: List<Division> }
+  where fund > 0
+    and proposals.size > 0
+    and proposals.all(proposal => divides(proposal, fund, cause_count))

@@ -1,0 +1,33 @@
+// Polls for the tests of phantoms and averages.
+import decimal
+
+// A poll whose fund and causes are those of its first proposal.
+pub fn poll_of(proposals: List<Division>) -> Poll {
+  Poll { fund: proposals[0].sum(), cause_count: proposals[0].size, proposals }
+}
+
+// Small weights make ties and zeros common.
+pub type Weight = Int where 0 <= it <= 6
+pub type Weights = [Weight; 5]
+pub type SmallFund = Int where 1 <= it <= 300
+pub type CauseCount = Int where 2 <= it <= 5
+
+// Any values of these make a valid poll, so tests can generate them.
+pub data Sketch { fund: SmallFund, cause_count: CauseCount, first: Weights, rest: List<Weights> }
+
+pub fn Sketch.division(self, weights: Weights) -> Division {
+  var used = weights[..@cause_count].map(weight => Int(weight))
+  if used.sum() == 0 { used[0] = 1 }
+  (decimal.split_by_weights(@fund, used) else never).map(share => Cents(share))
+}
+
+pub fn Sketch.poll(self) -> Poll {
+  var proposals = @rest.map(weights => @division(weights))
+  proposals.insert(0, @division(@first))
+  poll_of(proposals)
+}
+
+expect divides([70, 0, 30], 100, 3)
+expect not divides([70, 0, 29], 100, 3)
+expect not divides([70, 0, 31], 100, 3)
+expect not divides([70, 30], 100, 3)
