@@ -1,6 +1,7 @@
 // Who may see and do what. Queries and mutations get their rows from these functions, and don't
 // test the user themselves.
-import server/backend { User }
+import calls
+import server/backend { Staff, User }
 import ./roles
 import ./round { Round }
 import ./state { State }
@@ -14,4 +15,22 @@ fn may_see(user: User, round: Round) -> Bool {
 // The rounds that the user may see, with their ids, newest first.
 pub fn rounds(db: State, user: User) -> List<(Text, Round)> {
   db.rounds.all().reversed().to_list().filter(((_, round)) => may_see(user, round))
+}
+
+const no_such_round = "There's no such round."
+
+pub fn round(db: State, user: User, id: Str) -> Round {
+  if db.rounds.get(id) is some(saved) and may_see(user, saved) { return saved }
+  fail calls.not_found(no_such_round)
+}
+
+// Anyone on the board may manage any round, and only they can be `Staff`.
+pub fn managed_round(db: State, _: Staff, id: Str) -> Round {
+  db.rounds.get(id) else fail calls.not_found(no_such_round)
+}
+
+pub fn draft(db: State, staff: Staff, id: Str) -> Round {
+  saved = managed_round(db, staff, id)
+  if saved.stage is not :draft { fail calls.invalid("This round has already been opened.") }
+  saved
 }

@@ -1,4 +1,6 @@
 // What the board puts to the members. A form shows the message that follows each `where`.
+import calls
+import unicode
 import ../share/money { Currency, Fund }
 
 pub type Name = Text
@@ -17,4 +19,14 @@ pub data Plan {
   fund: Fund,
   currency: Currency = :usd,
   causes: Causes,
+}
+
+// A cause that was listed twice would split its supporters.
+pub fn Plan.check_causes_differ(self) {
+  var names = Set<Text>(), ids = Set<Int>()
+  for position, cause in @causes {
+    if not names.add(unicode.name_key(cause.name)) or not ids.add(cause.id) {
+      fail calls.invalid("That cause is already listed.", field: "causes[{position}].name")
+    }
+  }
 }

@@ -1,0 +1,37 @@
+// How the board prepares a round, before any member sees it.
+import calls { Edit, Seen }
+import server/backend { Staff, Tx }
+import ./access
+import ./plan { Plan }
+import ./round { Round }
+import ./state { State }
+
+export query plan_of(staff: Staff, db: State, id: Text) -> Plan { access.draft(db, staff, id).plan }
+
+// Returns the new round's id.
+export mutation add(_: Staff, edit db: State, edit tx: Tx, plan: Plan) -> Text {
+  plan.check_causes_differ()
+  id = tx.new_id()
+  db.rounds.insert(id, Round { plan })
+  id
+}
+
+export mutation update(staff: Staff, edit db: State, id: Text, change: Edit<Plan>) -> Plan {
+  edited = change.over(access.draft(db, staff, id).plan)
+  edited.check_causes_differ()
+  db.rounds.put(id, Round { plan: edited })
+  edited
+}
+
+export mutation delete(staff: Staff, edit db: State, id: Text, seen: Seen<Plan>) {
+  seen.check_unchanged(access.draft(db, staff, id).plan)
+  db.rounds.remove(id)
+}
+
+// Starts a draft from any round's plan, and returns its id.
+export mutation duplicate(staff: Staff, edit db: State, edit tx: Tx, id: Text) -> Text {
+  original = access.managed_round(db, staff, id)
+  new_id = tx.new_id()
+  db.rounds.insert(new_id, Round { plan: original.plan })
+  new_id
+}

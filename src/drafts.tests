@@ -1,0 +1,68 @@
+import server/scenarios { TestClient }
+import ../share/money
+import ./account { joined, signed_in }
+import ./main { play }
+import ./people { invited }
+import ./plan { spring_plan }
+import ./rounds
+
+with scenarios
+
+pub fn set_fund(board: TestClient, id: Str, fund: money.Fund) {
+  saved = board.send(Server.drafts.plan_of(id))
+  _ = board.send(Server.drafts.update(id, Edit.of(saved, Plan { ..saved, fund })))
+}
+
+test "only the board can see or touch a draft" {
+  play(() => {
+    id = invited("bea", :board).0.send(Server.drafts.add(spring_plan()))
+    for outsider in [invited("ann").0, joined("mal")] {
+      expect outsider.send(Server.rounds.list()).is_empty()
+      expect outsider.send(Server.rounds.one(id)) fails e and e.kind is :not_found
+      expect outsider.send(Server.drafts.plan_of(id)) fails e and e.kind is :forbidden
+      expect outsider.send(Server.drafts.add(spring_plan())) fails e and e.kind is :forbidden
+      expect outsider.send(Server.drafts.duplicate(id)) fails e and e.kind is :forbidden
+      expect outsider.send(Server.drafts.update(id, Edit.of(spring_plan(), spring_plan()))) fails e
+        and e.kind is :forbidden
+      expect outsider.send(Server.drafts.delete(id, Seen.of(spring_plan()))) fails e
+        and e.kind is :forbidden
+    }
+  })
+}
+
+test "a draft isn't edited or deleted from a screen that's out of date" {
+  play(() => {
+    admin = signed_in("admin")
+    id = admin.send(Server.drafts.add(spring_plan()))
+    set_fund(admin, id, 9000)
+    renaming = Edit.of(spring_plan(), Plan { ..spring_plan(), title: "May giving" })
+    expect admin.send(Server.drafts.update(id, renaming)) fails e and e.code == "changed_elsewhere"
+    expect admin.send(Server.drafts.delete(id, Seen.of(spring_plan()))) fails e
+      and e.code == "changed_elsewhere"
+  })
+}
+
+test "two causes can't have the same name, however it's spelled, or the same id" {
+  play(() => {
+    admin = signed_in("admin")
+    var same_name = spring_plan(), same_id = spring_plan()
+    same_name.causes[2].name = " FOOD BANK"
+    same_id.causes[2].id = 1
+    id = admin.send(Server.drafts.add(spring_plan()))
+    for plan in [same_name, same_id] {
+      expect admin.send(Server.drafts.add(plan)) fails e
+        and e.message == "That cause is already listed."
+      expect admin.send(Server.drafts.update(id, Edit.of(spring_plan(), plan))) fails e
+        and e.message == "That cause is already listed."
+    }
+  })
+}
+
+test "a duplicate is a draft of its own" {
+  play(() => {
+    admin = signed_in("admin")
+    original = admin.send(Server.drafts.add(spring_plan()))
+    set_fund(admin, admin.send(Server.drafts.duplicate(original)), 50)
+    expect admin.send(Server.rounds.list()).map(round => "{round.plan.fund}") == ["50.00", "900.00"]
+  })
+}
