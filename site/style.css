@@ -5,6 +5,8 @@
 
 :root { --font-heading: "Iowan Old Style", "Palatino Linotype", Charter, Georgia, serif; --font-size: 15px }
 
+h1, h2, .lead, .cause { overflow-wrap: anywhere }
+.lead { max-width: 44rem; font-size: 1.05rem; white-space: pre-line }
 .me { display: flex; align-items: center; gap: 0.5rem; color: inherit; text-decoration: none }
 
 .sign-in { width: 100%; max-width: 24rem; margin-inline: auto }

@@ -1,12 +1,18 @@
 // How the board prepares a round, before any member sees it.
 import calls { Edit, Seen }
 import server/backend { Staff, Tx }
+import ../share/money { Currency }
 import ./access
 import ./plan { Plan }
 import ./round { Round }
 import ./state { State }
 
 export query plan_of(staff: Staff, db: State, id: Text) -> Plan { access.draft(db, staff, id).plan }
+
+// A new round starts with the currency of the one before.
+export query usual_currency(_: Staff, db: State) -> Currency {
+  db.rounds.all().reversed().limit(1).values().first()?.plan.currency else :usd
+}
 
 // Returns the new round's id.
 export mutation add(_: Staff, edit db: State, edit tx: Tx, plan: Plan) -> Text {

@@ -1,5 +1,5 @@
+import test_tabs { BrowserTab, css }
 import server/scenarios { TestClient }
-import ../share/money
 import ./account { joined, signed_in }
 import ./main { play }
 import ./people { invited }
@@ -64,5 +64,65 @@ test "a duplicate is a draft of its own" {
     original = admin.send(Server.drafts.add(spring_plan()))
     set_fund(admin, admin.send(Server.drafts.duplicate(original)), 50)
     expect admin.send(Server.rounds.list()).map(round => "{round.plan.fund}") == ["50.00", "900.00"]
+  })
+}
+
+// ## Through the page
+
+fn fill_in_plan(tab: BrowserTab) {
+  tab.click("New round")
+  tab.type("Title", "Harvest fund")
+  tab.type("Sum set aside", "1250.50")
+  tab.type("Name of cause 1", "Choir")
+  tab.type("Name of cause 2", "Orchard")
+}
+
+test "the board drafts a round, rearranges its causes, and deletes it" with test_tabs {
+  play(() => {
+    tab = signed_in("admin").open_tab("/")
+    fill_in_plan(tab)
+    tab.type("Currency", "eur")
+    tab.click("Add a cause")
+    tab.type("Name of cause 3", "Shelter")
+    tab.click("Save draft")
+    expect tab.is_visible("€1,250.50")
+    expect tab.texts(css(".cause")) == ["Choir", "Orchard", "Shelter"]
+
+    tab.click("Edit")
+    tab.click("Remove cause 2")
+    tab.press_in("Move Shelter", "space")
+    tab.press("arrowup")
+    tab.press("space")
+    tab.click("Save draft")
+    expect tab.texts(css(".cause")) == ["Shelter", "Choir"]
+
+    tab.click("Rounds")
+    expect tab.is_visible("€1,250.50 for 2 causes")
+    tab.click("New round")
+    expect tab.value("Currency") == "eur"
+    tab.click("Cancel")
+
+    for label in ["Harvest fund", "More", "Delete the draft", "Delete"] { tab.click(label) }
+    expect tab.is_visible("No rounds yet")
+  })
+}
+
+test "a mistake in a draft is explained, and what was typed stays" with test_tabs {
+  play(() => {
+    tab = signed_in("admin").open_tab("/")
+    fill_in_plan(tab)
+    tab.type("Sum set aside", "0")
+    tab.click("Save draft")
+    expect tab.is_visible("Enter an amount from 0.01 to a billion.")
+
+    tab.type("Sum set aside", "10")
+    tab.type("Name of cause 2", "choir")
+    tab.click("Save draft")
+    expect tab.is_visible("That cause is already listed.")
+
+    tab.click("Remove cause 2")
+    tab.click("Save draft")
+    expect tab.has_text(css("form"), "List from 2 to 40 causes.")
+    expect tab.value("Title") == "Harvest fund"
   })
 }

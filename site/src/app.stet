@@ -4,9 +4,11 @@ import calls { CallError }
 import site
 import ./layout { Shell }
 import ./account_screen
+import ./draft_screens
 import ./home_screen
 import ./people_screen
 import ./reset_screens
+import ./round_screen
 import ./sign_in { SignInForm }
 
 // The page's settings, which an ordinary app leaves as they are.

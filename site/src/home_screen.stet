@@ -1,8 +1,10 @@
 // The first screen, which lists the rounds.
 import icons { Icon }
 import ../../src/account
-import ../../src/rounds
+import ../../src/rounds { ShownRound }
+import ./formats
 import ./layout { Shell }
+import ./round_parts { StageBadge }
 
 view HomeScreen() at "/" in Shell {
   live listed = await Server.rounds.list()
@@ -11,6 +13,9 @@ view HomeScreen() at "/" in Shell {
   <title>"Rounds · Giving Split"</title>
   <header>
     <hgroup><h1>"Giving rounds"</h1><p>"Decide together where our charity fund goes."</p></hgroup>
+    if @me?.is_on_board == true {
+      <a class="button primary" href="/rounds/new"><Icon name={icons.plus}/>"New round"</a>
+    }
   </header>
   if @me?.role == :applicant {
     <div class="empty">
@@ -27,7 +32,20 @@ view HomeScreen() at "/" in Shell {
       <p>"When the board opens one, you'll divide its fund here."</p>
     </div>
   }
-  <ul class="list">
-    for round in @listed { <li>{round.plan.title}</li> }
-  </ul>
+  <div class="rounds">
+    for round in @listed { <RoundCard round={round}/> }
+  </div>
+}
+
+view RoundCard(round: ShownRound) {
+  <article class="card stack round">
+    <div class="row">
+      <h2><a href="/rounds/{round.id}">{round.plan.title}</a></h2>
+      <div class="end"><StageBadge stage={round.stage}/></div>
+    </div>
+    <p>
+      <span class="fund">{formats.fund(round.plan)}</span>
+      <span class="muted">" for {round.plan.causes.size} causes"</span>
+    </p>
+  </article>
 }

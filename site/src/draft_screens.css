@@ -1,0 +1,10 @@
+form { max-width: 54rem }
+.basics { display: grid; grid-template-columns: 2fr 1fr 1fr; gap: 1rem; align-items: start }
+.cause-fields { display: grid; grid-template-columns: 1fr 2fr auto; gap: 0.5rem; flex: 1; align-items: start }
+.cause-fields :is(input, textarea) { width: 100%; min-height: 2.25rem }
+
+@media (max-width: 40rem) {
+  .basics { grid-template-columns: 1fr }
+  .cause-fields { grid-template-columns: 1fr auto }
+  .about { grid-area: 2 / 1 / 3 / 3 }
+}

@@ -1,0 +1,35 @@
+// One round, at whatever stage it has reached.
+import ../../src/account
+import ../../src/plan { Plan }
+import ../../src/rounds { ShownRound }
+import ./board_actions { BoardActions }
+import ./formats
+import ./layout { Shell }
+import ./round_parts { CauseText, StageBadge }
+
+view RoundScreen(id: Text) at "/rounds/{id}" in Shell {
+  live round = await Server.rounds.one(id)
+  live me = await Server.account.me()
+
+  <title>"{@round.plan.title} · Giving Split"</title>
+  <header>
+    <div class="row"><h1>{@round.plan.title}</h1><StageBadge stage={@round.stage}/></div>
+    if @me?.is_on_board == true { <BoardActions round={@round}/> }
+  </header>
+  if not @round.plan.message.is_blank() { <p class="lead">{@round.plan.message}</p> }
+  <Figures round={@round}/>
+  <CauseList plan={@round.plan}/>
+}
+
+view Figures(round: ShownRound) {
+  <dl class="stats">
+    <div><dt>"Fund"</dt><dd>{formats.fund(round.plan)}</dd></div>
+  </dl>
+}
+
+view CauseList(plan: Plan) {
+  <h2>"Causes"</h2>
+  <ul class="list">
+    for cause in plan.causes { <li><CauseText cause={cause}/></li> }
+  </ul>
+}
