@@ -34,3 +34,12 @@ pub fn draft(db: State, staff: Staff, id: Str) -> Round {
   if saved.stage is not :draft { fail calls.invalid("This round has already been opened.") }
   saved
 }
+
+pub fn round_under_way(db: State, staff: Staff, id: Str) -> Round {
+  saved = managed_round(db, staff, id)
+  match saved.stage {
+    :draft => fail calls.invalid("This round hasn't been opened yet.")
+    :canceled => fail calls.invalid("This round has already ended.")
+    :open(_) => saved
+  }
+}

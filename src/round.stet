@@ -1,6 +1,6 @@
 // A round is one fund's way from the board's draft to the awards.
 import ./plan { Plan }
 
-pub type Stage = draft | open(closes_at: Moment)
+pub type Stage = draft | open(closes_at: Moment) | canceled
 
 pub data Round { plan: Plan, stage: Stage = :draft }

@@ -5,6 +5,7 @@ import server/saved_state
 import server/store
 import ./roles { Role }
 import ./round { Round }
+import ./rules
 
 // A form shows the message that follows each `where`.
 pub type UserName = Text
@@ -37,18 +38,29 @@ pub State is saved_state.Stored {
   staff_role = Role.board.rank()  // The lowest rank for an export that takes `Staff`.
 
   // This runs after every change, whichever mutation, job or sign-up made it. If a rule is broken,
-  // nothing is saved. To add a rule, copy one of these, and test it in state.tests.
+  // nothing is saved. `proved require` has `stet prove` show that no change ever breaks it.
   fn rules(before: State, after: State, edit tx: saved_state.Tx) {
-    // A new table won't compile until it's listed here. Give it a rule, or write `name: _`.
-    State { names, rounds } = after
+    // A new table won't compile until it's listed here, which is a reminder to give it a rule.
+    State { names: _, rounds: _ } = after
 
-    only_own_name = names.all_changes(before.names, (member_id, _, _) => member_id == tx.user_id)
-    tx.guard_rule(
+    kept_names = tx.keeps_rule(
       "only the board can set someone else's name",
-      only_own_name or tx.role >= Role.board.rank(),
+      rules.names_are_own(before, after, tx),
     )
+    proved require kept_names
 
-    by_staff = rounds.all_changes(before.rounds, (_, _, _) => tx.role >= Role.board.rank())
-    tx.guard_rule("only the board changes a round", by_staff)
+    kept_board =
+      tx.keeps_rule("only the board changes a round", rules.board_runs_rounds(before, after, tx))
+    proved require kept_board
+
+    kept_plans = tx.keeps_rule(
+      "an opened round keeps its fund and causes",
+      rules.opened_plans_stay(before, after),
+    )
+    proved require kept_plans
+
+    kept_endings =
+      tx.keeps_rule("a round that has ended never changes", rules.endings_are_final(before, after))
+    proved require kept_endings
   }
 }

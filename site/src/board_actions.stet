@@ -6,12 +6,14 @@ import widgets/dialog
 import widgets/menus
 import ../../src/drafts
 import ../../src/rounds { ShownRound }
+import ../../src/schedule
 
 pub view BoardActions(round: ShownRound) {
   <div class="row">
     match round.stage {
       :draft => <DraftActions round={round}/>
-      else => <button on.click={await duplicate(round.id)}>"Copy to a new round"</button>
+      :open(closes_at) => <RunningActions round={round} closes_at={closes_at}/>
+      :canceled => <button on.click={await duplicate(round.id)}>"Copy to a new round"</button>
     }
   </div>
 }
@@ -23,6 +25,7 @@ fn duplicate(id: Str) {
 
 view DraftActions(round: ShownRound) {
   live decision = calls.deciding_on(round.plan)
+  var is_opening = false
 
   fn delete() {
     if await dialog.confirm("Delete this draft?", accept: "Delete", is_destructive: true) {
@@ -31,10 +34,71 @@ view DraftActions(round: ShownRound) {
     }
   }
 
+  <button class="primary" on.click={@is_opening = true}>"Open to members"</button>
   <a class="button" href="/rounds/{round.id}/edit">"Edit"</a>
   <MoreMenu id={round.id}>
     <menus.MenuItem on.click={await delete()}>"Delete the draft"</menus.MenuItem>
   </MoreMenu>
+  if @is_opening {
+    <dialog.Dialog aria-label="Opening" on.close={@is_opening = false}>
+      <form on.submit={await Server.schedule.open(round.id, @decision.seen, form)}>
+        <h2>"Open “{round.plan.title}”?"</h2>
+        <p>"Its fund and its causes can't be changed afterward."</p>
+        <ClosingField/>
+        <footer>
+          <button type="button" on.click={@is_opening = false}>"Not yet"</button>
+          <button class="primary">"Open the round"</button>
+        </footer>
+      </form>
+    </dialog.Dialog>
+  }
+}
+
+view RunningActions(round: ShownRound, closes_at: Moment? = none) {
+  live decision = calls.deciding_on(round.stage)
+  var is_rescheduling = false
+
+  fn cancel() {
+    is_sure = await dialog.confirm(
+      "Cancel this round?",
+      detail: "Its proposals won't be counted, and it can't be opened again.",
+      accept: "Cancel it",
+      decline: "Keep it",
+      is_destructive: true,
+    )
+    if is_sure { await Server.schedule.cancel(round.id, @decision.seen) }
+  }
+
+  <button on.click={@is_rescheduling = true}>"Change closing time"</button>
+  <MoreMenu id={round.id}>
+    <menus.MenuItem on.click={await cancel()}>"Cancel the round"</menus.MenuItem>
+  </MoreMenu>
+  if @is_rescheduling {
+    <dialog.Dialog aria-label="Rescheduling" on.close={@is_rescheduling = false}>
+      <form
+        on.submit={
+          await Server.schedule.reschedule(round.id, @decision.seen, form)
+          @is_rescheduling = false
+        }
+      >
+        <h2>"When should it close?"</h2>
+        <ClosingField current={closes_at}/>
+        <footer>
+          <button type="button" on.click={@is_rescheduling = false}>"Cancel"</button>
+          <button class="primary">"Save"</button>
+        </footer>
+      </form>
+    </dialog.Dialog>
+  }
+}
+
+view ClosingField(current: Moment? = none) {
+  <div>
+    <label>
+      "Closing time" <input name="closes_at" type="datetime-local" value={current} required/>
+    </label>
+  </div>
+  <small class="muted">"This is in your own time zone. The round then closes by itself."</small>
 }
 
 view MoreMenu(id: Str, children: view()) {

@@ -6,6 +6,7 @@ pub view StageBadge(stage: Stage) {
   match stage {
     :draft => <span class="badge">"Draft"</span>
     :open(_) => <span class="badge success">"Open"</span>
+    :canceled => <span class="badge">"Canceled"</span>
   }
 }
 

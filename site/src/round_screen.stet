@@ -1,4 +1,6 @@
 // One round, at whatever stage it has reached.
+import locale
+import widgets/relative_time { RelativeTime }
 import ../../src/account
 import ../../src/plan { Plan }
 import ../../src/rounds { ShownRound }
@@ -24,6 +26,13 @@ view RoundScreen(id: Text) at "/rounds/{id}" in Shell {
 view Figures(round: ShownRound) {
   <dl class="stats">
     <div><dt>"Fund"</dt><dd>{formats.fund(round.plan)}</dd></div>
+    if round.stage is :open(closes_at) {
+      <div>
+        <dt>"Closes"</dt>
+        <dd><RelativeTime at={closes_at}/></dd>
+        <dd>{locale.date_time(closes_at)}</dd>
+      </div>
+    }
   </dl>
 }
 

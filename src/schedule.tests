@@ -1,0 +1,107 @@
+import calls { Edit }
+import test_tabs { css }
+import time
+import server/scenarios { TestClient, becomes_true, wait }
+import ./account { signed_in }
+import ./drafts { set_fund }
+import ./main { play }
+import ./people { invited }
+import ./plan { spring_plan }
+import ./rounds
+
+with scenarios
+
+// A scene starts just after 09:00 on March 1.
+pub fn march(day: Int) -> Moment { time.parse("2027-03-{day.zero_pad(2)}T18:00:00Z") else never }
+
+// Opens the spring plan until March 2, and returns the round's id.
+pub fn open_round(board: TestClient) -> Text {
+  id = board.send(Server.drafts.add(spring_plan()))
+  board.send(Server.schedule.open(id, Seen.of(spring_plan()), march(2)))
+  id
+}
+
+pub fn stage_of(member: TestClient, id: Str) -> Stage { member.send(Server.rounds.one(id)).stage }
+
+test "only the board opens, reschedules or cancels a round" {
+  play(() => {
+    (admin, (ann, _)) = (signed_in("admin"), invited("ann"))
+    (draft, id) = (admin.send(Server.drafts.add(spring_plan())), open_round(admin))
+    seen = Seen.of(stage_of(ann, id))
+    expect ann.send(Server.schedule.open(draft, Seen.of(spring_plan()), march(2))) fails e
+      and e.kind is :forbidden
+    expect ann.send(Server.schedule.reschedule(id, seen, march(3))) fails e and e.kind is :forbidden
+    expect ann.send(Server.schedule.cancel(id, seen)) fails e and e.kind is :forbidden
+  })
+}
+
+test "a round that's open can't be edited, deleted or opened again" {
+  play(() => {
+    admin = signed_in("admin")
+    (id, plan, why) = (open_round(admin), spring_plan(), "This round has already been opened.")
+    expect admin.send(Server.drafts.update(id, Edit.of(plan, Plan { ..plan, fund: 5 }))) fails e
+      and e.message == why
+    expect admin.send(Server.drafts.delete(id, Seen.of(plan))) fails e and e.message == why
+    expect admin.send(Server.schedule.open(id, Seen.of(plan), march(3))) fails e
+      and e.message == why
+  })
+}
+
+test "nothing is decided from a screen that's out of date" {
+  play(() => {
+    admin = signed_in("admin")
+    draft = admin.send(Server.drafts.add(spring_plan()))
+    set_fund(admin, draft, 9000)
+    expect admin.send(Server.schedule.open(draft, Seen.of(spring_plan()), march(2))) fails e
+      and e.code == "changed_elsewhere"
+
+    id = open_round(admin)
+    seen = Seen.of(stage_of(admin, id))
+    admin.send(Server.schedule.reschedule(id, seen, march(9)))
+    expect admin.send(Server.schedule.reschedule(id, seen, march(3))) fails e
+      and e.code == "changed_elsewhere"
+    expect admin.send(Server.schedule.cancel(id, seen)) fails e and e.code == "changed_elsewhere"
+  })
+}
+
+test "a canceled round stays canceled" {
+  play(() => {
+    admin = signed_in("admin")
+    id = open_round(admin)
+    admin.send(Server.schedule.cancel(id, Seen.of(stage_of(admin, id))))
+    reopening = Server.schedule.reschedule(id, Seen.of(stage_of(admin, id)), march(9))
+    expect admin.send(reopening) fails e and e.message == "This round has already ended."
+  })
+}
+
+// ## Through the page
+
+test "a member follows along as the board opens a round, moves its closing and cancels it"
+    with test_tabs {
+  play(() => {
+    (admin, home) = (signed_in("admin"), invited("ann").0.open_tab("/"))
+    office = admin.open_tab("/rounds/{admin.send(Server.drafts.add(spring_plan()))}")
+    office.click("Open to members")
+    office.type("Closing time", "2027-02-28T18:00")
+    office.click("Open the round")
+    expect office.is_visible("That time has already passed.")
+    office.type("Closing time", "2072-03-05T18:00")
+    office.click("Open the round")
+    expect office.is_visible("Choose a time within a year.") and home.is_visible("No rounds yet")
+
+    office.type("Closing time", "2027-03-05T18:00")
+    office.click("Open the round")
+    wait(2s)
+    home.click("Spring giving")
+    expect home.has_text(css(".stats"), "Mar 5, 2027") and not home.is_visible("More")
+
+    office.click("Change closing time")
+    expect office.value("Closing time") == "2027-03-05T18:00"
+    office.type("Closing time", "2027-03-09T18:00")
+    office.click("Save")
+    expect becomes_true(5s, () => home.has_text(css(".stats"), "Mar 9, 2027"))
+
+    for label in ["More", "Cancel the round", "Cancel it"] { office.click(label) }
+    expect becomes_true(5s, () => home.is_visible("Canceled"))
+  })
+}
