@@ -2,6 +2,7 @@
 pub type Money = Decimal(2)
 
 pub type Cents = Int where 0 <= it <= 100_000_000_000
+pub type Amount = Money where 0 <= it <= 1_000_000_000, "Enter an amount from 0 to a billion."
 pub type Fund = Money where 0 < it <= 1_000_000_000, "Enter an amount from 0.01 to a billion."
 
 // Each of these has a hundred cents to the unit.

@@ -4,6 +4,7 @@ import server/two_worlds
 import ./account { joined, signed_in }
 import ./main { play }
 import ./people { invited }
+import ./proposals { propose, proposing }
 import ./schedule { open_round }
 
 // This fails if a user can see or change what's another's, or use what's only for staff. It finds
@@ -15,6 +16,7 @@ test "each route keeps users apart" with scenarios {
     :shared("/_calls/account/join"),
     :shared("/_calls/reset/*"),
     :shared("/_calls/rounds/*"),
+    :shared_input("/_calls/proposals/*", "id"),
   ])
 }
 
@@ -34,6 +36,23 @@ test "only the board can tell what a member's email address is" with scenarios {
   })
 }
 
+test "nobody else can tell what a member has proposed, not even an admin" with scenarios {
+  set_time_limit(5m)
+  two_worlds.run(play, worlds => {
+    (admin, (ann, _), (bo, _)) = (signed_in("admin"), invited("ann"), invited("bo"))
+    id = open_round(admin)
+    (one, another) = (proposing(ann, id, [900, 0, 0]), proposing(ann, id, [0.01, 450, 449.99]))
+    _ = worlds.secretly_either(
+      owner: ann,
+      outsiders: [copy admin, copy bo, anonymous()],
+      () => ann.post_call(one),
+      () => ann.post_call(another),
+    )
+
+    for outsider in [admin, bo] { propose(outsider, id, [900, 0, 0]) }
+  })
+}
+
 // List what a lower role may use after `except`, so that a route that's added later is refused too.
 const only_for_admins = """
   /_calls/people/* except /_calls/people/list /_calls/people/invite /_calls/people/withdraw
@@ -47,7 +66,7 @@ fn set_up_users(name: Str) -> Customer {
   expect signed_out.post("/_calls/sign_out", "").status() == 204
   ((clerk, _), (leaver, leaver_id)) =
     (invited("clerk-{name}", :board), invited("left-{name}", :board))
-  _ = open_round(clerk)
+  propose(user, open_round(clerk), [900, 0, 0])
   Customer {
     people: [user],
     staff: [copy admin, copy clerk],  // They may see every user's data.

@@ -1,10 +1,11 @@
 // What the server saves, and the rules that it follows. Rows are held in memory, and each change is
 // synced to a log on disk before the reply is sent.
 import server/members
+import server/private_rows { Private }
 import server/saved_state
 import server/store
 import ./roles { Role }
-import ./round { Round }
+import ./round { Proposal, Round }
 import ./rules
 
 // A form shows the message that follows each `where`.
@@ -15,6 +16,9 @@ pub type State {
   // By user id. Show these to others, and not email addresses.
   pub names: store.Table<Text, UserName> = store.Table(),
   pub rounds: store.Table<Text, Round> = store.Table(),  // by id
+
+  // By round id and then user id, so a member's new proposal takes the place of their old one.
+  pub proposals: store.Table<(Text, Text), Private<Proposal>> = store.Table(),
 }
 
 pub State is store.Tables
@@ -41,7 +45,7 @@ pub State is saved_state.Stored {
   // nothing is saved. `proved require` has `stet prove` show that no change ever breaks it.
   fn rules(before: State, after: State, edit tx: saved_state.Tx) {
     // A new table won't compile until it's listed here, which is a reminder to give it a rule.
-    State { names: _, rounds: _ } = after
+    State { names: _, rounds: _, proposals: _ } = after
 
     kept_names = tx.keeps_rule(
       "only the board can set someone else's name",
@@ -62,5 +66,21 @@ pub State is saved_state.Stored {
     kept_endings =
       tx.keeps_rule("a round that has ended never changes", rules.endings_are_final(before, after))
     proved require kept_endings
+
+    kept_own = tx.keeps_rule(
+      "a proposal is a member's, and only they change it",
+      rules.proposals_are_own(before, after, tx),
+    )
+    proved require kept_own
+
+    kept_in_time = tx.keeps_rule(
+      "proposals change only while their round is open",
+      rules.proposals_are_in_time(before, after, tx),
+    )
+    proved require kept_in_time
+
+    kept_whole =
+      tx.keeps_rule("a proposal divides the whole fund", rules.proposals_are_whole(before, after))
+    proved require kept_whole
   }
 }

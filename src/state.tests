@@ -1,5 +1,6 @@
 // These tests break each rule in `State.rules` on purpose. The mutations never do, so nothing else
 // would notice if a rule were weakened or removed.
+import ../share/poll { Division }
 import ./plan { Plan, spring_plan }
 import ./round { Stage }
 
@@ -7,12 +8,23 @@ const now = Moment.epoch() + 24h
 
 fn round_at(stage: Stage) -> Round { Round { plan: spring_plan(), stage } }
 
-// Each round's id says what stage it's at.
+fn proposal(owner: Str, division: Division = [900_00, 0, 0]) -> Private<Proposal> {
+  Private(owner, Proposal { division, sent_at: now })
+}
+
+// Each round's id says what stage it's at. Ann and Bo have proposed in those that were opened.
 fn sample_state() -> State {
   var sample = State {}
   sample.rounds.insert("draft", round_at(:draft))
   sample.rounds.insert("open", round_at(:open(now + 1h)))
   sample.rounds.insert("canceled", round_at(:canceled))
+  sample.rounds.insert("due", round_at(:open(now)))
+  for id in ["open", "canceled", "due"] {
+    for name in ["ann", "bo"] {
+      sample.proposals.insert((id, name), proposal(name, [0, 900_00, 0]))
+    }
+  }
+
   sample
 }
 
@@ -48,4 +60,32 @@ test "an opened round keeps its fund and causes" {
 
 test "a round that has ended never changes" {
   expect not is_allowed(:admin, db => db.rounds.put("canceled", round_at(:open(now + 1h))))
+}
+
+test "a proposal is a member's, and only they change it" {
+  expect is_allowed(:member, db => db.proposals.put(("open", "ann"), proposal("ann")))
+  expect is_allowed(:member, db => db.proposals.remove(("open", "ann")))
+  expect not is_allowed(:applicant, db => db.proposals.put(("open", "ann"), proposal("ann")))
+  expect not is_allowed(:admin, db => db.proposals.remove(("open", "bo")))
+  for (key, owner) in [("bo", "bo"), ("ann", "bo"), ("ann again", "ann")] {
+    expect not is_allowed(:admin, db => db.proposals.put(("open", key), proposal(owner)))
+  }
+}
+
+test "proposals change only while their round is open" {
+  for id in ["draft", "canceled", "due", "missing"] {
+    expect not is_allowed(:admin, db => db.proposals.put((id, "ann"), proposal("ann")))
+  }
+
+  expect not is_allowed(:admin, db => db.proposals.remove(("due", "ann")))
+}
+
+test "a proposal divides the whole fund" {
+  mistakes: List<Division> = [[899_99, 0, 0], [900_00, 0, 1], [900_00, 0]]
+  for division in mistakes {
+    expect not is_allowed(
+      :member,
+      db => db.proposals.put(("open", "ann"), proposal("ann", division)),
+    )
+  }
 }
