@@ -7,7 +7,7 @@ pub type Entries = List<Amount?>
 pub fn amount(cents: Cents) -> Amount { Money.units(cents) }
 
 // The entries are all blank until there's a proposal.
-pub fn of(division: Division?, cause_count: Size) -> Entries {
+pub fn of(division: read Division?, cause_count: Size) -> Entries {
   sent = division else return List.filled_by(cause_count, _ => none)
   sent.map(cents => some(amount(cents)))
 }

@@ -1,5 +1,6 @@
 import calls { ExportCall }
 import tasks
+import test_tabs { BrowserTab, css }
 import server/scenarios { TestClient, anonymous, kill, start, wait }
 import ../share/money { Amount }
 import ./account { joined, signed_in }
@@ -125,5 +126,103 @@ test "a proposal is saved once, even if the server crashes or its disk fails" {
     _ = simulate(() => same_call.post_call(call))
     _ = same_call.send(call)
     expect sent_by(admin, id) == [900_00, 0, 0] and count_for(admin, id) == 1
+  })
+}
+
+// ## Through the page
+
+const causes: List<Text> = ["Food bank", "Library", "River trust"]
+
+fn amounts_in(tab: BrowserTab) -> List<Text> { causes.map(name => tab.value("Amount for {name}")) }
+
+test "a member types a proposal, sends it, replaces it and withdraws it" with test_tabs {
+  play(() => {
+    (id, (ann, _)) = (open_round(signed_in("admin")), invited("ann"))
+    tab = ann.open_tab("/")
+    expect tab.is_visible("Make your proposal")
+    tab.click("Spring giving")
+    tab.type("Amount for Food bank", "600")
+    expect tab.is_visible("$300.00 left to give") and tab.is_disabled("Send my proposal")
+    tab.type("Amount for River trust", "300.01")
+    expect tab.is_visible("$0.01 too much") and tab.is_disabled("Send my proposal")
+    tab.type("Amount for River trust", "300")
+    expect tab.texts(css(".share")) == ["66.7%", "0%", "33.3%"]
+    tab.click("Send my proposal")
+    expect sent_by(ann, id) == [600_00, 0, 300_00]
+      and tab.is_visible("This is the proposal that counts")
+
+    tab.click("Rounds")
+    expect tab.is_visible("Your proposal is in")
+      and tab.has_text(css(".round"), "1 proposal so far")
+    tab.click("Spring giving")
+    expect amounts_in(tab) == ["600.00", "0.00", "300.00"]
+    tab.click("Split evenly")
+    expect tab.is_visible("It all adds up, but it isn't sent yet")
+    tab.click("Replace my proposal")
+    expect sent_by(ann, id) == [300_00, 300_00, 300_00]
+
+    tab.click("Withdraw")
+    tab.click("Withdraw it")
+    expect count_for(ann, id) == 0 and amounts_in(tab) == ["", "", ""]
+  })
+}
+
+test "the sliders stop at the fund, and scaling keeps the proportions" with test_tabs {
+  play(() => {
+    admin = signed_in("admin")
+    tab = admin.open_tab("/rounds/{open_round(admin)}")
+    tab.type("Amount for Food bank", "100.01")
+    tab.type("Percent for Library", "25")
+    tab.type("Percent for River trust", "100")
+    expect amounts_in(tab) == ["100.01", "225.00", "574.99"]
+    expect tab.value("Percent for River trust") == "64"
+
+    tab.click("Clear")
+    expect tab.is_visible("$900.00 left to give") and amounts_in(tab) == ["", "", ""]
+    tab.type("Amount for Food bank", "4")
+    tab.type("Amount for Library", "3")
+    tab.click("Scale to fit")
+    expect amounts_in(tab) == ["514.29", "385.71", "0.00"]
+  })
+}
+
+test "an entry that isn't an amount stops the proposal" with test_tabs {
+  play(() => {
+    admin = signed_in("admin")
+    id = open_round(admin)
+    tab = admin.open_tab("/rounds/{id}")
+    tab.type("Amount for Food bank", "900")
+    tab.type("Amount for Library", each("-5", "lots", "0.001"))
+    tab.click("Send my proposal")
+    expect tab.count(css(".field-error")) == 1 and sent_by(admin, id) is none
+  })
+}
+
+test "a proposal gets through, whatever the network does" with test_tabs {
+  play(() => {
+    admin = signed_in("admin")
+    id = open_round(admin)
+    tab = admin.open_tab("/rounds/{id}")
+    tab.click("Split evenly")
+    tab.set_network(each(:lost_request(1), :lost_reply(1), :repeat(5s)))
+    tab.click("Send my proposal")
+    wait(45s)
+    expect count_for(admin, id) == 1 and tab.is_visible("This is the proposal that counts")
+  })
+}
+
+test "a member is asked before they replace what they sent from another device" with test_tabs {
+  play(() => {
+    admin = signed_in("admin")
+    id = open_round(admin)
+    tab = admin.open_tab("/rounds/{id}")
+    tab.type("Amount for Food bank", "900")
+    propose(admin, id, [0, 450, 450])
+    wait(2s)
+    tab.click("Replace my proposal")
+    expect sent_by(admin, id) == [0, 450_00, 450_00]
+    tab.click("Keep mine")
+    tab.click("Replace my proposal")
+    expect sent_by(admin, id) == [900_00, 0, 0]
   })
 }

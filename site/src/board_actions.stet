@@ -9,7 +9,7 @@ import ../../src/rounds { ShownRound }
 import ../../src/schedule
 
 pub view BoardActions(round: ShownRound) {
-  <div class="row">
+  <div class="row end">
     match round.stage {
       :draft => <DraftActions round={round}/>
       :open(closes_at) => <RunningActions round={round} closes_at={closes_at}/>

@@ -5,3 +5,10 @@ import ../../src/plan { Plan }
 pub fn money(cents: Int, plan: Plan) -> Text { locale.money_minor(cents, plan.currency.code) }
 
 pub fn fund(plan: Plan) -> Text { money(plan.fund.units, plan) }
+
+pub fn share(cents: Int, plan: Plan) -> Text {
+  locale.percent(F64(cents) / F64(plan.fund.units), max_decimals: 1)
+}
+
+// This is for the length of a bar.
+pub fn percent_of(part: Int, whole: Int) -> F64 { F64(part) * 100.0 / F64(whole) }

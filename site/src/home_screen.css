@@ -6,3 +6,4 @@
 /* The title's link covers the whole card. */
 .round h2 a::after { content: ""; position: absolute; inset: 0 }
 .fund { font: 600 1.9rem var(--font-heading); color: var(--primary-text) }
+.next { display: flex; align-items: center; gap: 0.4rem; font-weight: 600 }

@@ -1,5 +1,6 @@
 // The first screen, which lists the rounds.
 import icons { Icon }
+import widgets/relative_time { RelativeTime }
 import ../../src/account
 import ../../src/rounds { ShownRound }
 import ./formats
@@ -47,5 +48,23 @@ view RoundCard(round: ShownRound) {
       <span class="fund">{formats.fund(round.plan)}</span>
       <span class="muted">" for {round.plan.causes.size} causes"</span>
     </p>
+    <Progress round={round}/>
   </article>
+}
+
+view Progress(round: ShownRound) {
+  live proposals = round.proposal_count.with_noun("proposal", "proposals")
+
+  match round.stage {
+    :draft => <p class="muted">"Only the board can see this."</p>
+    :canceled => <p class="muted">"The board canceled this round."</p>
+    :open(closes_at) => {
+      <p class="muted">"Closes " <RelativeTime at={closes_at}/> " · {@proposals} so far"</p>
+      if round.has_proposed {
+        <p class="next success"><Icon name={icons.circle_check}/>"Your proposal is in"</p>
+      } else {
+        <p class="next warning"><Icon name={icons.circle_arrow_right}/>"Make your proposal"</p>
+      }
+    }
+  }
 }

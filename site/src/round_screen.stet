@@ -3,14 +3,17 @@ import locale
 import widgets/relative_time { RelativeTime }
 import ../../src/account
 import ../../src/plan { Plan }
+import ../../src/proposals { OwnProposal }
 import ../../src/rounds { ShownRound }
 import ./board_actions { BoardActions }
 import ./formats
 import ./layout { Shell }
+import ./proposal_form { ProposalForm }
 import ./round_parts { CauseText, StageBadge }
 
 view RoundScreen(id: Text) at "/rounds/{id}" in Shell {
   live round = await Server.rounds.one(id)
+  live sent = await Server.proposals.mine(id)
   live me = await Server.account.me()
 
   <title>"{@round.plan.title} · Giving Split"</title>
@@ -20,12 +23,18 @@ view RoundScreen(id: Text) at "/rounds/{id}" in Shell {
   </header>
   if not @round.plan.message.is_blank() { <p class="lead">{@round.plan.message}</p> }
   <Figures round={@round}/>
-  <CauseList plan={@round.plan}/>
+  match @round.stage {
+    :open(_) => <ProposalForm id={id} plan={@round.plan} sent={@sent}/>
+    :draft | :canceled => <CauseList plan={@round.plan} sent={@sent}/>
+  }
 }
 
 view Figures(round: ShownRound) {
   <dl class="stats">
     <div><dt>"Fund"</dt><dd>{formats.fund(round.plan)}</dd></div>
+    if round.stage is not :draft {
+      <div><dt>"Proposals"</dt><dd>{round.proposal_count.with_commas()}</dd></div>
+    }
     if round.stage is :open(closes_at) {
       <div>
         <dt>"Closes"</dt>
@@ -36,9 +45,16 @@ view Figures(round: ShownRound) {
   </dl>
 }
 
-view CauseList(plan: Plan) {
+view CauseList(plan: Plan, sent: OwnProposal?) {
   <h2>"Causes"</h2>
   <ul class="list">
-    for cause in plan.causes { <li><CauseText cause={cause}/></li> }
+    for at, cause in plan.causes {
+      <li>
+        <CauseText cause={cause}/>
+        if sent is some(proposal) {
+          <span class="muted">"You proposed {formats.money(proposal.division[at], plan)}"</span>
+        }
+      </li>
+    }
   </ul>
 }

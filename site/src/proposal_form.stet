@@ -1,0 +1,155 @@
+// Where a member divides the fund.
+import calls
+import decimal
+import editing { Draft }
+import icons { Icon }
+import locale
+import widgets/dialog
+import widgets/toasts
+import ../../share/entries
+import ../../share/money { Amount, Cents }
+import ../../share/poll { Division }
+import ../../src/plan { Cause, Plan }
+import ../../src/proposals { OwnProposal }
+import ./formats
+import ./round_parts { CauseText }
+
+pub view ProposalForm(id: Text, plan: Plan, sent: OwnProposal?) {
+  var draft = Draft.of(entries.of(sent?.division, plan.causes.size))
+  live typed: Division = @draft.map(cents_in)
+  live left = plan.fund.units - @typed.sum()
+  live is_sent = sent?.division == @typed
+
+  fn divide_by(weights: [Int]) {
+    shares = decimal.split_by_weights(plan.fund.units, weights) else return
+    for at, share in shares { @draft[at].set(entries.amount(Cents(share))) }
+  }
+
+  if sent is some(proposal) { <Receipt id={id} sent={proposal}/> }
+
+  // What's typed is kept off the device, which may be one that members share.
+  <form
+    class="card"
+    edits={edit @draft}
+    key={id}
+    data-never-store=""
+    on.submit={
+      await Server.proposals.send(id, form)
+      toasts.show("Your proposal is in. Thank you!", kind: :success)
+    }
+  >
+    <div class="row">
+      <hgroup>
+        <h2>"How would you divide it?"</h2>
+        <p>"Nobody else sees your amounts, not even the board."</p>
+      </hgroup>
+      <div class="row end">
+        <button type="button" on.click={divide_by(List.filled(plan.causes.size, 1))}>
+          "Split evenly"
+        </button>
+        <button
+          type="button"
+          title="Keep your proportions, and make them add up to the fund"
+          disabled={@left == 0 or @typed.sum() == 0}
+          on.click={divide_by(@typed.map(cents => Int(cents)))}
+        >
+          "Scale to fit"
+        </button>
+        <button type="button" on.click={@draft.set(entries.of(none, plan.causes.size))}>
+          "Clear"
+        </button>
+      </div>
+    </div>
+    <div>
+      for at, cause in plan.causes {
+        // allow(old-index): An open round's causes never move.
+        <EntryRow plan={plan} cause={cause} entry={edit @draft[at]} left={@left}/>
+      }
+    </div>
+    <div class="tally">
+      <Balance plan={plan} left={@left} is_sent={@is_sent}/>
+      <button class="primary" disabled={@left != 0 or @is_sent}>
+        if sent is none { "Send my proposal" } else { "Replace my proposal" }
+      </button>
+    </div>
+  </form>
+}
+
+fn cents_in(entry: Draft<Amount?>) -> Cents { Cents(entry.value()?.units else 0) }
+
+view EntryRow(plan: Plan, cause: Cause, edit entry: Draft<Amount?>, left: Int) {
+  live cents = cents_in(@entry)
+  live percent = min((@cents * 100 + plan.fund.units / 2) / plan.fund.units, 100)
+
+  // The slider stops where the fund runs out, so the last one lands on the exact remainder.
+  fn slide_to(new_percent: Int) {
+    wanted = plan.fund.units * new_percent / 100
+    @entry.set(entries.amount(Cents(min(wanted, @cents + max(left, 0)))))
+  }
+
+  <div class="entry">
+    <CauseText cause={cause}/>
+    <input
+      type="range"
+      aria-label="Percent for {cause.name}"
+      min="0"
+      max="100"
+      value={@percent}
+      on.input={slide_to(value)}
+    />
+    <span class="share muted number">{formats.share(@cents, plan)}</span>
+    <div>
+      <label class="input">
+        <span class="muted">{plan.currency.code}</span>
+        <input
+          aria-label="Amount for {cause.name}"
+          inputmode="decimal"
+          placeholder="0.00"
+          autocomplete="off"
+          value={edit @entry}
+        />
+      </label>
+    </div>
+  </div>
+}
+
+view Balance(plan: Plan, left: Int, is_sent: Bool) {
+  <div class="balance">
+    <p role="status" class.danger={left < 0} class.success={left == 0}>
+      if left > 0 {
+        "{formats.money(left, plan)} left to give"
+      } else if left < 0 {
+        "{formats.money(-left, plan)} too much"
+      } else if is_sent {
+        "This is the proposal that counts"
+      } else {
+        "It all adds up, but it isn't sent yet"
+      }
+    </p>
+    <div class="track">
+      <div
+        class.over={left < 0}
+        style.width="{formats.percent_of(plan.fund.units - max(left, 0), plan.fund.units)}%"
+      ></div>
+    </div>
+  </div>
+}
+
+view Receipt(id: Text, sent: OwnProposal) {
+  live decision = calls.deciding_on(sent)
+
+  fn withdraw() {
+    detail = "You'll have no say in this round unless you send another."
+    if await dialog.confirm("Withdraw your proposal?", detail, accept: "Withdraw it") {
+      await Server.proposals.withdraw(id, @decision.seen)
+    }
+  }
+
+  <div class="alert success receipt">
+    <Icon name={icons.circle_check}/>
+    <p>
+      "You sent your proposal on {locale.date_time(sent.sent_at)}. You can replace it until the round closes."
+    </p>
+    <button class="link" on.click={await withdraw()}>"Withdraw"</button>
+  </div>
+}
