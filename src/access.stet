@@ -42,8 +42,8 @@ pub fn round_under_way(db: State, staff: Staff, id: Str) -> Round {
   saved = managed_round(db, staff, id)
   match saved.stage {
     :draft => fail calls.invalid("This round hasn't been opened yet.")
-    :canceled => fail calls.invalid("This round has already ended.")
-    :open(_) => saved
+    :closed(_) | :canceled => fail calls.invalid("This round has already ended.")
+    :open(_) | :stalled => saved
   }
 }
 

@@ -13,13 +13,14 @@ import server/http
 import server/private_rows
 import server/saved_state
 import ./access
+import ./closing
 import ./people
 import ./routes
 import ./state { database }
 
 // No other code can look inside a proposal. The first of these gives members their own, and the
-// rules return nothing.
-claim never uses private_rows.read_as except [access.own_proposal, state.State.rules]
+// others return nothing.
+claim never uses private_rows.read_as except [access.own_proposal, closing.close, state.State.rules]
 
 fn main() {
   system.private_file_modes()  // so that this machine's other users can't read what it saves

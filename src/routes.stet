@@ -1,8 +1,10 @@
 // The server's routes.
 import server/backend
 import server/http
+import server/jobs
 import ./account
 import ./account_mail
+import ./closing
 import ./drafts
 import ./people
 import ./proposals
@@ -30,6 +32,9 @@ pub fn add(edit router: backend.Router) {
   backend.add_sign_out(edit router, database)
   router.background(() => account_mail.send_codes(database))
   router.background(() => account_mail.send_links(database))
+  router.background(
+    () => jobs.when_due(database, db => db.rounds.times(it => it.closing), closing.close_on_time)
+  )
 }
 
 // Says who sent each request.

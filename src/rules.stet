@@ -2,7 +2,9 @@
 import server/private_rows
 import server/saved_state { Tx }
 import ../share/poll
+import ./closing
 import ./roles { Role }
+import ./round { Round }
 import ./state { State }
 
 pub fn names_are_own(before: State, after: State, tx: Tx) -> Bool {
@@ -11,7 +13,10 @@ pub fn names_are_own(before: State, after: State, tx: Tx) -> Bool {
 }
 
 pub fn board_runs_rounds(before: State, after: State, tx: Tx) -> Bool {
-  after.rounds.all_changes(before.rounds, (_, _, _) => tx.role >= Role.board.rank())
+  after.rounds.all_changes(before.rounds, (_, old_round, new_round) => {
+    is_due = old_round?.stage is some(:open(closes_at)) and closes_at <= tx.now
+    tx.role >= Role.board.rank() or (is_due and new_round?.stage is some(:closed(_) | :stalled))
+  })
 }
 
 pub fn opened_plans_stay(before: State, after: State) -> Bool {
@@ -23,7 +28,7 @@ pub fn opened_plans_stay(before: State, after: State) -> Bool {
 }
 
 pub fn endings_are_final(before: State, after: State) -> Bool {
-  after.rounds.all_old_rows(before.rounds, round => round.stage is not :canceled)
+  after.rounds.all_old_rows(before.rounds, round => round.stage is not :closed(_) | :canceled)
 }
 
 pub fn proposals_are_own(before: State, after: State, tx: Tx) -> Bool {
@@ -46,5 +51,26 @@ pub fn proposals_are_whole(before: State, after: State) -> Bool {
     after.rounds.get(id) is some(round)
       and stored.read(private_rows.read_as(stored.owner)) is some(proposal)
       and poll.divides(proposal.division, round.plan.fund.units, round.plan.causes.size)
+  })
+}
+
+pub fn results_hide_proposals(before: State, after: State) -> Bool {
+  after.rounds.all_changes(before.rounds, (id, _, round) => {
+    round?.stage is not some(:closed(_)) or after.proposals.count_under(id) >= 3
+  })
+}
+
+pub fn results_total_the_fund(before: State, after: State) -> Bool {
+  after.rounds.all_changes(before.rounds, (_, _, changed) => {
+    some(Round { plan, stage: :closed(outcome) }) = changed else return true
+    poll.divides(outcome.awards, plan.fund.units, plan.causes.size)
+      and poll.divides(outcome.averages, plan.fund.units, plan.causes.size)
+  })
+}
+
+pub fn results_are_counted(before: State, after: State, tx: Tx) -> Bool {
+  after.rounds.all_changes(before.rounds, (id, _, changed) => {
+    some(Round { plan, stage: :closed(outcome) }) = changed else return true
+    outcome == closing.outcome_of(after.proposals, id, plan, tx.now)
   })
 }

@@ -1,7 +1,9 @@
 // How the board opens a round, and decides when it ends.
 import calls { Seen }
 import server/backend { Staff, Tx }
+import ../share/poll { fewest_proposals }
 import ./access
+import ./closing
 import ./plan { Plan }
 import ./round { Round, Stage }
 import ./state { State }
@@ -45,6 +47,17 @@ export mutation reschedule(
   seen.check_unchanged(saved.stage)
   check_closing_time(closes_at, tx.now)
   db.rounds.put(id, Round { ..saved, stage: :open(closes_at) })
+}
+
+// Closes a round ahead of its time.
+export mutation close(staff: Staff, edit db: State, edit tx: Tx, id: Text, seen: Seen<Stage>) {
+  saved = access.round_under_way(db, staff, id)
+  seen.check_unchanged(saved.stage)
+  if not closing.has_enough_proposals(db, id) {
+    fail calls.invalid("It takes at least {fewest_proposals} proposals to keep each one private.")
+  }
+
+  closing.close(edit db, id, saved, tx.now)
 }
 
 // Ends a round with no result. Its proposals are never counted.

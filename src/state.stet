@@ -5,20 +5,21 @@ import server/private_rows { Private }
 import server/saved_state
 import server/store
 import ./roles { Role }
-import ./round { Proposal, Round }
+import ./round { Proposal, Round, RoundIndexes }
 import ./rules
 
 // A form shows the message that follows each `where`.
 pub type UserName = Text
   where not it.is_blank() and it.char_count() <= 100, "Enter a name of up to 100 characters."
 
+// By round id and then user id, so a member's new proposal takes the place of their old one.
+pub type Proposals = store.Table<(Text, Text), Private<Proposal>>
+
 pub type State {
   // By user id. Show these to others, and not email addresses.
   pub names: store.Table<Text, UserName> = store.Table(),
-  pub rounds: store.Table<Text, Round> = store.Table(),  // by id
-
-  // By round id and then user id, so a member's new proposal takes the place of their old one.
-  pub proposals: store.Table<(Text, Text), Private<Proposal>> = store.Table(),
+  pub rounds: store.Table<Text, Round, store.InMemory, RoundIndexes> = store.Table(),  // by id
+  pub proposals: Proposals = store.Table(),
 }
 
 pub State is store.Tables
@@ -53,8 +54,10 @@ pub State is saved_state.Stored {
     )
     proved require kept_names
 
-    kept_board =
-      tx.keeps_rule("only the board changes a round", rules.board_runs_rounds(before, after, tx))
+    kept_board = tx.keeps_rule(
+      "only the board or its closing time changes a round",
+      rules.board_runs_rounds(before, after, tx),
+    )
     proved require kept_board
 
     kept_plans = tx.keeps_rule(
@@ -82,5 +85,24 @@ pub State is saved_state.Stored {
     kept_whole =
       tx.keeps_rule("a proposal divides the whole fund", rules.proposals_are_whole(before, after))
     proved require kept_whole
+
+    kept_enough = tx.keeps_rule(
+      "a result comes from at least three proposals",
+      rules.results_hide_proposals(before, after),
+    )
+    proved require kept_enough
+
+    kept_totals = tx.keeps_rule(
+      "the awards and the averages each total the fund",
+      rules.results_total_the_fund(before, after),
+    )
+    proved require kept_totals
+
+    // This counts the round a second time. It isn't proved, since a proof can't tell that two walks
+    // over the proposals agree.
+    tx.guard_rule(
+      "a result is the count of its round's proposals",
+      rules.results_are_counted(before, after, tx),
+    )
   }
 }

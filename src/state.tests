@@ -2,7 +2,7 @@
 // would notice if a rule were weakened or removed.
 import ../share/poll { Division }
 import ./plan { Plan, spring_plan }
-import ./round { Stage }
+import ./round { Outcome, Stage }
 
 const now = Moment.epoch() + 24h
 
@@ -12,13 +12,20 @@ fn proposal(owner: Str, division: Division = [900_00, 0, 0]) -> Private<Proposal
   Private(owner, Proposal { division, sent_at: now })
 }
 
-// Each round's id says what stage it's at. Ann and Bo have proposed in those that were opened.
+fn closed(awards: Division = [0, 900_00, 0], averages: Division = [0, 900_00, 0]) -> Round {
+  round_at(:closed(Outcome { closed_at: now, awards, averages }))
+}
+
+// Each round's id says what stage it's at. Ann and Bo have proposed in three, and Cy in the open
+// one.
 fn sample_state() -> State {
   var sample = State {}
   sample.rounds.insert("draft", round_at(:draft))
   sample.rounds.insert("open", round_at(:open(now + 1h)))
   sample.rounds.insert("canceled", round_at(:canceled))
   sample.rounds.insert("due", round_at(:open(now)))
+  sample.rounds.insert("closed", closed())
+  sample.proposals.insert(("open", "cy"), proposal("cy", [0, 900_00, 0]))
   for id in ["open", "canceled", "due"] {
     for name in ["ann", "bo"] {
       sample.proposals.insert((id, name), proposal(name, [0, 900_00, 0]))
@@ -28,13 +35,17 @@ fn sample_state() -> State {
   sample
 }
 
-// Returns whether the rules let Ann, who has this role, make this edit to the sample.
-fn is_allowed(role: Role, make_edit: fn(edit State)) -> Bool {
+// Returns the first rule that Ann, who has this role, would break by this edit to the sample.
+fn broken_rule(role: Role, make_edit: fn(edit State)) -> Text? {
   before = sample_state()
   var after = copy before, tx = saved_state.fake_tx("ann", now, role.rank())
   make_edit(edit after)
   saved_state.run_rules(before, after, edit tx)
-  tx.broken_rule is none
+  tx.broken_rule.map(rule => "{rule.text()}")
+}
+
+fn is_allowed(role: Role, make_edit: fn(edit State)) -> Bool {
+  broken_rule(role, make_edit) is none
 }
 
 test "only the board can set someone else's name" {
@@ -43,11 +54,14 @@ test "only the board can set someone else's name" {
   expect is_allowed(:board, db => db.names.put("bo", "Bo"))
 }
 
-test "only the board changes a round" {
+test "only the board or its closing time changes a round" {
   id = each("new", "draft", "open")
   expect is_allowed(:board, db => db.rounds.put(id, round_at(:open(now + 2h))))
   expect not is_allowed(:member, db => db.rounds.put(id, round_at(:open(now + 2h))))
   expect not is_allowed(:member, db => db.rounds.remove("draft"))
+  expect is_allowed(:applicant, db => db.rounds.put("due", round_at(:stalled)))
+  expect not is_allowed(:applicant, db => db.rounds.put("open", round_at(:stalled)))
+  expect not is_allowed(:applicant, db => db.rounds.put("due", round_at(:canceled)))
 }
 
 test "an opened round keeps its fund and causes" {
@@ -60,6 +74,7 @@ test "an opened round keeps its fund and causes" {
 
 test "a round that has ended never changes" {
   expect not is_allowed(:admin, db => db.rounds.put("canceled", round_at(:open(now + 1h))))
+  expect not is_allowed(:admin, db => db.rounds.put("closed", round_at(:canceled)))
 }
 
 test "a proposal is a member's, and only they change it" {
@@ -88,4 +103,17 @@ test "a proposal divides the whole fund" {
       db => db.proposals.put(("open", "ann"), proposal("ann", division)),
     )
   }
+}
+
+test "a result totals the fund, and is the count of at least three proposals" {
+  expect is_allowed(:board, db => db.rounds.put("open", closed()))
+  expect broken_rule(:board, db => db.rounds.put("due", closed()))
+    == "a result comes from at least three proposals"
+  for short in [closed(awards: [0, 899_99, 0]), closed(averages: [0, 899_99, 0])] {
+    expect broken_rule(:board, db => db.rounds.put("open", short))
+      == "the awards and the averages each total the fund"
+  }
+
+  expect broken_rule(:board, db => db.rounds.put("open", closed(awards: [1, 899_99, 0])))
+    == "a result is the count of its round's proposals"
 }

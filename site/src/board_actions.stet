@@ -13,7 +13,10 @@ pub view BoardActions(round: ShownRound) {
     match round.stage {
       :draft => <DraftActions round={round}/>
       :open(closes_at) => <RunningActions round={round} closes_at={closes_at}/>
-      :canceled => <button on.click={await duplicate(round.id)}>"Copy to a new round"</button>
+      :stalled => <RunningActions round={round}/>
+      :closed(_) | :canceled => <button on.click={await duplicate(round.id)}>
+        "Copy to a new round"
+      </button>
     }
   </div>
 }

@@ -1,5 +1,6 @@
 // The first screen, which lists the rounds.
 import icons { Icon }
+import locale
 import widgets/relative_time { RelativeTime }
 import ../../src/account
 import ../../src/rounds { ShownRound }
@@ -58,6 +59,10 @@ view Progress(round: ShownRound) {
   match round.stage {
     :draft => <p class="muted">"Only the board can see this."</p>
     :canceled => <p class="muted">"The board canceled this round."</p>
+    :stalled => <p class="muted">"Its time ran out with {@proposals}. The board can extend it."</p>
+    :closed(outcome) => <p class="muted">
+      "Closed {locale.date_time(outcome.closed_at)} · {@proposals}"
+    </p>
     :open(closes_at) => {
       <p class="muted">"Closes " <RelativeTime at={closes_at}/> " · {@proposals} so far"</p>
       if round.has_proposed {

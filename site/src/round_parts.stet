@@ -6,6 +6,8 @@ pub view StageBadge(stage: Stage) {
   match stage {
     :draft => <span class="badge">"Draft"</span>
     :open(_) => <span class="badge success">"Open"</span>
+    :stalled => <span class="badge warning">"Too few proposals"</span>
+    :closed(_) => <span class="badge">"Closed"</span>
     :canceled => <span class="badge">"Canceled"</span>
   }
 }

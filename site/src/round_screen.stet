@@ -25,7 +25,7 @@ view RoundScreen(id: Text) at "/rounds/{id}" in Shell {
   <Figures round={@round}/>
   match @round.stage {
     :open(_) => <ProposalForm id={id} plan={@round.plan} sent={@sent}/>
-    :draft | :canceled => <CauseList plan={@round.plan} sent={@sent}/>
+    :draft | :stalled | :closed(_) | :canceled => <CauseList plan={@round.plan} sent={@sent}/>
   }
 }
 
