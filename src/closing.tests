@@ -1,5 +1,6 @@
 import calls { ExportCall, Seen }
 import tasks
+import test_tabs { BrowserTab, css }
 import server/scenarios { TestClient, becomes_true, kill, start, wait }
 import ../share/poll { Division }
 import ./account { joined, signed_in }
@@ -129,5 +130,80 @@ test "a proposal that races with the closing is counted exactly if it was accept
     }
 
     expect awards_in(admin, id) == expected
+  })
+}
+
+// ## Through the page
+
+// Each bar's length, as a percentage of the room that it has.
+fn bar_lengths(tab: BrowserTab, kind: Str) -> List<Int> {
+  List.filled_by(3, at => {
+    style = tab.attribute(css("figure li:nth-child({at + 1}) .{kind}"), "style") else never
+    ((style.cut(':').1 else never).cut('%').0.trim().to_float() else never).round().to_int()
+      else never
+  })
+}
+
+test "a member who is watching sees the awards beside the averages and their own proposal"
+    with test_tabs {
+  play(() => {
+    Sample { id, admin, ann, .. } = Sample()
+    (tab, office) = (ann.open_tab("/rounds/{id}"), admin.open_tab("/rounds/{id}"))
+    office.click("Close now")
+    office.click("Close and count")
+    expect becomes_true(5s, () => tab.is_visible("Where the fund goes"))
+
+    expect tab.texts(css("figure strong")) == ["Food bank", "Library", "River trust"]
+    expect tab.texts(css(".bar.award")) == ["$450.00", "$300.00", "$150.00"]
+    expect tab.texts(css(".bar.average")) == ["$366.67", "$233.33", "$300.00"]
+    expect bar_lengths(tab, "award") == [75, 50, 25]
+    expect bar_lengths(tab, "average") == [61, 39, 50]
+    expect bar_lengths(tab, "own") == [100, 50, 0]
+    expect tab.texts(css("tbody td")).chunks(6).map(row => row.join(" | ")) == [
+      "Food bank | $450.00 | 50% | $366.67 | +$83.33 | $600.00",
+      "Library | $300.00 | 33.3% | $233.33 | +$66.67 | $300.00",
+      "River trust | $150.00 | 16.7% | $300.00 | -$150.00 | $0.00",
+    ]
+    expect tab.is_visible("Plain averaging would have sent $150.00 of it elsewhere.")
+    expect tab.is_visible("The awards total $900.00.")
+    expect tab.texts(css(".stats dd"))[..2] == ["$900.00", "3"]
+
+    // The admin sent no proposal, and is shown nobody's.
+    expect not office.is_visible("Your proposal") and bar_lengths(office, "award") == [100, 67, 33]
+  })
+}
+
+test "the largest award comes first, and the download has nobody's proposal" with test_tabs {
+  play(() => {
+    Sample { id, admin, ann, .. } = Sample()
+    propose(ann, id, [0, 0, 900])
+    admin.send(closing_call(id))
+    tab = ann.open_tab("/rounds/{id}")
+    expect tab.texts(css(".bar.own")) == ["$900.00", "$0.00", "$0.00"]
+    tab.click("Download")
+    expect tab.downloads()[0].body.starts_with("\u{feff}")
+    expect tab.downloads()[0].text().replace(`"`, "").lines() == [
+      "Cause,Award,Plain average,Currency",
+      "River trust,500.00,600.00,USD",
+      "Food bank,200.00,166.67,USD",
+      "Library,200.00,133.33,USD",
+    ]
+  })
+}
+
+test "a round with too few proposals says why it has no result" with test_tabs {
+  play(() => {
+    admin = signed_in("admin")
+    id = open_round(admin)
+    office = admin.open_tab("/rounds/{id}")
+    office.click("Close now")
+    office.click("Close and count")
+    expect office.has_text(css("body"), "It takes at least 3 proposals to keep each one private.")
+    office.close()
+
+    wait(34h)
+    later = admin.open_tab("/rounds/{id}")
+    expect later.has_text(css("main"), "Time ran out with fewer than 3 proposals")
+    expect later.is_visible("Change closing time") and not later.is_visible("Send my proposal")
   })
 }

@@ -61,6 +61,13 @@ view RunningActions(round: ShownRound, closes_at: Moment? = none) {
   live decision = calls.deciding_on(round.stage)
   var is_rescheduling = false
 
+  fn close() {
+    detail = "Nobody can send or change a proposal afterward, and the awards are final."
+    if await dialog.confirm("Close this round now?", detail, accept: "Close and count") {
+      await Server.schedule.close(round.id, @decision.seen)
+    }
+  }
+
   fn cancel() {
     is_sure = await dialog.confirm(
       "Cancel this round?",
@@ -72,6 +79,7 @@ view RunningActions(round: ShownRound, closes_at: Moment? = none) {
     if is_sure { await Server.schedule.cancel(round.id, @decision.seen) }
   }
 
+  if round.stage is :open(_) { <button on.click={await close()}>"Close now"</button> }
   <button on.click={@is_rescheduling = true}>"Change closing time"</button>
   <MoreMenu id={round.id}>
     <menus.MenuItem on.click={await cancel()}>"Cancel the round"</menus.MenuItem>

@@ -1,6 +1,5 @@
 // The first screen, which lists the rounds.
 import icons { Icon }
-import locale
 import widgets/relative_time { RelativeTime }
 import ../../src/account
 import ../../src/rounds { ShownRound }
@@ -60,9 +59,12 @@ view Progress(round: ShownRound) {
     :draft => <p class="muted">"Only the board can see this."</p>
     :canceled => <p class="muted">"The board canceled this round."</p>
     :stalled => <p class="muted">"Its time ran out with {@proposals}. The board can extend it."</p>
-    :closed(outcome) => <p class="muted">
-      "Closed {locale.date_time(outcome.closed_at)} · {@proposals}"
-    </p>
+    :closed(outcome) => {
+      <p class="muted">
+        "Closed " <RelativeTime at={outcome.closed_at} is_past={true}/> " · {@proposals}"
+      </p>
+      <p class="next"><Icon name={icons.chart_bar}/>"See the awards"</p>
+    }
     :open(closes_at) => {
       <p class="muted">"Closes " <RelativeTime at={closes_at}/> " · {@proposals} so far"</p>
       if round.has_proposed {

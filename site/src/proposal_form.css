@@ -20,8 +20,8 @@ form { max-width: none }
   display: flex;
   align-items: center;
   gap: 1.5rem;
-  margin-block: -1rem;
-  padding-block: 1rem;
+  margin: -1rem -0.25rem;
+  padding: 1rem 0.25rem;
   border-top: 1px solid var(--border);
   background: var(--card);
 }

@@ -1,14 +1,17 @@
 // One round, at whatever stage it has reached.
 import locale
 import widgets/relative_time { RelativeTime }
+import ../../share/poll { fewest_proposals }
 import ../../src/account
 import ../../src/plan { Plan }
 import ../../src/proposals { OwnProposal }
 import ../../src/rounds { ShownRound }
+import ./awards
 import ./board_actions { BoardActions }
 import ./formats
 import ./layout { Shell }
 import ./proposal_form { ProposalForm }
+import ./results { Results }
 import ./round_parts { CauseText, StageBadge }
 
 view RoundScreen(id: Text) at "/rounds/{id}" in Shell {
@@ -23,9 +26,14 @@ view RoundScreen(id: Text) at "/rounds/{id}" in Shell {
   </header>
   if not @round.plan.message.is_blank() { <p class="lead">{@round.plan.message}</p> }
   <Figures round={@round}/>
+  <StageNotice round={@round}/>
   match @round.stage {
     :open(_) => <ProposalForm id={id} plan={@round.plan} sent={@sent}/>
-    :draft | :stalled | :closed(_) | :canceled => <CauseList plan={@round.plan} sent={@sent}/>
+    :closed(outcome) => <Results
+      plan={@round.plan}
+      rows={awards.rows(@round.plan, outcome, @sent)}
+    />
+    :draft | :stalled | :canceled => <CauseList plan={@round.plan} sent={@sent}/>
   }
 }
 
@@ -33,7 +41,13 @@ view Figures(round: ShownRound) {
   <dl class="stats">
     <div><dt>"Fund"</dt><dd>{formats.fund(round.plan)}</dd></div>
     if round.stage is not :draft {
-      <div><dt>"Proposals"</dt><dd>{round.proposal_count.with_commas()}</dd></div>
+      <div>
+        <dt>"Proposals"</dt>
+        <dd>{round.proposal_count.with_commas()}</dd>
+        if round.stage is :open(_) and round.proposal_count < fewest_proposals {
+          <dd>"A result takes at least {fewest_proposals}, so that each stays private"</dd>
+        }
+      </div>
     }
     if round.stage is :open(closes_at) {
       <div>
@@ -42,7 +56,27 @@ view Figures(round: ShownRound) {
         <dd>{locale.date_time(closes_at)}</dd>
       </div>
     }
+    if round.stage is :closed(outcome) {
+      <div>
+        <dt>"Closed"</dt>
+        <dd><RelativeTime at={outcome.closed_at} is_past={true}/></dd>
+        <dd>{locale.date_time(outcome.closed_at)}</dd>
+      </div>
+    }
   </dl>
+}
+
+view StageNotice(round: ShownRound) {
+  match round.stage {
+    :draft => <div class="alert">"Only the board can see this draft."</div>
+    :stalled => <div class="alert warning">
+      "Time ran out with fewer than {fewest_proposals} proposals, and a result would give them away. The board can give the round more time, or cancel it."
+    </div>
+    :canceled => <div class="alert">
+      "The board canceled this round, so its proposals weren't counted."
+    </div>
+    else => {}
+  }
 }
 
 view CauseList(plan: Plan, sent: OwnProposal?) {

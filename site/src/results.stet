@@ -1,0 +1,101 @@
+// The awards, beside what plain averaging would have given.
+import browser
+import icons { Icon }
+import extra/data_table
+import ../../src/plan { Plan }
+import ./awards { AwardRow }
+import ./formats
+
+pub view Results(plan: Plan, rows: List<AwardRow>) {
+  <Chart plan={plan} rows={rows}/>
+  <header>
+    <h2>"To the cent"</h2>
+    <button on.click={Files.download(File([awards.spreadsheet(plan, rows)], "awards.csv"))}>
+      <Icon name={icons.download}/>"Download"
+    </button>
+  </header>
+  <AwardTable plan={plan} rows={rows}/>
+}
+
+view Chart(plan: Plan, rows: List<AwardRow>) {
+  live longest = rows.map(row => max(max(row.award, row.average), row.own else 0)).max() else 1
+  live moved = rows.sum(row => max(row.difference, 0))
+
+  <figure class="card stack">
+    <figcaption class="row">
+      <hgroup>
+        <h2>"Where the fund goes"</h2>
+        <p>
+          if @moved == 0 {
+            "Plain averaging would have given just the same."
+          } else {
+            "Plain averaging would have sent {formats.money(@moved, plan)} of it elsewhere."
+          }
+        </p>
+      </hgroup>
+      <div class="legend row end">
+        <span><i class="award"></i>"Award"</span>
+        <span><i class="average"></i>"Plain average"</span>
+        if rows.any(row => row.own is not none) { <span><i class="own"></i>"Your proposal"</span> }
+      </div>
+    </figcaption>
+    <ol>
+      for row in rows { <ChartRow plan={plan} row={row} longest={@longest}/> }
+    </ol>
+  </figure>
+}
+
+view ChartRow(plan: Plan, row: AwardRow, longest: Int) {
+  <li>
+    <div class="cause"><strong>{row.cause}</strong><p class="muted">{row.about}</p></div>
+    <div class="bars">
+      <Bar kind="award" label="Award" plan={plan} cents={row.award} longest={longest}/>
+      <Bar kind="average" label="Plain average" plan={plan} cents={row.average} longest={longest}/>
+      if row.own is some(cents) {
+        <Bar kind="own" label="Your proposal" plan={plan} cents={cents} longest={longest}/>
+      }
+    </div>
+  </li>
+}
+
+view Bar(kind: Literal, label: Str, plan: Plan, cents: Int, longest: Int) {
+  live amount = formats.money(cents, plan)
+
+  <div
+    class="bar {kind}"
+    role="img"
+    aria-label="{label}: {@amount}"
+    style.width="{formats.percent_of(cents, longest)}%"
+  >
+    <span>{@amount}</span>
+  </div>
+}
+
+view AwardTable(plan: Plan, rows: List<AwardRow>) {
+  live columns = [
+    data_table.column("cause", "Cause", width: 340, cell_class: "wrap"),
+    data_table.column("award", "Award"),
+    data_table.column("share", "Share", numeric: true, has_data: false),
+    data_table.column("average", "Plain average"),
+    data_table.column("difference", "Difference"),
+    data_table.column("own", "Your proposal", hidden: rows.all(row => row.own is none)),
+  ]
+  live table = data_table.table(rows, row => row.cause, @columns, is_paged: false)
+
+  <data_table.Table table={@table} label="Awards">
+    view cell(row, field) { {cell_text(plan, row, field)} }
+  </data_table.Table>
+  <p class="muted">"The awards total {formats.money(rows.sum(row => row.award), plan)}."</p>
+}
+
+fn cell_text(plan: Plan, row: AwardRow, field: Str) -> Text {
+  match field {
+    "award" => formats.money(row.award, plan)
+    "share" => formats.share(row.award, plan)
+    "average" => formats.money(row.average, plan)
+    "difference" if row.difference > 0 => "+{formats.money(row.difference, plan)}"
+    "difference" => formats.money(row.difference, plan)
+    "own" => row.own.map(cents => formats.money(cents, plan)) else ""
+    else => row.cause
+  }
+}
