@@ -6,6 +6,7 @@ import ./layout { Shell }
 import ./account_screen
 import ./draft_screens
 import ./home_screen
+import ./method_screen
 import ./people_screen
 import ./reset_screens
 import ./round_screen

@@ -33,6 +33,9 @@ pub view Shell(children: view()) in Layout {
         <a href="/" aria-current={if @section is "" | "rounds" { "page" }}>
           <Icon name={icons.coins}/>"Rounds"
         </a>
+        <a href="/how-it-works" aria-current={if @section == "how-it-works" { "page" }}>
+          <Icon name={icons.ghost}/>"How it works"
+        </a>
         if @me?.is_on_board == true {
           <a href="/people" aria-current={if @section == "people" { "page" }}>
             <Icon name={icons.users}/>"People"

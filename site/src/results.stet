@@ -15,6 +15,7 @@ pub view Results(plan: Plan, rows: List<AwardRow>) {
     </button>
   </header>
   <AwardTable plan={plan} rows={rows}/>
+  <p><a href="/how-it-works">"See how the awards are worked out"</a></p>
 }
 
 view Chart(plan: Plan, rows: List<AwardRow>) {
