@@ -3,6 +3,7 @@ import icons { Icon }
 import widgets/relative_time { RelativeTime }
 import ../../src/account
 import ../../src/rounds { ShownRound }
+import ./awards
 import ./formats
 import ./layout { Shell }
 import ./round_parts { StageBadge }
@@ -33,23 +34,58 @@ view HomeScreen() at "/" in Shell {
       <p>"When the board opens one, you'll divide its fund here."</p>
     </div>
   }
-  <div class="rounds">
-    for round in @listed { <RoundCard round={round}/> }
-  </div>
+  <Rounds title="Under way" listed={@listed.filter(round => round.stage is :open(_) | :stalled)}/>
+  <Rounds title="Drafts" listed={@listed.filter(round => round.stage is :draft)}/>
+  <Rounds
+    title="Past rounds"
+    listed={@listed.filter(round => round.stage is :closed(_) | :canceled)}
+  />
+}
+
+view Rounds(title: Str, listed: List<ShownRound>) {
+  if listed.is_empty() { return }
+  <h2>{title}</h2>
+  for round in listed { <RoundCard round={round}/> }
 }
 
 view RoundCard(round: ShownRound) {
-  <article class="card stack round">
-    <div class="row">
-      <h2><a href="/rounds/{round.id}">{round.plan.title}</a></h2>
-      <div class="end"><StageBadge stage={round.stage}/></div>
+  <article class="card round">
+    <div class="stack">
+      <div class="row">
+        <h3><a href="/rounds/{round.id}">{round.plan.title}</a></h3>
+        <StageBadge stage={round.stage}/>
+      </div>
+      <p>
+        <span class="fund">{formats.fund(round.plan)}</span>
+        <span class="muted">" for {round.plan.causes.size} causes"</span>
+      </p>
+      <Progress round={round}/>
     </div>
-    <p>
-      <span class="fund">{formats.fund(round.plan)}</span>
-      <span class="muted">" for {round.plan.causes.size} causes"</span>
-    </p>
-    <Progress round={round}/>
+    <Preview round={round}/>
   </article>
+}
+
+const preview_size = 5
+
+// The first few causes, or the largest awards once there are any.
+view Preview(round: ShownRound) {
+  live plan = round.plan
+  live shown = min(@plan.causes.size, preview_size)
+
+  <ul class="preview">
+    if round.stage is :closed(outcome) {
+      for row in awards.rows(@plan, outcome, none)[..@shown] {
+        <li>
+          <span>{row.cause}</span><strong class="number">{formats.money(row.award, @plan)}</strong>
+        </li>
+      }
+    } else {
+      for cause in @plan.causes[..@shown] { <li><span>{cause.name}</span></li> }
+    }
+    if @plan.causes.size > @shown {
+      <li class="muted">"and {@plan.causes.size - @shown} more"</li>
+    }
+  </ul>
 }
 
 view Progress(round: ShownRound) {
