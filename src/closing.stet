@@ -4,6 +4,7 @@ import server/private_rows
 import ../share/averages
 import ../share/phantoms
 import ../share/poll { Poll, fewest_proposals }
+import ./news
 import ./plan { Plan }
 import ./round { Outcome, Round }
 import ./state { Proposals, State }
@@ -23,9 +24,10 @@ pub fn has_enough_proposals(db: State, id: Str) -> Bool {
   db.proposals.count_under(id) >= fewest_proposals
 }
 
-pub fn close(edit db: State, id: Str, round: Round, now: Moment) {
-  outcome = outcome_of(db.proposals, id, round.plan, now)
+pub fn close(edit db: State, edit tx: Tx, id: Str, round: Round) {
+  outcome = outcome_of(db.proposals, id, round.plan, tx.now)
   db.rounds.put(id, Round { ..round, stage: :closed(outcome) })
+  news.announce(edit tx, id, :closed)
 }
 
 // The server runs this when a round's closing time has come.
@@ -36,8 +38,9 @@ pub fn close_on_time(edit db: State, edit tx: Tx, id: Str) {
   if not (due.stage is :open(closes_at) and closes_at <= tx.now) { return }
 
   if has_enough_proposals(db, id) {
-    close(edit db, id, due, tx.now)
+    close(edit db, edit tx, id, due)
   } else {
     db.rounds.put(id, Round { ..due, stage: :stalled })
+    news.announce(edit tx, id, :stalled)
   }
 }

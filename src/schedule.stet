@@ -4,6 +4,7 @@ import server/backend { Staff, Tx }
 import ../share/poll { fewest_proposals }
 import ./access
 import ./closing
+import ./news
 import ./plan { Plan }
 import ./round { Round, Stage }
 import ./state { State }
@@ -33,6 +34,7 @@ export mutation open(
   seen.check_unchanged(saved.plan)
   check_closing_time(closes_at, tx.now)
   db.rounds.put(id, Round { ..saved, stage: :open(closes_at) })
+  news.announce(edit tx, id, :opened)
 }
 
 export mutation reschedule(
@@ -57,7 +59,7 @@ export mutation close(staff: Staff, edit db: State, edit tx: Tx, id: Text, seen:
     fail calls.invalid("It takes at least {fewest_proposals} proposals to keep each one private.")
   }
 
-  closing.close(edit db, id, saved, tx.now)
+  closing.close(edit db, edit tx, id, saved)
 }
 
 // Ends a round with no result. Its proposals are never counted.

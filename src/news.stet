@@ -1,0 +1,75 @@
+// Email about rounds. There may be only one or two a year, so nobody would think to look.
+import error
+import json { Json }
+import smtp
+import server/backend { Tx }
+import server/jobs
+import server/mail
+import server/members { Member }
+import ./mail_settings { Mailer }
+import ./roles { Role }
+import ./round { Stage }
+import ./state { database }
+
+pub table News | audience: Role | subject: Str                    | request: Str {
+  opened       | :member        | "A giving round is open"        | "Say how you would divide the fund"
+  closed       | :member        | "The awards are in"             | "See where the fund goes"
+  stalled      | :board         | "A round has too few proposals" | "Give it more time, or cancel it"
+}
+
+News is Json
+
+data Letter { news: News, round_id: Text, member_id: Text }
+Letter is Json { is_saved = true }
+
+data Letters {}
+
+Letters is jobs.Queue {
+  name = "letters"
+  Value = Letter
+}
+
+fn should_hear(member: Member, news: News) -> Bool {
+  roles.is_at_least(member.role, news.audience) and not member.disabled and not member.invited
+}
+
+// Call this in the change that makes the news, so that neither is saved without the other.
+pub fn announce(edit tx: Tx, round_id: Str, news: News) {
+  everyone = tx.members.list().items
+  for member in everyone.filter(member => should_hear(member, news)) {
+    Letters {}.add(edit tx, round_id, Letter { news, round_id, member_id: member.id })
+  }
+}
+
+// Sends the letters until the server stops. account_mail.stet logs what's wrong with the settings.
+pub fn send_letters() {
+  (mailer, site_url) = (mail_settings.mailer(), mail_settings.site_url()) catch _ { return }
+  Letters {}.run_calls(database, :one_peer, job => send(mailer, site_url, job))
+}
+
+table is_still_true(news: News, stage: Stage) -> Bool {
+  :opened  | :open(_)   => true
+  :closed  | :closed(_) => true
+  :stalled | :stalled   => true
+  _        | _          => false
+}
+
+// A letter may wait for days if the relay is down, so this looks again at whether it's wanted.
+fn send(mailer: Mailer, site_url: Href, job: jobs.Job<Letter>) {
+  Letter { news, round_id, member_id } = job.value
+  member = database.members().get(member_id) else return
+  about = database.state().rounds.get(round_id) else return
+  if not should_hear(member, news) or not is_still_true(news, about.stage) { return }
+
+  address =
+    smtp.Address.parse_international(member.name) else fail jobs.give_up(error.other("bad address"))
+  link: Href = "{site_url}/rounds/{round_id}"
+  message = smtp.Mail {
+    sender: smtp.Mailbox { name: "Giving Split", address: mailer.sender },
+    to: [smtp.Mailbox { name: "", address }],
+    subject: news.subject,
+    text: "{about.plan.title}\n\n{news.request}:\n{link}\n",
+  }
+
+  jobs.require_sent(mail.try_send_smtp(mailer.relay, job.idempotency_key, message))
+}

@@ -1,0 +1,65 @@
+import calls { Seen }
+import server/scenarios { Checkpoint, checkpoint, set_peer, wait }
+import ./account { joined, signed_in }
+import ./closing { Sample, closing_call }
+import ./main { play }
+import ./people { invited }
+import ./schedule { open_round, stage_of }
+
+with scenarios
+
+fn mail_to(name: Str, since: Checkpoint) -> List<Text> {
+  since.outgoing_calls("MAIL {name}@example.com").map(call => call.body)
+}
+
+test "members hear that a round is open, and applicants and those who have left don't" {
+  play(() => {
+    (admin, _, (_, leaver), _) = (signed_in("admin"), invited("ann"), invited("bo"), joined("mal"))
+    admin.send(Server.people.set_disabled(leaver, true))
+    since = checkpoint()
+    id = open_round(admin)
+    wait(1m)
+    expect mail_to("ann", since) is [letter] and letter.contains("https://app.example/rounds/{id}")
+    expect mail_to("bo", since).is_empty() and mail_to("mal", since).is_empty()
+  })
+}
+
+test "members hear when the awards are in" {
+  play(() => {
+    Sample { id, admin, .. } = Sample()
+    wait(1m)
+    since = checkpoint()
+    admin.send(closing_call(id))
+    wait(1m)
+    expect mail_to("ann", since) is [letter] and letter.contains("See where the fund goes")
+  })
+}
+
+test "only the board hears that a round has stalled" {
+  play(() => {
+    _ = (invited("ann"), open_round(signed_in("admin")))
+    wait(1m)
+    since = checkpoint()
+    wait(34h)
+    expect mail_to("admin", since) is [letter] and letter.contains("Give it more time")
+    expect mail_to("ann", since).is_empty()
+  })
+}
+
+test "a letter outlasts a relay that's down, unless its round is canceled meanwhile" {
+  play(() => {
+    admin = signed_in("admin")
+    set_peer("smtp", :down)
+    id = open_round(admin)
+    is_canceled = each(false, true)
+    if is_canceled {
+      admin.send(Server.schedule.cancel(id, Seen.of(stage_of(admin, id))))
+    }
+
+    wait(1m)
+    since = checkpoint()
+    set_peer("smtp", :ok)
+    wait(1h)
+    expect mail_to("admin", since).size == if is_canceled { 0 } else { 1 }
+  })
+}
