@@ -1,15 +1,16 @@
+import calls { Seen }
 import server/access_test { Customer }
 import server/scenarios { anonymous }
 import server/two_worlds
 import ./account { joined, signed_in }
+import ./closing { Sample, closing_call }
 import ./main { play }
 import ./people { invited }
 import ./proposals { propose, proposing }
-import ./schedule { open_round }
+import ./schedule { march, open_round, stage_of }
 
-// This fails if a user can see or change what's another's, or use what's only for staff. It finds
-// each export by itself, so keep it when you replace the example. If the app is meant to share
-// something, list that here.
+// This fails if a user can see or change what's another's, or use what's only for the board. It
+// finds each export by itself, so whatever is meant to be shared is listed here.
 test "each route keeps users apart" with scenarios {
   set_time_limit(5m)
   access_test.run(play, set_up_users, [
@@ -20,9 +21,8 @@ test "each route keeps users apart" with scenarios {
   ])
 }
 
-// The test above lets a `:shared` route send anything. This one plays a scene twice, changing only
-// a secret, and fails if any route then sends an outsider something different. Copy it for each
-// thing that your app hides, such as a private title or a bid.
+// The test above lets a `:shared` route send anything. Those below play a scene twice, changing
+// only a secret, and fail if any route then sends an outsider something different.
 test "only the board can tell what a member's email address is" with scenarios {
   set_time_limit(5m)
   two_worlds.run(play, worlds => {
@@ -38,6 +38,7 @@ test "only the board can tell what a member's email address is" with scenarios {
 
 test "nobody else can tell what a member has proposed, not even an admin" with scenarios {
   set_time_limit(5m)
+  is_canceled = each(false, true)
   two_worlds.run(play, worlds => {
     (admin, (ann, _), (bo, _)) = (signed_in("admin"), invited("ann"), invited("bo"))
     id = open_round(admin)
@@ -49,7 +50,35 @@ test "nobody else can tell what a member has proposed, not even an admin" with s
       () => ann.post_call(another),
     )
 
-    for outsider in [admin, bo] { propose(outsider, id, [900, 0, 0]) }
+    // With Bo's there are two proposals, so a result would give Ann's away.
+    propose(bo, id, [900, 0, 0])
+    _ = admin.post_call(closing_call(id))
+    bo.send(Server.proposals.withdraw(id, Seen.of(bo.send(Server.proposals.mine(id)) else never)))
+    admin.send(Server.schedule.reschedule(id, Seen.of(stage_of(admin, id)), march(3)))
+    if is_canceled {
+      admin.send(Server.schedule.cancel(id, Seen.of(stage_of(admin, id))))
+    }
+  })
+}
+
+test "a result doesn't tell anyone whose proposal was whose" with scenarios {
+  set_time_limit(5m)
+  two_worlds.run(play, worlds => {
+    Sample { id, admin, ann, cy, .. } = Sample()
+    _ = worlds.secretly_either(
+      owner: ann,
+      outsiders: [copy admin, signed_in("bo")],
+      () => {
+        propose(ann, id, [900, 0, 0])
+        cy.post_call(proposing(cy, id, [0, 900, 0]))
+      },
+      () => {
+        propose(ann, id, [0, 900, 0])
+        cy.post_call(proposing(cy, id, [900, 0, 0]))
+      },
+    )
+
+    admin.send(closing_call(id))
   })
 }
 

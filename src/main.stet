@@ -16,6 +16,7 @@ import ./access
 import ./closing
 import ./people
 import ./routes
+import ./secrecy  // so that a release proves it
 import ./state { database }
 
 // No other code can look inside a proposal. The first of these gives members their own, and the
