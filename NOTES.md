@@ -33,3 +33,14 @@ Awards:
 11. The awards total the fund, to the cent. So do the averages beside them.
 12. A cause that everyone gave nothing gets nothing.
 13. If everyone submits the same division, that is the result.
+
+## Other rules that a user would notice
+- An odd cent goes to the cause that came nearest to it, and in a tie to the one that's listed first. The averages are rounded in the same way.
+- A round has 2 to 40 causes with different names, and a fund of 0.01 to a billion, in one of seven currencies. Several rounds may be open at once.
+- A closing time is in the future, and within a year. The board can move it either way, or close early.
+- If time runs out with fewer than three proposals, the round takes no more until the board gives it a new closing time. Those that it has still stand.
+- To mend a mistake in an open round, the board cancels it and copies it to a new draft. Proposals aren't copied.
+- A blank amount counts as nothing. Amounts that haven't been sent aren't kept on the device.
+- A proposal that's sent from an out-of-date screen doesn't replace a newer one until its member says so.
+- Members see how many have proposed, but not who. Someone who is let in later sees the earlier results too.
+- Members get an email when a round is first opened and when its awards are in, and the board gets one when a round runs out of time. Nobody gets one when a round is rescheduled or canceled, or when someone applies or is let in.
