@@ -7,9 +7,9 @@ import ./account { joined, signed_in }
 import ./drafts
 import ./main { play }
 import ./people { invited }
-import ./plan { spring_plan }
+import ./plan { Cause, Plan, spring_plan }
 import ./rounds
-import ./schedule { open_round, stage_of }
+import ./schedule { march, open_round, stage_of }
 
 with scenarios
 
@@ -42,7 +42,7 @@ test "each member has one proposal in each round, which is their latest, even af
     kill()
     start([])
     expect sent_by(ann, id) == [1, 899_99, 0] and sent_by(bo, id) == [0, 0, 900_00]
-    expect sent_by(admin, id) is none
+    expect sent_by(admin, id) is none and not admin.send(Server.rounds.one(id)).has_proposed
     expect count_for(bo, id) == 2 and count_for(bo, other) == 1
   })
 }
@@ -143,6 +143,7 @@ test "a member types a proposal, sends it, replaces it and withdraws it" with te
     tab.click("Spring giving")
     tab.type("Amount for Food bank", "600")
     expect tab.is_visible("$300.00 left to give") and tab.is_disabled("Send my proposal")
+    expect tab.attribute(css(".track div"), "style") is some(style) and style.contains("66.6")
     tab.type("Amount for River trust", "300.01")
     expect tab.is_visible("$0.01 too much") and tab.is_disabled("Send my proposal")
     tab.type("Amount for River trust", "300")
@@ -224,5 +225,43 @@ test "a member is asked before they replace what they sent from another device" 
     tab.click("Keep mine")
     tab.click("Replace my proposal")
     expect sent_by(admin, id) == [900_00, 0, 0]
+  })
+}
+
+test "the largest round that's allowed can be drafted, opened and divided" with test_tabs {
+  play(() => {
+    admin = signed_in("admin")
+    longest =
+      List.filled_by(40, id => Cause { id, name: "Cause {id}", description: "🌱".repeat(600) })
+    plan = Plan { title: "Largest", fund: 1_000_000_000, causes: longest }
+    id = admin.send(Server.drafts.add(plan))
+    _ = admin.send(Server.drafts.update(id, Edit.of(plan, plan)))
+    admin.send(Server.schedule.open(id, Seen.of(plan), march(2)))
+
+    tab = admin.open_tab("/rounds/{id}")
+    tab.type("Amount for Cause 39", "4,200.50")
+    expect tab.is_visible("$999,995,799.50 left to give")
+    tab.click("Split evenly")
+    tab.click("Send my proposal")
+    expect sent_by(admin, id) is some(sent) and sent.all(cents => cents == 25_000_000_00)
+  })
+}
+
+test "a canceled round still shows a member their proposal, and can be copied" with test_tabs {
+  play(() => {
+    admin = signed_in("admin")
+    id = open_round(admin)
+    propose(admin, id, [600, 0, 300])
+    admin.send(Server.schedule.cancel(id, Seen.of(stage_of(admin, id))))
+    tab = admin.open_tab("/rounds/{id}")
+    expect tab.texts(css(".list li > span"))
+      == ["You proposed $600.00", "You proposed $0.00", "You proposed $300.00"]
+
+    tab.click("Copy to a new round")
+    tab.type("Title", "Second try")
+    tab.click("Save draft")
+    expect admin.send(Server.rounds.list())
+        .map(round => "{round.plan.title}: {round.proposal_count}")
+      == ["Second try: 0", "Spring giving: 1"]
   })
 }
