@@ -13,7 +13,8 @@ form { max-width: none }
 .entry input { width: 100%; min-width: 0; text-align: end; font-variant-numeric: tabular-nums }
 .share { text-align: end }
 
-/* The balance stays in sight however many causes there are. */
+/* The balance stays in sight however many causes there are, and a field scrolls clear of it. */
+input { scroll-margin-bottom: 9rem }
 .tally {
   position: sticky;
   bottom: 0;
