@@ -2,7 +2,7 @@
 
 ## Open questions for the owner
 - **Which moving phantoms?** The name covers a family of methods. The brief's phantoms "slide upward together", so this is the *ladder* of Freeman and Schmidt-Kraepelin. For n proposals there are n + 1 phantoms, a nth of the fund apart, which rise at one speed and count as nothing while they're below zero. Another member of the family, such as independent markets, would give other awards.
-- **Are three proposals enough to keep them private?** With one, the result would be that member's proposal. With two, each member could work out the other's from the average. So a round needs three to be counted. Even then, a result says something: an average of nothing shows that nobody gave much, and if all the others pool their proposals, they can work out the last one.
+- **Are three proposals enough to keep them private?** With one, the result would be that member's proposal. With two, each member could work out the other's from the average. So a round needs three to be counted. Even then, a result says something: an average of nothing shows that nobody gave much, and if all the others pool their proposals, they can work out the last one. So could a board that let in made-up members and closed a round early, so it's trusted not to.
 - **Should a proposal count after its member has left?** It does. Otherwise the board could change a result, or single out a proposal, by disabling people.
 
 ## Rules that always hold
