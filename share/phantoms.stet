@@ -8,7 +8,7 @@
 part proofs/phantoms
 
 import ./money { Cents }
-import ./poll { Division, Poll }
+import ./poll { Division, Poll, given, sum_by_position }
 
 // How high the top rung is, in nths of a cent, which keeps the rungs' spacing exact.
 pub type Height = i128
@@ -18,8 +18,6 @@ pub fn full_height(poll: Poll) -> Height { i128(poll.fund + 1) * poll.proposals.
 
 // ## What the method means
 // Only claims use these.
-
-spec fn given(division: [Cents], cause: Int) -> Int { division.get(cause) else 0 }
 
 spec fn rungs(poll: Poll) -> List<Int> { range_list(0, poll.proposals.size + 1) }
 

@@ -18,3 +18,11 @@ pub data Poll { fund: Cents, cause_count: Size, proposals: List<Division> }
   where fund > 0
     and proposals.size > 0
     and proposals.all(proposal => divides(proposal, fund, cause_count))
+
+// ## For claims and proofs
+
+pub spec fn given(division: [Cents], cause: Int) -> Int { division.get(cause) else 0 }
+
+pub proof fn sum_by_position(amounts: [Cents]) {
+  claim amounts.sum() == range_list(0, amounts.size).sum(i => given(amounts, i))
+}

@@ -27,6 +27,26 @@ pub fn Sketch.poll(self) -> Poll {
   poll_of(proposals)
 }
 
+// Whether the odd cents went to the causes that came nearest to them, and in a tie to the earliest.
+// Two causes tie when rounding has favored one by a whole cent more than the other. Those that
+// don't tie are at least a nth of a cent from that, which is far more than an F64's error here.
+pub fn is_fairly_rounded(rounded: Division, exact: [F64]) -> Bool {
+  gains = List.filled_by(rounded.size, cause => F64(rounded[cause]) - exact[cause])
+  for cause, gain in gains {
+    if gains[..cause].any(earlier => gain - earlier > 0.999) { return false }
+    if gains[cause..].any(later => gain - later > 1.001) { return false }
+  }
+
+  true
+}
+
+test is_fairly_rounded {
+  [0, 1], [0.4, 0.6] => true
+  [1, 0], [0.4, 0.6] => false
+  [1, 0], [0.5, 0.5] => true
+  [0, 1], [0.5, 0.5] => false
+}
+
 expect divides([70, 0, 30], 100, 3)
 expect not divides([70, 0, 29], 100, 3)
 expect not divides([70, 0, 31], 100, 3)

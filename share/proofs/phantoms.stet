@@ -114,10 +114,6 @@ proof fn top_rung_is_above(poll: Poll, rung: Int, amount: Int) {
   claim rung_amount(poll, full_height(poll), rung) > amount
 }
 
-proof fn sum_by_position(amounts: [Cents]) {
-  claim amounts.sum() == range_list(0, amounts.size).sum(i => given(amounts, i))
-}
-
 proof fn wants_more_somewhere(proposal: [Cents], top: [Cents]) {
   require proposal.size == top.size and proposal.sum() > top.sum()
   claim range_list(0, top.size).sum(cause => Int(given(proposal, cause) > given(top, cause))) >= 1
