@@ -1,4 +1,4 @@
-import ./poll { Sketch, is_fairly_rounded, poll_of }
+import ./poll { Sketch, WideSketch, is_fairly_rounded, poll_of }
 
 expect averages(poll_of([[600, 300, 0], [300, 600, 0], [0, 0, 900]])) == [300, 300, 300]
 
@@ -13,20 +13,28 @@ test "in a tie, an odd cent goes to the cause that's listed first" {
   expect averages(poll_of([[60, 30, 10], [60, 30, 10], [56, 32, 12]])) == [59, 31, 10]
 }
 
-test "the odd cents go to the averages that came nearest to them" (sketch: Sketch) {
-  poll = sketch.poll()
-  exact = List.filled_by(poll.cause_count, cause => {
-    F64(poll.proposals.sum(proposal => proposal[cause])) / F64(poll.proposals.size)
-  })
+test "the odd cents go to the averages that came nearest to them" (
+  small: Sketch,
+  wide: WideSketch,
+) {
+  for poll in [small.poll(), wide.poll()] {
+    exact = List.filled_by(poll.cause_count, cause => {
+      F64(poll.proposals.sum(proposal => proposal[cause])) / F64(poll.proposals.size)
+    })
 
-  expect is_fairly_rounded(averages(poll), exact)
+    expect is_fairly_rounded(averages(poll), exact)
+  }
 }
 
-test "the averages total the fund, and each is within a cent of the exact one" (sketch: Sketch) {
-  poll = sketch.poll()
-  expect averages(poll).sum() == poll.fund
-  for cause, average in averages(poll) {
-    total = poll.proposals.sum(proposal => proposal[cause])
-    expect (average * poll.proposals.size - total).abs() < poll.proposals.size
+test "the averages total the fund, and each is within a cent of the exact one" (
+  small: Sketch,
+  wide: WideSketch,
+) {
+  for poll in [small.poll(), wide.poll()] {
+    expect averages(poll).sum() == poll.fund
+    for cause, average in averages(poll) {
+      total = poll.proposals.sum(proposal => proposal[cause])
+      expect (average * poll.proposals.size - total).abs() < poll.proposals.size
+    }
   }
 }

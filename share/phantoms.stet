@@ -128,14 +128,18 @@ fn take_part_of_step(lower: [Cents], upper: [Cents], fund: Cents) -> Division {
   proved require every cause in 0..lower.size { 0 <= upper[cause] - lower[cause] <= 1 }
   claim result.size == lower.size and result.sum() == fund
   claim every cause in 0..result.size {
-    result[cause] == lower[cause] or result[cause] == upper[cause]
+    result[cause] == lower[cause]
+      or every earlier in 0..=cause { result[earlier] == upper[earlier] }
   }
 
   var awarded = List<Cents>(), left = fund - lower.sum()
   for cause in 0..lower.size {
     invariant awarded.size == cause and awarded.sum() + lower[cause..].sum() + left == fund
     invariant left == 0 or 0 < left <= upper[cause..].sum() - lower[cause..].sum()
-    invariant every i in 0..cause { awarded[i] == lower[i] or awarded[i] == upper[i] }
+    invariant left == 0 or every i in 0..cause { awarded[i] == upper[i] }
+    invariant every i in 0..cause {
+      awarded[i] == lower[i] or every earlier in 0..=i { awarded[earlier] == upper[earlier] }
+    }
 
     award = if left > 0 { upper[cause] } else { lower[cause] }
     left -= award - lower[cause]
@@ -149,11 +153,12 @@ pub fn awards(poll: Poll) -> Division {
   // The awards total the fund, to the cent.
   claim result.size == poll.cause_count and result.sum() == poll.fund
 
-  // Each is its cause's median, just before or just after one and the same step of the ladder.
+  // Each is its cause's median, just before or just after one and the same step of the ladder. A
+  // cause only gets that step's cent if all that are listed before it have taken the step too.
   claim any height: Height {
     0 < height <= full_height(poll) and every cause in 0..result.size {
       is_median(poll, height - 1, cause, result[cause])
-        or is_median(poll, height, cause, result[cause])
+        or every earlier in 0..=cause { is_median(poll, height, earlier, result[earlier]) }
     }
   }
 

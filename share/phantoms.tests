@@ -1,4 +1,5 @@
-import ./poll { Sketch, Weights, poll_of }
+import random
+import ./poll { Sketch, Weights, WideSketch, is_fairly_rounded, poll_of }
 
 test "one member can't take the fund for a cause that four others passed over" {
   // The phantoms stop at 0, 0, 100, 300, 500 and 700.
@@ -50,29 +51,42 @@ fn exact_medians(poll: Poll, time: F64) -> List<F64> {
   })
 }
 
-test "each award is the exact method's, rounded up or down to a cent" (sketch: Sketch) {
-  poll = sketch.poll()
-  exact = exact_awards(poll)
-  expect awards(poll).sum() == poll.fund
-  for cause, award in awards(poll) { expect (F64(award) - exact[cause]).abs() < 0.99999 }
+test "each award is the exact method's, fairly rounded to a cent" (
+  small: Sketch,
+  wide: WideSketch,
+) {
+  for poll in [small.poll(), wide.poll()] {
+    (awarded, exact) = (awards(poll), exact_awards(poll))
+    expect awarded.sum() == poll.fund
+    for cause, award in awarded { expect (F64(award) - exact[cause]).abs() < 0.99999 }
+    expect is_fairly_rounded(awarded, exact)
+  }
 }
 
-test "the order of the proposals makes no difference" (sketch: Sketch) {
-  poll = sketch.poll()
-  expect awards(poll) == awards(poll_of(poll.proposals.sorted()))
+test "the order of the proposals makes no difference" (small: Sketch, wide: WideSketch) {
+  for poll in [small.poll(), wide.poll()] {
+    expect awards(poll) == awards(poll_of(poll.proposals.sorted()))
+  }
 }
 
 fn distance(a: Division, b: Division) -> Int {
   List.filled_by(a.size, cause => (a[cause] - b[cause]).abs()).sum()
 }
 
-test "nobody brings the awards closer to what they want by proposing something else" (
-  sketch: Sketch,
-  bluff: Weights,
-) {
-  honest = sketch.poll()
+// Whether the first member would get closer to what they want by sending this in its place.
+fn pays_off(bluff: Division, honest: Poll) -> Bool {
   wanted = honest.proposals[0]
   var proposals = copy honest.proposals
-  proposals[0] = sketch.division(bluff)
-  expect distance(awards(honest), wanted) <= distance(awards(poll_of(proposals)), wanted)
+  proposals[0] = bluff
+  distance(awards(poll_of(proposals)), wanted) < distance(awards(honest), wanted)
+}
+
+test "nobody brings the awards closer to what they want by proposing something else" (
+  small: Sketch,
+  bluff: Weights,
+  wide: WideSketch,
+) {
+  expect not pays_off(small.division(bluff), small.poll())
+  var rng = random.stream(wide.seed, 1)
+  expect not pays_off(wide.division(edit rng), wide.poll())
 }

@@ -1,5 +1,6 @@
 // Polls for the tests of phantoms and averages.
 import decimal
+import random { Rng }
 
 // A poll whose fund and causes are those of its first proposal.
 pub fn poll_of(proposals: List<Division>) -> Poll {
@@ -25,6 +26,29 @@ pub fn Sketch.poll(self) -> Poll {
   var proposals = @rest.map(weights => @division(weights))
   proposals.insert(0, @division(@first))
   poll_of(proposals)
+}
+
+pub type AnyFund = Int where 1 <= it <= 100_000_000_000
+pub type AnyCauseCount = Int where 2 <= it <= 40
+pub type MemberCount = Int where 1 <= it <= 30
+
+// A poll with any fund and causes that a round may have. Its proposals are drawn from the seed.
+pub data WideSketch { fund: AnyFund, cause_count: AnyCauseCount, members: MemberCount, seed: u32 }
+
+// Some members back a few causes equally, and some weigh every cause to the cent.
+pub fn WideSketch.division(self, edit rng: Rng) -> Division {
+  heaviest = [1, 6, 1_000_000_000_000][rng.below(3)]
+  var weights = List.filled(@cause_count, 0)
+  for _ in 0..=rng.below(2 * @cause_count) {
+    weights[rng.below(@cause_count)] = 1 + rng.below(heaviest)
+  }
+
+  (decimal.split_by_weights(@fund, weights) else never).map(share => Cents(share))
+}
+
+pub fn WideSketch.poll(self) -> Poll {
+  var rng = random.new(@seed)
+  poll_of(List.filled_by(@members, _ => @division(edit rng)))
 }
 
 // Whether the odd cents went to the causes that came nearest to them, and in a tie to the earliest.
