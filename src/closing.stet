@@ -1,22 +1,53 @@
 // Counting a round's proposals, which is the only time that they're read together.
 import server/backend { Tx }
-import server/private_rows
+import server/private_rows { Private }
 import ../share/averages
 import ../share/phantoms
 import ../share/poll { Poll, fewest_proposals }
 import ./news
 import ./plan { Plan }
-import ./round { Outcome, Round }
+import ./round { Outcome, Proposal, Round, division_in }
 import ./state { Proposals, State }
 
-// Only `close` and the rules can call this, because of the claim in main.stet.
-pub fn outcome_of(saved: Proposals, id: Str, plan: Plan, now: Moment) -> Outcome {
-  proposals = saved.all().under(id).values().map(stored => {
+type Row = ((Text, Text), Private<Proposal>)
+
+spec fn rows_of(saved: Proposals, id: Str) -> List<Row> {
+  saved.entries().filter(((key, _)) => key.0 == id)
+}
+
+// The poll has the round's fund and causes, and each of its proposals once, and no others.
+spec fn is_poll_of(counted: Poll, saved: Proposals, id: Str, plan: Plan) -> Bool {
+  counted.fund == plan.fund.units
+    and counted.cause_count == plan.causes.size
+    and counted.proposals == rows_of(saved, id).map(((_, stored)) => division_in(stored))
+}
+
+fn poll_of(saved: Proposals, id: Str, plan: Plan) -> Poll {
+  claim is_poll_of(result, saved, id, plan)
+
+  rows = saved.all().under(id).to_list()
+  spec wanted = rows_of(saved, id)
+  prove every (key, stored) in rows { key.0 == id and identical(saved.row(key), some(stored)) }
+  prove every row in rows { wanted.has(row) }
+  prove every row in wanted { rows.has(row) }
+  proof same_members_sorted(rows, wanted, (a, b) => a.0 < b.0)
+  proposals = rows.map(((_, stored)) => {
     proposal = stored.read(private_rows.read_as(stored.owner)) else panic("its owner may read it")
     copy proposal.division
   })
 
-  counted = Poll { fund: plan.fund.units, cause_count: plan.causes.size, proposals }
+  Poll { fund: plan.fund.units, cause_count: plan.causes.size, proposals }
+}
+
+// Only `close` and the rules can call this, because of the claim in main.stet.
+pub fn outcome_of(saved: Proposals, id: Str, plan: Plan, now: Moment) -> Outcome {
+  claim any counted: Poll {
+    is_poll_of(counted, saved, id, plan)
+      and result.awards == phantoms.awards(counted)
+      and result.averages == averages.averages(counted)
+  }
+
+  counted = poll_of(saved, id, plan)
   Outcome { closed_at: now, awards: phantoms.awards(counted), averages: averages.averages(counted) }
 }
 

@@ -2,10 +2,13 @@ import calls { ExportCall, Seen }
 import tasks
 import test_tabs { BrowserTab, css }
 import server/scenarios { TestClient, becomes_true, kill, start, wait }
+import server/store
+import ../share/money { Amount }
 import ../share/poll { Division }
 import ./account { joined, signed_in }
 import ./main { play }
 import ./people { invited }
+import ./plan { spring_plan }
 import ./proposals { propose, proposing }
 import ./rounds
 import ./schedule { march, open_round, stage_of }
@@ -72,6 +75,45 @@ test "only the latest proposals in this round count, and if they agree that is t
       and outcome.awards == [500_00, 400_00, 0]
       and outcome.averages == outcome.awards
   })
+}
+
+test "each of a dozen members counts once, and nobody from the rounds on either side" {
+  play(() => {
+    admin = signed_in("admin")
+    (earlier, id, later) = (open_round(admin), open_round(admin), open_round(admin))
+    for other in [earlier, later] { propose(admin, other, [0, 0, 900]) }
+
+    // Those who each back one cause share the fund by their numbers, so each here is worth $75.
+    for number, cause in [0, 1, 0, 2, 0, 1, 0, 0, 1, 0, 1, 0] {
+      amounts: List<Amount> = List.filled_by(3, at => if at == cause { 900 } else { 0 })
+      propose(invited("member{number}").0, id, amounts)
+    }
+
+    is_early = each(false, true)
+    if is_early { admin.send(closing_call(id)) } else { wait(34h) }
+    expect admin.send(Server.rounds.one(id)).proposal_count == 12
+    expect stage_of(admin, id) is :closed(outcome)
+      and outcome.awards == [525_00, 300_00, 75_00]
+      and outcome.averages == outcome.awards
+  })
+}
+
+test "each of 5,000 proposals is counted" {
+  var saved: Proposals = store.Table()
+  for number in 0..5000 {
+    division: Division = match number {
+      0 => [900_00, 0, 0]
+      4999 => [0, 0, 900_00]
+      else => [0, 900_00, 0]
+    }
+
+    member = number.zero_pad(4)
+    saved.insert(("round", member), Private(member, Proposal { division, sent_at: march(1) }))
+  }
+
+  outcome = outcome_of(saved, "round", spring_plan(), march(2))
+  expect outcome.awards == [18, 899_64, 18] and outcome.averages == outcome.awards
+  expect outcome.closed_at == march(2)
 }
 
 test "the board can't drop a proposal by disabling its member" {

@@ -1,4 +1,5 @@
 // A round is one fund's way from the board's draft to the awards.
+import server/private_rows { Private }
 import server/store
 import ../share/poll { Division }
 import ./plan { Plan }
@@ -19,3 +20,8 @@ pub RoundIndexes is store.Indexes<Text, Round> {
 }
 
 pub data Proposal { division: Division, sent_at: Moment }
+
+// Only claims can call this, so it's no way for code to read a proposal.
+pub spec fn division_in(stored: Private<Proposal>) -> Division {
+  stored.read(private_rows.read_as(stored.owner))?.division else []
+}

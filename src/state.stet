@@ -98,11 +98,11 @@ pub State is saved_state.Stored {
     )
     proved require kept_totals
 
-    // This counts the round a second time. It isn't proved, since a proof can't tell that two walks
-    // over the proposals agree.
-    tx.guard_rule(
+    // The claim on `closing.outcome_of` says what the count is.
+    kept_count = tx.keeps_rule(
       "a result is the count of its round's proposals",
       rules.results_are_counted(before, after, tx),
     )
+    proved require kept_count
   }
 }
