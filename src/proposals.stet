@@ -3,9 +3,11 @@ import calls { Edit, Seen }
 import server/backend { Tx, User }
 import server/private_rows { Private }
 import ../share/entries { Entries }
+import ../share/money { Cents }
 import ../share/poll { Division }
 import ./access
-import ./round { Proposal, Round }
+import ./roles { Role }
+import ./round { Proposal, Round, division_in }
 import ./state { State }
 
 pub data OwnProposal { division: Division, sent_at: Moment }
@@ -15,8 +17,31 @@ fn shown(saved: Proposal) -> OwnProposal {
 }
 
 export query mine(user: User, db: State, id: Text) -> OwnProposal? {
+  claim if succeeds {
+    match db.proposals.row((id, user.id)) {
+      some(stored) if stored.owner == user.id => result?.division == division_in(stored)
+      else => result is none
+    }
+  }
+
   _ = access.round(db, user, id)
   access.own_proposal(db, user, id).map(shown)
+}
+
+// Keep this apart from `entries.to_division`, which it checks.
+spec fn cents_in(typed: Entries) -> Division { typed.map(entry => Cents(entry?.units else 0)) }
+
+spec fn current_entries(db: State, user: User, id: Text) -> Entries {
+  entries.of(
+    access.own_proposal(db, user, id)?.division,
+    db.rounds.row(id)?.plan.causes.size else 0,
+  )
+}
+
+spec fn may_propose(db: State, tx: Tx, id: Text) -> Bool {
+  tx.role >= Role.member.rank()
+    and db.rounds.row(id)?.stage is some(:open(closes_at))
+    and tx.now < closes_at
 }
 
 // This replaces the member's proposal. It takes an Edit so that a request which was held up can't
@@ -28,6 +53,26 @@ export mutation send(
   id: Text,
   change: Edit<Entries>,
 ) -> Entries {
+  spec key = (id, (old tx).user_id)
+  spec current = current_entries(old db, user, id)
+
+  // It's accepted just if a member divides the whole fund, in time, on a screen that's up to date.
+  claim succeeds
+    == (may_propose(old db, old tx, id)
+      and change.over(current) returns typed
+      and (old db).rounds.row(id) is some(Round { plan, .. })
+      and typed.size == plan.causes.size
+      and cents_in(typed).sum() == plan.fund.units)
+
+  // What's saved is what they typed, and no other proposal changes.
+  claim if succeeds {
+    db.proposals.row(key) is some(stored)
+      and division_in(stored) == cents_in(change.over(current))
+      and db.proposals.differs_only_at(old db.proposals, key)
+  } else {
+    identical(db, old db)
+  }
+
   Round { plan, .. } = access.round_taking_proposals(db, tx, id)
   saved = access.own_proposal(db, user, id)
   division = entries.to_division(change.over(entries.of(saved?.division, plan.causes.size)))
@@ -46,8 +91,19 @@ export mutation withdraw(
   id: Text,
   seen: Seen<OwnProposal>,
 ) {
+  spec key = (id, (old tx).user_id)
+
+  // The proposal is gone, and no other changes.
+  claim if succeeds { db.proposals.row(key) is none }
+  claim identical(db, old db) or (succeeds and db.proposals.differs_only_at(old db.proposals, key))
+
+  // A member isn't refused if they're in time, on a screen that's up to date.
+  claim if may_propose(old db, old tx, id)
+      and access.own_proposal(old db, user, id).map(shown) == seen.value {
+    succeeds
+  }
+
   _ = access.round_taking_proposals(db, tx, id)
-  saved = access.own_proposal(db, user, id) else return
-  seen.check_unchanged(shown(saved))
+  if access.own_proposal(db, user, id) is some(saved) { seen.check_unchanged(shown(saved)) }
   db.proposals.remove((id, tx.user_id))
 }
