@@ -53,6 +53,12 @@ export mutation reschedule(
 
 // Closes a round ahead of its time.
 export mutation close(staff: Staff, edit db: State, edit tx: Tx, id: Text, seen: Seen<Stage>) {
+  claim succeeds
+    == ((old db).rounds.row(id)?.stage == seen.value
+      and seen.value is :open(_) | :stalled
+      and (old db).proposals.count_under(id) >= 3)
+  claim if succeeds { db.rounds.row(id)?.stage is some(:closed(_)) }
+
   saved = access.round_under_way(db, staff, id)
   seen.check_unchanged(saved.stage)
   if not closing.has_enough_proposals(db, id) {
