@@ -1,13 +1,17 @@
-import calls { Seen }
+import calls { Edit, Seen }
 import server/access_test { Customer }
-import server/scenarios { anonymous }
+import server/scenarios { TestClient, anonymous, wait }
 import server/two_worlds
+import ../share/entries
 import ./account { joined, signed_in }
 import ./closing { Sample, closing_call }
 import ./main { play }
 import ./people { invited }
-import ./proposals { propose, proposing }
+import ./plan { spring_plan }
+import ./proposals { OwnProposal, propose, proposing, withdraw_from }
+import ./round { Stage }
 import ./schedule { march, open_round, stage_of }
+import ./drafts
 
 // This fails if a user can see or change what's another's, or use what's only for the board. It
 // finds each export by itself, so whatever is meant to be shared is listed here.
@@ -21,18 +25,57 @@ test "each route keeps users apart" with scenarios {
   ])
 }
 
+// two_worlds can only make up these writes once it has seen them work, so each scene starts here.
+fn past_rounds() -> Sample {
+  sample = Sample()
+  Sample { id, admin, ann, .. } = sample
+  admin.send(closing_call(id))
+
+  other = open_round(admin)
+  propose(ann, other, [0, 900, 0])
+  withdraw_from(ann, other)
+  admin.send(Server.schedule.reschedule(other, Seen.of(:open(march(2))), march(3)))
+  admin.send(Server.schedule.cancel(other, Seen.of(:open(march(3)))))
+  sample
+}
+
+// Has each outsider send each write about a round, whether or not it can work. They guess that a
+// proposal gave everything to the first cause. If they're on the board, they close the round if
+// they can, and otherwise move it to March 3, after which their canceling is out of date.
+fn try_writes(outsiders: [TestClient], id: Str) {
+  (plan, stage) = (spring_plan(), Seen.of(Stage.open(march(2))))
+  guess = OwnProposal { division: [900_00, 0, 0], sent_at: march(1) }
+  typed = entries.of(guess.division, 3)
+  for outsider in outsiders {
+    _ = outsider.post_call(Server.proposals.withdraw(id, Seen.of(guess)))
+    _ = outsider.post_call(Server.proposals.send(id, Edit.of(typed, entries.of(none, 3))))
+    _ = outsider.post_call(Server.schedule.close(id, stage))
+    _ = outsider.post_call(Server.schedule.reschedule(id, stage, march(3)))
+    _ = outsider.post_call(Server.schedule.cancel(id, stage))
+
+    added = outsider.send(Server.drafts.add(plan)) catch _ { Text(id) }
+    _ = outsider.post_call(Server.drafts.update(added, Edit.of(plan, plan)))
+    _ = outsider.post_call(Server.drafts.delete(added, Seen.of(plan)))
+    copied = outsider.send(Server.drafts.duplicate(id)) catch _ { Text(id) }
+    _ = outsider.post_call(Server.schedule.open(copied, Seen.of(plan), march(9)))
+  }
+}
+
 // The test above lets a `:shared` route send anything. Those below play a scene twice, changing
 // only a secret, and fail if any route then sends an outsider something different.
 test "only the board can tell what a member's email address is" with scenarios {
   set_time_limit(5m)
   two_worlds.run(play, worlds => {
-    (admin, (bo, _)) = (signed_in("admin"), invited("bo"))
+    Sample { id, admin, .. } = past_rounds()
+    outsiders = [signed_in("bo"), anonymous()]
     _ = worlds.secretly_either(
       owner: admin,
-      outsiders: [bo, anonymous()],
-      () => admin.post_call(Server.people.invite("Ann", "ann@example.com", :member)),
-      () => admin.post_call(Server.people.invite("Ann", "amy@example.com", :member)),
+      outsiders,
+      () => admin.post_call(Server.people.invite("Di", "di@example.com", :member)),
+      () => admin.post_call(Server.people.invite("Di", "dy@example.com", :member)),
     )
+
+    try_writes(outsiders, id)
   })
 }
 
@@ -40,8 +83,8 @@ test "nobody else can tell what a member has proposed, not even an admin" with s
   set_time_limit(5m)
   is_canceled = each(false, true)
   two_worlds.run(play, worlds => {
-    (admin, (ann, _), (bo, _)) = (signed_in("admin"), invited("ann"), invited("bo"))
-    id = open_round(admin)
+    Sample { admin, ann, .. } = past_rounds()
+    (bo, id) = (signed_in("bo"), open_round(admin))
     (one, another) = (proposing(ann, id, [900, 0, 0]), proposing(ann, id, [0.01, 450, 449.99]))
     _ = worlds.secretly_either(
       owner: ann,
@@ -52,8 +95,8 @@ test "nobody else can tell what a member has proposed, not even an admin" with s
 
     // With Bo's there are two proposals, so a result would give Ann's away.
     propose(bo, id, [900, 0, 0])
-    _ = admin.post_call(closing_call(id))
-    bo.send(Server.proposals.withdraw(id, Seen.of(bo.send(Server.proposals.mine(id)) else never)))
+    try_writes([anonymous(), copy bo, copy admin], id)
+    withdraw_from(bo, id)
     admin.send(Server.schedule.reschedule(id, Seen.of(stage_of(admin, id)), march(3)))
     if is_canceled {
       admin.send(Server.schedule.cancel(id, Seen.of(stage_of(admin, id))))
@@ -61,13 +104,36 @@ test "nobody else can tell what a member has proposed, not even an admin" with s
   })
 }
 
+test "others can tell how many have proposed, but not who" with scenarios {
+  set_time_limit(5m)
+  (other_proposals, delay) = each((0, 0h), (0, 72h), (2, 0h))  // to end open, stalled and closed
+  two_worlds.run(play, worlds => {
+    Sample { admin, ann, cy, .. } = past_rounds()
+    (bo, id) = (signed_in("bo"), open_round(admin))
+    for member in [copy admin, copy bo][..other_proposals] { propose(member, id, [0, 900, 0]) }
+    call = proposing(ann, id, [900, 0, 0])
+    outsiders = [anonymous(), bo, admin]
+    _ = worlds.secretly_either(
+      owner: ann,
+      outsiders,
+      () => ann.post_call(call),
+      () => cy.post_call(call),
+    )
+    try_writes(outsiders, id)
+    wait(delay)
+  })
+}
+
 test "a result doesn't tell anyone whose proposal was whose" with scenarios {
   set_time_limit(5m)
   two_worlds.run(play, worlds => {
-    Sample { id, admin, ann, cy, .. } = Sample()
+    Sample { admin, ann, cy, .. } = past_rounds()
+    (bo, id) = (signed_in("bo"), open_round(admin))
+    propose(bo, id, [500, 400, 0])
+    outsiders = [copy admin, bo]
     _ = worlds.secretly_either(
       owner: ann,
-      outsiders: [copy admin, signed_in("bo")],
+      outsiders,
       () => {
         propose(ann, id, [900, 0, 0])
         cy.post_call(proposing(cy, id, [0, 900, 0]))
@@ -79,6 +145,7 @@ test "a result doesn't tell anyone whose proposal was whose" with scenarios {
     )
 
     admin.send(closing_call(id))
+    try_writes(outsiders, id)
   })
 }
 

@@ -9,7 +9,7 @@ import ./account { joined, signed_in }
 import ./main { play }
 import ./people { invited }
 import ./plan { spring_plan }
-import ./proposals { propose, proposing }
+import ./proposals { propose, proposing, withdraw_from }
 import ./rounds
 import ./schedule { march, open_round, stage_of }
 
@@ -141,7 +141,7 @@ test "a round closes by itself, even if the server was down at the time" {
 test "a round with two proposals isn't counted, and waits for the board to give it more time" {
   play(() => {
     Sample { id, admin, cy, .. } = Sample()
-    cy.send(Server.proposals.withdraw(id, Seen.of(cy.send(Server.proposals.mine(id)) else never)))
+    withdraw_from(cy, id)
     expect admin.send(closing_call(id)) fails e and e.message.contains("at least 3 proposals")
     wait(34h)
     expect stage_of(admin, id) is :stalled

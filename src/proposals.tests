@@ -23,7 +23,13 @@ pub fn propose(member: TestClient, id: Str, amounts: List<Amount>) {
   _ = member.send(proposing(member, id, amounts))
 }
 
-fn sent_by(member: TestClient, id: Str) -> poll.Division? {
+pub fn withdraw_from(member: TestClient, id: Str) { member.send(withdrawing(member, id)) }
+
+pub fn withdrawing(member: TestClient, id: Str) -> ExportCall<()> {
+  Server.proposals.withdraw(id, Seen.of(member.send(Server.proposals.mine(id)) else never))
+}
+
+pub fn sent_by(member: TestClient, id: Str) -> poll.Division? {
   member.send(Server.proposals.mine(id))?.division
 }
 
@@ -65,8 +71,7 @@ test "a request that was held up can't replace or withdraw a later proposal" {
     (id, (ann, _)) = (open_round(signed_in("admin")), invited("ann"))
     propose(ann, id, [900, 0, 0])
     late_change = proposing(ann, id, [0, 900, 0])
-    late_withdrawal =
-      Server.proposals.withdraw(id, Seen.of(ann.send(Server.proposals.mine(id)) else never))
+    late_withdrawal = withdrawing(ann, id)
     propose(ann, id, [0, 0, 900])
     expect ann.send(late_change) fails e and e.code == "changed_elsewhere"
     expect ann.send(late_withdrawal) fails e and e.code == "changed_elsewhere"
