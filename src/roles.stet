@@ -19,6 +19,9 @@ pub table Role.rank(self) -> Int {
   :admin     => 30
 }
 
+// The rules go by rank, and a new account's is 0.
+claim 0 == Role.applicant.rank() and 0 < Role.member.rank() < Role.board.rank() < Role.admin.rank()
+
 pub fn with_rank(rank: Int) -> Role {
   Role.all.filter(role => role.rank() <= rank).max_by(role => role.rank()) else :applicant
 }
