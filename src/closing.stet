@@ -63,6 +63,14 @@ pub fn close(edit db: State, edit tx: Tx, id: Str, round: Round) {
 
 // The server runs this when a round's closing time has come.
 pub fn close_on_time(edit db: State, edit tx: Tx, id: Str) {
+  claim if (old db).rounds.row(id)?.stage is some(:open(closes_at)) and closes_at <= (old tx).now {
+    if db.proposals.count_in(:under(id)) >= 3 {
+      db.rounds.row(id)?.stage is some(:closed(_))
+    } else {
+      db.rounds.row(id)?.stage is some(:stalled)
+    }
+  }
+
   due = db.rounds.get(id) else panic("a round that's due is there")
 
   // The clock may have been set back since the round was found to be due.

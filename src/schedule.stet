@@ -22,6 +22,16 @@ fn check_closing_time(closes_at: Moment, now: Moment) {
   }
 }
 
+spec fn stage_in(db: State, id: Text) -> Stage? { db.rounds.row(id)?.stage }
+
+spec fn is_under_way_as_seen(db: State, id: Text, seen: Seen<Stage>) -> Bool {
+  stage_in(db, id) == seen.value and seen.value is :open(_) | :stalled
+}
+
+spec fn is_within_a_year(closes_at: Moment, now: Moment) -> Bool {
+  now < closes_at <= now + 24h * 366
+}
+
 export mutation open(
   staff: Staff,
   edit db: State,
@@ -30,6 +40,13 @@ export mutation open(
   seen: Seen<Plan>,
   closes_at: Moment,
 ) {
+  claim succeeds
+    == ((old db).rounds.row(id) == Round { plan: seen.value, stage: :draft }
+      and is_within_a_year(closes_at, (old tx).now))
+  claim if succeeds {
+    db.rounds.row(id) == Round { plan: seen.value, stage: :open(closes_at) }
+  }
+
   saved = access.draft(db, staff, id)
   seen.check_unchanged(saved.plan)
   check_closing_time(closes_at, tx.now)
@@ -45,6 +62,10 @@ export mutation reschedule(
   seen: Seen<Stage>,
   closes_at: Moment,
 ) {
+  claim succeeds
+    == (is_under_way_as_seen(old db, id, seen) and is_within_a_year(closes_at, (old tx).now))
+  claim if succeeds { stage_in(db, id) == Stage.open(closes_at) }
+
   saved = access.round_under_way(db, staff, id)
   seen.check_unchanged(saved.stage)
   check_closing_time(closes_at, tx.now)
@@ -54,10 +75,8 @@ export mutation reschedule(
 // Closes a round ahead of its time.
 export mutation close(staff: Staff, edit db: State, edit tx: Tx, id: Text, seen: Seen<Stage>) {
   claim succeeds
-    == ((old db).rounds.row(id)?.stage == seen.value
-      and seen.value is :open(_) | :stalled
-      and (old db).proposals.count_under(id) >= 3)
-  claim if succeeds { db.rounds.row(id)?.stage is some(:closed(_)) }
+    == (is_under_way_as_seen(old db, id, seen) and (old db).proposals.count_in(:under(id)) >= 3)
+  claim if succeeds { stage_in(db, id) is some(:closed(_)) }
 
   saved = access.round_under_way(db, staff, id)
   seen.check_unchanged(saved.stage)
@@ -70,6 +89,9 @@ export mutation close(staff: Staff, edit db: State, edit tx: Tx, id: Text, seen:
 
 // Ends a round with no result. Its proposals are never counted.
 export mutation cancel(staff: Staff, edit db: State, id: Text, seen: Seen<Stage>) {
+  claim succeeds == is_under_way_as_seen(old db, id, seen)
+  claim if succeeds { stage_in(db, id) is some(:canceled) }
+
   saved = access.round_under_way(db, staff, id)
   seen.check_unchanged(saved.stage)
   db.rounds.put(id, Round { ..saved, stage: :canceled })
