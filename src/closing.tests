@@ -3,13 +3,12 @@ import tasks
 import test_tabs { BrowserTab, css }
 import server/scenarios { TestClient, becomes_true, kill, start, wait }
 import server/store
-import ../share/money { Amount }
 import ../share/poll { Division }
 import ./account { joined, signed_in }
 import ./main { play }
 import ./people { invited }
 import ./plan { spring_plan }
-import ./proposals { propose, proposing, withdraw_from }
+import ./proposals { all_for, propose, proposing, withdraw_from }
 import ./rounds
 import ./schedule { march, open_round, stage_of }
 
@@ -85,8 +84,7 @@ test "each of a dozen members counts once, and nobody from the rounds on either 
 
     // Those who each back one cause share the fund by their numbers, so each here is worth $75.
     for number, cause in [0, 1, 0, 2, 0, 1, 0, 0, 1, 0, 1, 0] {
-      amounts: List<Amount> = List.filled_by(3, at => if at == cause { 900 } else { 0 })
-      propose(invited("member{number}").0, id, amounts)
+      propose(invited("member{number}").0, id, all_for(cause))
     }
 
     is_early = each(false, true)

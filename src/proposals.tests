@@ -23,10 +23,14 @@ pub fn propose(member: TestClient, id: Str, amounts: List<Amount>) {
   _ = member.send(proposing(member, id, amounts))
 }
 
+pub fn all_for(cause: Int) -> List<Amount> { List.filled_by(3, at => if at == cause { 900 } else { 0 }) }
+
 pub fn withdraw_from(member: TestClient, id: Str) { member.send(withdrawing(member, id)) }
 
+// If they have no proposal, this is as if they had already withdrawn it on another screen.
 pub fn withdrawing(member: TestClient, id: Str) -> ExportCall<()> {
-  Server.proposals.withdraw(id, Seen.of(member.send(Server.proposals.mine(id)) else never))
+  seen = member.send(Server.proposals.mine(id)) else OwnProposal { division: [], sent_at: march(1) }
+  Server.proposals.withdraw(id, Seen.of(seen))
 }
 
 pub fn sent_by(member: TestClient, id: Str) -> poll.Division? {

@@ -1,0 +1,131 @@
+// Plays generated steps on the whole server and on a plain model of two rounds, and compares them.
+import calls { Seen }
+import server/scenarios { TestClient, kill, start, wait }
+import ../share/money { Cents }
+import ../share/poll { Division }
+import ./account { signed_in }
+import ./main { play }
+import ./people { invited }
+import ./proposals { all_for, proposing, sent_by, withdrawing }
+import ./round { Stage }
+import ./schedule { march, open_round, stage_of }
+
+type Member = Int where 0 <= it < 4
+type Cause = Int where 0 <= it < 3
+type RoundNumber = Int where 0 <= it < 2
+
+type Request = propose(Member, Cause) | withdraw(Member) | close | extend | cancel
+type Event = nothing_else | restart | next_day
+
+// After each request comes an event.
+data Step { round: RoundNumber, request: Request, event: Event }
+type Steps = List<Step> where it.size <= 12
+
+type ModelStage = open(last_day: Int) | stalled | closed | canceled
+
+// Each member backs one cause with the whole fund, so the causes share it by their backers.
+data Model { stage: ModelStage, backed: List<Cause?> }
+
+fn shares_of(backed: [Cause?]) -> Division {
+  backers = backed.count(choice => choice is not none)
+  List.filled_by(3, cause => Cents(900_00 * backed.count(choice => choice == cause) / backers))
+}
+
+fn Model.count(self) -> Int { @backed.count(choice => choice is not none) }
+
+// Returns whether the request is accepted.
+fn Model.apply(edit self, request: Request, day: Int) -> Bool {
+  is_under_way = @stage is :open(_) | :stalled
+  match request {
+    :propose(member, cause) if @stage is :open(_) => @backed[member] = cause
+    :withdraw(member) if @stage is :open(_) => @backed[member] = none
+    :close if is_under_way and @count() >= 3 => @stage = :closed
+    :extend if is_under_way => @stage = :open(day + 2)
+    :cancel if is_under_way => @stage = :canceled
+    else => return false
+  }
+
+  true
+}
+
+fn Model.begin_day(edit self, day: Int) {
+  if @stage is :open(last_day) and last_day < day {
+    @stage = if @count() >= 3 { :closed } else { :stalled }
+  }
+}
+
+fn Model.is_at(self, stage: Stage) -> Bool {
+  match @stage {
+    :open(last_day) => stage == :open(march(last_day))
+    :stalled => stage is :stalled
+    :canceled => stage is :canceled
+    :closed => stage is :closed(outcome)
+      and outcome.awards == shares_of(@backed)
+      and outcome.averages == outcome.awards
+  }
+}
+
+// The first member is on the board.
+fn is_accepted(members: [TestClient], id: Str, request: Request, day: Int) -> Bool {
+  (board, seen) = (members[0], Seen.of(stage_of(members[0], id)))
+  reply = match request {
+    :propose(member, cause) =>
+      members[member].post_call(proposing(members[member], id, all_for(cause)))
+    :withdraw(member) => members[member].post_call(withdrawing(members[member], id))
+    :close => board.post_call(Server.schedule.close(id, seen))
+    :extend => board.post_call(Server.schedule.reschedule(id, seen, march(day + 2)))
+    :cancel => board.post_call(Server.schedule.cancel(id, seen))
+  }
+
+  expect reply.status() is 200 | 204 | 400
+  reply.status() != 400
+}
+
+fn expect_agreement(members: [TestClient], id: Str, model: Model) {
+  for member, client in members {
+    (shown, choice) = (client.send(Server.rounds.one(id)), model.backed[member])
+    expect model.is_at(shown.stage) and shown.proposal_count == model.count()
+    expect shown.has_proposed == (choice is not none)
+    expect sent_by(client, id) == choice.map(_ => shares_of([choice]))
+    expect client.send(Server.rounds.list()).has(shown)
+  }
+}
+
+test "the server agrees with a plain model of two rounds" (steps: Steps) with scenarios {
+  set_time_limit(5m)
+  play(() => {
+    members = [signed_in("admin"), invited("ann").0, invited("bo").0, invited("cy").0]
+    ids = [open_round(members[0]), open_round(members[0])]
+    var models = List.filled(2, Model { stage: :open(2), backed: [none, none, none, none] })
+    var day = 1
+
+    // One round starts a proposal short of a result, and the other with just enough.
+    starts: List<(RoundNumber, Member, Cause)> = [
+      (0, 0, 0), (0, 1, 1), (1, 1, 2), (1, 2, 2), (1, 3, 0),
+    ]
+    first_steps = starts.map(((round, member, cause)) => Step {
+      round,
+      request: :propose(member, cause),
+      event: :nothing_else,
+    })
+
+    for Step { round, request, event } in first_steps + steps {
+      is_expected = models[round].apply(request, day)
+      expect is_accepted(members, ids[round], request, day) == is_expected
+      match event {
+        :nothing_else => {}
+        :restart => {
+          kill()
+          start([])
+        }
+        :next_day => {
+          wait(24h)
+          day += 1
+          for edit model in models { model.begin_day(day) }
+        }
+      }
+
+      for at, id in ids { expect_agreement(members, id, models[at]) }
+    }
+  })
+}
