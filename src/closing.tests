@@ -8,7 +8,7 @@ import ./account { joined, signed_in }
 import ./main { play }
 import ./people { invited }
 import ./plan { spring_plan }
-import ./proposals { all_for, propose, proposing, withdraw_from }
+import ./proposals { all_for, propose, proposing, withdraw_from, withdrawing }
 import ./rounds
 import ./schedule { march, open_round, stage_of }
 
@@ -170,6 +170,30 @@ test "a proposal that races with the closing is counted exactly if it was accept
     }
 
     expect awards_in(admin, id) == expected
+  })
+}
+
+test "if the third proposal is withdrawn just as the round is closed, only one of those happens" {
+  play(() => {
+    Sample { id, admin, cy, .. } = Sample()
+    racers = [(copy cy, withdrawing(cy, id)), (copy admin, closing_call(id))]
+    accepted = simulate(only: [], () => {
+      tasks.map(racers, ((client, call)) => client.post_call(call).status() < 300)
+    })
+
+    expected: Division? = if accepted[1] { sample_awards } else { none }
+    expect accepted[0] != accepted[1] and awards_in(admin, id) == expected
+    expect admin.send(Server.rounds.one(id)).proposal_count == if accepted[0] { 2 } else { 3 }
+  })
+}
+
+test "a closing is saved, even if the server crashes or its disk fails" {
+  play(() => {
+    Sample { id, admin, ann, .. } = Sample()
+    same_call = admin.with_header("idempotency-key", "first")
+    _ = simulate(() => same_call.post_call(closing_call(id)))
+    same_call.send(closing_call(id))
+    expect awards_in(ann, id) == sample_awards
   })
 }
 

@@ -4,6 +4,7 @@ import ./account { joined, signed_in }
 import ./closing { Sample, closing_call }
 import ./main { play }
 import ./people { invited }
+import ./proposals { withdraw_from }
 import ./schedule { open_round, stage_of }
 
 with scenarios
@@ -32,6 +33,20 @@ test "members hear when the awards are in" {
     admin.send(closing_call(id))
     wait(1m)
     expect mail_to("ann", since) is [letter] and letter.contains("See where the fund goes")
+  })
+}
+
+test "a letter has only the round's title and a link, and nothing about its proposals" {
+  play(() => {
+    Sample { id, cy, .. } = Sample()
+    is_stalled = each(false, true)
+    if is_stalled { withdraw_from(cy, id) }
+    wait(1m)
+    since = checkpoint()
+    wait(34h)
+    request = if is_stalled { "Give it more time, or cancel it" } else { "See where the fund goes" }
+    expect mail_to("admin", since).map(letter => letter.lines().join("\n"))
+      == ["Spring giving\n\n{request}:\nhttps://app.example/rounds/{id}"]
   })
 }
 

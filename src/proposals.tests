@@ -23,7 +23,9 @@ pub fn propose(member: TestClient, id: Str, amounts: List<Amount>) {
   _ = member.send(proposing(member, id, amounts))
 }
 
-pub fn all_for(cause: Int) -> List<Amount> { List.filled_by(3, at => if at == cause { 900 } else { 0 }) }
+pub fn all_for(cause: Int) -> List<Amount> {
+  List.filled_by(3, at => if at == cause { 900 } else { 0 })
+}
 
 pub fn withdraw_from(member: TestClient, id: Str) { member.send(withdrawing(member, id)) }
 
@@ -123,6 +125,18 @@ test "members who propose at the same moment each keep their own" {
     })
 
     for i, member in members { expect (sent_by(member, id) else never)[i] == 900_00 }
+  })
+}
+
+test "of two proposals that a member sends at once, one is refused and the other stands" {
+  play(() => {
+    admin = signed_in("admin")
+    id = open_round(admin)
+    both = [0, 1].map(cause => proposing(admin, id, all_for(cause)))
+    accepted =
+      simulate(only: [], () => tasks.map(both, call => admin.post_call(call).status() == 200))
+    saved = sent_by(admin, id) else never
+    expect accepted == saved[..2].map(cents => cents == 900_00) and count_for(admin, id) == 1
   })
 }
 
