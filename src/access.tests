@@ -12,6 +12,7 @@ import ./proposals { OwnProposal, propose, proposing, withdraw_from }
 import ./round { Stage }
 import ./schedule { march, open_round, stage_of }
 import ./drafts
+import ./rounds
 
 // This fails if a user can see or change what's another's, or use what's only for the board. It
 // finds each export by itself, so whatever is meant to be shared is listed here.
@@ -104,23 +105,53 @@ test "nobody else can tell what a member has proposed, not even an admin" with s
   })
 }
 
+// Two previews would show what a member had changed in between.
+test "nobody gets a result before closing, even with enough proposals for one" with scenarios {
+  set_time_limit(5m)
+  is_canceled = each(false, true)
+  two_worlds.run(play, except: ["POST /_calls/schedule/close"], worlds => {
+    Sample { admin, ann, cy, .. } = past_rounds()
+    (bo, id) = (signed_in("bo"), open_round(admin))
+    for member in [copy bo, cy] { propose(member, id, [0, 900, 0]) }
+    _ = worlds.secretly_either(
+      owner: ann,
+      outsiders: [copy admin, bo],
+      () => ann.post_call(proposing(ann, id, [900, 0, 0])),
+      () => ann.post_call(proposing(ann, id, [0, 0, 900])),
+    )
+
+    if is_canceled {
+      admin.send(Server.schedule.cancel(id, Seen.of(stage_of(admin, id))))
+    }
+  })
+}
+
+type Ending = open | stalled | closed
+
 test "others can tell how many have proposed, but not who" with scenarios {
   set_time_limit(5m)
-  (other_proposals, delay) = each((0, 0h), (0, 72h), (2, 0h))  // to end open, stalled and closed
+  ending = each(Ending.open, :stalled, :closed)
   two_worlds.run(play, worlds => {
     Sample { admin, ann, cy, .. } = past_rounds()
     (bo, id) = (signed_in("bo"), open_round(admin))
-    for member in [copy admin, copy bo][..other_proposals] { propose(member, id, [0, 900, 0]) }
-    call = proposing(ann, id, [900, 0, 0])
-    outsiders = [anonymous(), bo, admin]
+    if ending is :closed {
+      for member in [copy admin, copy bo] { propose(member, id, [0, 900, 0]) }
+    }
+
+    (call, outsiders) = (proposing(ann, id, [900, 0, 0]), [anonymous(), copy bo, admin])
     _ = worlds.secretly_either(
       owner: ann,
       outsiders,
       () => ann.post_call(call),
       () => cy.post_call(call),
     )
+
     try_writes(outsiders, id)
-    wait(delay)
+    if ending is :stalled { wait(72h) }
+    shown = bo.send(Server.rounds.one(id))
+    expect (ending, shown.stage, shown.proposal_count) is (:open, :open(_), 1)
+      | (:stalled, :stalled, 1)
+      | (:closed, :closed(_), 3)
   })
 }
 
