@@ -114,6 +114,8 @@ test "a result totals the fund, and is the count of at least three proposals" {
       == "the awards and the averages each total the fund"
   }
 
-  expect broken_rule(:board, db => db.rounds.put("open", closed(awards: [1, 899_99, 0])))
-    == "a result is the count of its round's proposals"
+  for wrong in [closed(awards: [1, 899_99, 0]), closed(averages: [1, 899_99, 0])] {
+    expect broken_rule(:board, db => db.rounds.put("open", wrong))
+      == "a result is the count of its round's proposals"
+  }
 }
