@@ -15,18 +15,24 @@ Open http://127.0.0.1:8081, sign in, and draft a round. Invite members under Peo
 Start reading at share/phantoms.stet for the method, src/state.stet for the data and its rules, and src/access.stet for who may see what. The page is in site/.
 
 ## What's proved
-- **The method, for any set of proposals.** Each award is the median of its cause's proposals and the phantoms, just before or just after one and the same step of the ladder, which is at most a cent. The awards total the fund. No cause gets more than someone proposed for it, so one that everyone gave nothing gets nothing. If all the proposals are the same, that is the result.
-- **Every change to the saved data.** Only a member has a proposal, they have at most one in a round, and only they change it. It divides the whole fund, and changes only while its round is open and before its closing time. Only the board changes a round, except that one can close or stall once its time has come. An opened round keeps its fund and causes, and one that has ended never changes. A round is closed only with three or more proposals, and its saved awards and averages each total the fund.
-- **Privacy.** Changing the amounts in another member's saved proposal makes no difference to the replies about a round or about your own proposal. The compiler also checks that only three functions can look inside a proposal: the one that gives you your own, the one that closes a round, and the rules.
+- **The method, for any set of proposals** (share/). Each award is the median of its cause's proposals and the phantoms, just before or just after one and the same step of the ladder. That step is at most a cent, and the causes take it in the order that they're listed. The awards total the fund. No cause gets more than someone proposed for it, so one that everyone gave nothing gets nothing. If all the proposals are the same, that is the result. The averages total the fund too, and each is less than a cent from the exact one.
+- **Your latest proposal is the one that's kept** (src/proposals.stet). Sending saves the amounts that were sent in place of your earlier ones, and withdrawing removes them. Neither touches another proposal, and a refusal changes nothing. The amounts that the server gives back to you are the saved ones. A member's proposal is accepted if it divides the whole fund, comes in time, and passes the check for an out-of-date screen. That check is only tested.
+- **The count** (src/closing.stet). A saved result has the awards and the averages for its round's fund and proposals. Each of those counts once, and no other does.
+- **Every change to the saved data** (src/state.stet). Only a member can send a proposal, they have at most one in a round, and only they change it. It divides the whole fund, and changes only while its round is open and before its closing time. Only the board changes a round, except that one can close or stall once its time has come. An opened round keeps its fund and causes, and one that has ended never changes. A round is closed only with three or more proposals, and only with that count as its result. These rules are also checked at run time, before each change is saved.
+- **Rounds** (src/rounds.stet, src/schedule.stet). In the list and by its id, an applicant is sent no round, a member every one but the drafts, and the board all of them, each with its saved plan, stage and number of proposals. The board's fair requests to open, move, close or cancel one are carried out, and a closing time is in the future and within a year. When the closing job runs for a round that's due, it closes it, or stalls it if there are fewer than three proposals.
+- **Privacy** (src/secrecy.stet). Suppose that someone else's proposal had other amounts, or had come from another member who hasn't proposed. That makes no difference to your answer or refusal from any query about rounds, drafts, your proposal or your account, or from any write to a proposal, a draft or a round. Nor does it change what those writes save in the other tables, except for the result at closing. The compiler also checks that only three functions can look inside a proposal: the one that gives you your own, the one that closes a round, and the rules.
 
-The proofs are about calls that return, and they trust Stet's store and sign-in.
+Where the proofs stop:
+- They're about calls that return, so they don't rule out a panic. They trust Stet's store, and its sign-in to say who is calling.
+- The rules on saved data are about this program's changes, and not about rows that another version saved.
+- The privacy proof covers the exports that it lists, so a new one has to be added to it. It leaves out the closing job, mail, how long a reply takes, and what can be worked out from a result (see NOTES.md). Someone who watches the number of proposals can tell when one arrives.
 
 ## What's only tested
-- That the proposal which is saved is the one that was sent last, and that closing counts just that round's proposals. That the saved result equals a recount is checked at every closing.
-- That the awards are within a cent of the published method's in real numbers, which cause gets an odd cent, and that bluffing doesn't bring the awards closer to what a member wants.
-- That each average is within a cent of the exact one.
-- That no other route gives a proposal away, that a result doesn't say whose was whose, and who may see a draft or a round.
-- That fair requests succeed, that rounds close on time, the emails, the accounts, and everything that the page shows.
+- That the awards are within a cent of the published method's in real numbers, that an odd cent of an award or an average goes to the cause that came nearest to it, that a tie between averages goes to the first, and that bluffing doesn't bring the awards closer to what a member wants. These run on drawn polls, with funds of up to a billion and up to 40 causes.
+- That the other routes, such as those for people and signing in, don't give away what was proposed or by whom, or a result before closing. These tests find a new route by themselves. Also that a result doesn't say whose proposal was whose, that a letter says nothing of the proposals, and that only the board sees email addresses.
+- That only the board can use the drafting routes, that a round's causes have different names, and who may let people in, disable them or give roles.
+- That the closing job runs on time, and that proposals and results survive races, crashes and restarts. src/routes.tests compares the whole server with a plain model. The races are tried in only about eight orders each.
+- The emails, the accounts, and everything that the page shows or sends.
 
 Proposals are hidden from the app's users, and not from whoever can read the server's disk.
 
