@@ -29,6 +29,7 @@ fn poll_of(saved: Proposals, id: Str, plan: Plan) -> Poll {
   spec wanted = rows_of(saved, id)
   prove every (key, stored) in rows { key.0 == id and identical(saved.row(key), some(stored)) }
   prove every row in rows { wanted.has(row) }
+  prove every (key, _) in wanted { rows.map(row => row.0).has(key) }
   prove every row in wanted { rows.has(row) }
   proof same_members_sorted(rows, wanted, (a, b) => a.0 < b.0)
   proposals = rows.map(((_, stored)) => {
