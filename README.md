@@ -31,7 +31,7 @@ Where the proofs stop:
 - That the awards are within a cent of the published method's in real numbers, that an odd cent of an award or an average goes to the cause that came nearest to it, that a tie between averages goes to the first, and that bluffing doesn't bring the awards closer to what a member wants. These run on drawn polls, with funds of up to a billion and up to 40 causes.
 - That the other routes, such as those for people and signing in, don't give away what was proposed or by whom, or a result before closing. These tests find a new route by themselves. Also that a result doesn't say whose proposal was whose, that a letter says nothing of the proposals, and that only the board sees email addresses.
 - That only the board can use the drafting routes, that a round's causes have different names, and who may let people in, disable them or give roles.
-- That the closing job runs on time, and that proposals and results survive races, crashes and restarts. src/routes.tests compares the whole server with a plain model. The races are tried in only about eight orders each.
+- That the closing job runs on time, and that proposals and results survive races, crashes and restarts. src/routes.tests compares the whole server with a plain model. The races are tried in only 8 to 14 orders each.
 - The emails, the accounts, and everything that the page shows or sends.
 
 Proposals are hidden from the app's users, and not from whoever can read the server's disk.
