@@ -222,6 +222,16 @@ test "an entry that isn't an amount stops the proposal" with test_tabs {
   })
 }
 
+test "an amount that's typed with a currency sign isn't scaled to nothing" with test_tabs {
+  play(() => {
+    admin = signed_in("admin")
+    tab = admin.open_tab("/rounds/{open_round(admin)}")
+    tab.type("Amount for Food bank", "600")
+    tab.type("Amount for Library", "$300")
+    expect tab.is_disabled("Scale to fit") and not tab.is_visible("$300.00 left to give")
+  })
+}
+
 test "a proposal gets through, whatever the network does" with test_tabs {
   play(() => {
     admin = signed_in("admin")
