@@ -232,6 +232,54 @@ test "an amount that's typed with a currency sign isn't scaled to nothing" with 
   })
 }
 
+// Things that a member might type. The last four aren't amounts, and mustn't be taken for any.
+table Typing | text: Str | dollars: Int? {
+  blank      | ""        | 0
+  space      | " "       | 0
+  zero       | "0"       | 0
+  third      | "300"     | 300
+  two_thirds | "600.00"  | 600
+  all        | " 900 "   | 900
+  with_sign  | "$300"    | none
+  word       | "lots"    | none
+  negative   | "-5"      | none
+  too_exact  | "0.001"   | none
+}
+
+fn balance_for(typed: [Typing]) -> Text {
+  if typed.find_where(entry => entry.dollars is none) is some(at) {
+    return "Check the amount for {causes[at]}"
+  }
+
+  left = 900 - typed.sum(entry => entry.dollars else never)
+  if left > 0 { return "${left.with_commas()}.00 left to give" }
+  if left < 0 { return "${(-left).with_commas()}.00 too much" }
+  if typed[0] is :all {
+    "This is the proposal that counts"
+  } else {
+    "It all adds up, but it isn't sent yet"
+  }
+}
+
+test "the balance is true of whatever is typed, and only amounts are scaled" (typed: [Typing; 3])
+    with test_tabs {
+  play(() => {
+    admin = signed_in("admin")
+    id = open_round(admin)
+    propose(admin, id, [900, 0, 0])
+    tab = admin.open_tab("/rounds/{id}")
+    for at, entry in typed { tab.type("Amount for {causes[at]}", entry.text) }
+    expect tab.texts(css(".balance p")) == [balance_for(typed)]
+
+    mistakes = typed.count(entry => entry.dollars is none)
+    if mistakes > 0 {
+      expect tab.is_disabled("Scale to fit")
+      tab.click("Replace my proposal")
+      expect tab.count(css(".field-error")) == mistakes and sent_by(admin, id) == [900_00, 0, 0]
+    }
+  })
+}
+
 test "a proposal gets through, whatever the network does" with test_tabs {
   play(() => {
     admin = signed_in("admin")
