@@ -40,7 +40,8 @@ Awards:
 - A closing time is in the future, and within a year. The board can move it either way, or close early.
 - If time runs out with fewer than three proposals, the round takes no more until the board gives it a new closing time. Those that it has still stand.
 - To mend a mistake in an open round, the board cancels it and copies it to a new draft. Proposals aren't copied.
-- A blank amount counts as nothing. Amounts that haven't been sent aren't kept on the device.
+- A blank amount counts as nothing. An entry that isn't an amount has to be mended before the proposal can be scaled or sent.
+- Amounts that haven't been sent aren't kept on the device.
 - A proposal that's sent from an out-of-date screen doesn't replace a newer one until its member says so.
 - Members see how many have proposed, but not who. Someone who is let in later sees the earlier results too.
 - Members get an email when a round is first opened and when its awards are in, and the board gets one when a round runs out of time. Nobody gets one when a round is rescheduled or canceled, or when someone applies or is let in.

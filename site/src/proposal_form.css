@@ -26,7 +26,7 @@ input { scroll-margin-bottom: 9rem }
   border-top: 1px solid var(--border);
   background: var(--card);
 }
-.balance { flex: 1; display: grid; gap: 0.4rem; font-weight: 600 }
+.balance { flex: 1; display: grid; gap: 0.4rem; font-weight: 600; overflow-wrap: anywhere }
 .track { height: 0.5rem; border-radius: 1rem; background: var(--accent); overflow: hidden }
 .track div { height: 100%; background: var(--chart-1); transition: width 0.15s }
 .track .over { background: var(--destructive) }

@@ -20,6 +20,9 @@ pub view ProposalForm(id: Text, plan: Plan, sent: OwnProposal?) {
   live left = plan.fund.units - @typed.sum()
   live is_sent = sent?.division == @typed
 
+  // The first cause whose entry isn't an amount. While there is one, there's no total to go by.
+  live mistyped = @draft.find_where(is_mistyped).map(at => plan.causes[at].name)
+
   fn divide_by(weights: [Int]) {
     shares = decimal.split_by_weights(plan.fund.units, weights) else return
     for at, share in shares { @draft[at].set(entries.amount(Cents(share))) }
@@ -33,6 +36,7 @@ pub view ProposalForm(id: Text, plan: Plan, sent: OwnProposal?) {
     edits={edit @draft}
     key={id}
     data-never-store=""
+    data-validate-on-blur=""
     on.submit={
       await Server.proposals.send(id, form)
       toasts.show("Your proposal is in. Thank you!", kind: :success)
@@ -50,7 +54,7 @@ pub view ProposalForm(id: Text, plan: Plan, sent: OwnProposal?) {
         <button
           type="button"
           title="Keep your proportions, and make them add up to the fund"
-          disabled={@left == 0 or @typed.sum() == 0}
+          disabled={@mistyped is not none or @left == 0 or @typed.sum() == 0}
           on.click={divide_by(@typed.map(cents => Int(cents)))}
         >
           "Scale to fit"
@@ -67,8 +71,10 @@ pub view ProposalForm(id: Text, plan: Plan, sent: OwnProposal?) {
       }
     </div>
     <div class="tally">
-      <Balance plan={plan} left={@left} is_sent={@is_sent}/>
-      <button class="primary" disabled={@left != 0 or @is_sent}>
+      <Balance plan={plan} left={@left} is_sent={@is_sent} mistyped={@mistyped}/>
+
+      // If an entry is mistyped, a press sends nothing, and has its field say what's wrong.
+      <button class="primary" disabled={@mistyped is none and (@left != 0 or @is_sent)}>
         if sent is none { "Send my proposal" } else { "Replace my proposal" }
       </button>
     </div>
@@ -76,6 +82,8 @@ pub view ProposalForm(id: Text, plan: Plan, sent: OwnProposal?) {
 }
 
 fn cents_in(entry: Draft<Amount?>) -> Cents { Cents(entry.value()?.units else 0) }
+
+fn is_mistyped(entry: Draft<Amount?>) -> Bool { entry.value() is none and not entry.text().is_blank() }
 
 view EntryRow(plan: Plan, cause: Cause, edit entry: Draft<Amount?>, left: Int) {
   live cents = cents_in(@entry)
@@ -113,10 +121,12 @@ view EntryRow(plan: Plan, cause: Cause, edit entry: Draft<Amount?>, left: Int) {
   </div>
 }
 
-view Balance(plan: Plan, left: Int, is_sent: Bool) {
+view Balance(plan: Plan, left: Int, is_sent: Bool, mistyped: Text?) {
   <div class="balance">
-    <p role="status" class.danger={left < 0} class.success={left == 0}>
-      if left > 0 {
+    <p role="status" class={if mistyped is not none or left < 0 { "danger" } else if left == 0 { "success" }}>
+      if mistyped is some(name) {
+        "Check the amount for {name}"
+      } else if left > 0 {
         "{formats.money(left, plan)} left to give"
       } else if left < 0 {
         "{formats.money(-left, plan)} too much"
