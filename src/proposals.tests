@@ -293,6 +293,24 @@ test "a proposal gets through, whatever the network does" with test_tabs {
   })
 }
 
+test "a proposal that a phone was slow to deliver doesn't come back after a withdrawal"
+    with test_tabs {
+  play(() => {
+    admin = signed_in("admin")
+    id = open_round(admin)
+    phone = admin.open_tab("/rounds/{id}")
+    phone.click("Split evenly")
+    phone.set_network(:late_request(5m))
+    phone.click("Send my proposal")
+    phone.close()
+
+    propose(admin, id, [0, 900, 0])
+    withdraw_from(admin, id)
+    wait(6m)
+    expect sent_by(admin, id) is none
+  })
+}
+
 test "a member is asked before they replace what they sent from another device" with test_tabs {
   play(() => {
     admin = signed_in("admin")
