@@ -85,6 +85,42 @@ test "a request that was held up can't replace or withdraw a later proposal" {
   })
 }
 
+// There are few choices, so that a member often comes back to where they were.
+table Choice | division: Division? {
+  food_bank  | [900_00, 0, 0]
+  library    | [0, 900_00, 0]
+  withdrawal | none
+}
+
+type Choices = List<Choice> where it.size <= 8
+
+test "a member's last choice stands, whichever of their earlier requests arrive after it" (
+  choices: Choices,
+) {
+  play(() => {
+    ann = signed_in("admin")
+    id = open_round(ann)
+    var held = List<(ExportCall<Entries>, ExportCall<()>)>()
+    for choice in choices {
+      // No screen offers to withdraw when there's no proposal.
+      if choice is :withdrawal and sent_by(ann, id) is none { continue }
+
+      held.push((proposing(ann, id, [0, 0, 900]), withdrawing(ann, id)))
+      wait(1s)
+      match choice {
+        :food_bank => propose(ann, id, [900, 0, 0])
+        :library => propose(ann, id, [0, 900, 0])
+        :withdrawal => withdraw_from(ann, id)
+      }
+
+      for (late_proposal, late_withdrawal) in held {
+        _ = (ann.post_call(late_withdrawal), ann.post_call(late_proposal))
+        expect sent_by(ann, id) == choice.division
+      }
+    }
+  })
+}
+
 test "a visitor or an applicant can't propose" {
   play(() => {
     admin = signed_in("admin")
