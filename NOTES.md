@@ -16,7 +16,7 @@ Who may see and do what:
 Proposals:
 1. Nobody sees another member's proposal, not even the board or an admin.
 2. Only a member can send a proposal, and only they can change or withdraw it.
-3. Each member has at most one proposal in a round, which is their latest.
+3. Each member has at most one proposal in a round, which is their latest. A request that was held up never undoes a later proposal or withdrawal.
 4. A proposal divides the whole fund among the round's causes, to the cent.
 5. Proposals change only while their round is open, and before its closing time.
 

@@ -63,3 +63,7 @@ pub fn own_proposal(db: State, user: User, id: Str) -> Proposal? {
   stored = try db.proposals.get((id, user.id))
   copy try stored.read(private_rows.read_as(user.id))
 }
+
+pub fn own_times_sent(db: State, user: User, id: Str) -> Int {
+  db.times_sent.get((id, user.id)) else 0
+}

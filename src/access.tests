@@ -49,7 +49,9 @@ fn try_writes(outsiders: [TestClient], id: Str) {
   typed = entries.of(guess.division, 3)
   for outsider in outsiders {
     _ = outsider.post_call(Server.proposals.withdraw(id, Seen.of(guess)))
-    _ = outsider.post_call(Server.proposals.send(id, Edit.of(typed, entries.of(none, 3))))
+    _ = outsider.post_call(
+      Server.proposals.send(id, Seen.of(1), Edit.of(typed, entries.of(none, 3)))
+    )
     _ = outsider.post_call(Server.schedule.close(id, stage))
     _ = outsider.post_call(Server.schedule.reschedule(id, stage, march(3)))
     _ = outsider.post_call(Server.schedule.cancel(id, stage))

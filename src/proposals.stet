@@ -28,6 +28,18 @@ export query mine(user: User, db: State, id: Text) -> OwnProposal? {
   access.own_proposal(db, user, id).map(shown)
 }
 
+// How many proposals the member has sent in this round, which the page passes back to `send`.
+export query times_sent(user: User, db: State, id: Text) -> Int {
+  claim if succeeds { result == count_in(db, id, user.id) }
+
+  _ = access.round(db, user, id)
+  access.own_times_sent(db, user, id)
+}
+
+spec fn count_in(db: State, id: Text, user_id: Text) -> Int {
+  db.times_sent.row((id, user_id)) else 0
+}
+
 // Keep this apart from `entries.to_division`, which it checks.
 spec fn cents_in(typed: Entries) -> Division { typed.map(entry => Cents(entry?.units else 0)) }
 
@@ -44,13 +56,15 @@ spec fn may_propose(db: State, tx: Tx, id: Text) -> Bool {
     and tx.now < closes_at
 }
 
-// This replaces the member's proposal. It takes an Edit so that a request which was held up can't
-// replace one that they've sent since.
+// This replaces the member's proposal. A request that was held up mustn't undo what they've done
+// since. The Edit can't tell that if the amounts are back as they were, so the count is checked
+// too.
 export mutation send(
   user: User,
   edit db: State,
   edit tx: Tx,
   id: Text,
+  seen_count: Seen<Int>,
   change: Edit<Entries>,
 ) -> Entries {
   spec key = (id, (old tx).user_id)
@@ -59,6 +73,7 @@ export mutation send(
   // It's accepted just if a member divides the whole fund, in time, on a screen that's up to date.
   claim succeeds
     == (may_propose(old db, old tx, id)
+      and seen_count.value == count_in(old db, id, user.id)
       and change.over(current) returns typed
       and (old db).rounds.row(id) is some(Round { plan, .. })
       and typed.size == plan.causes.size
@@ -76,11 +91,14 @@ export mutation send(
   Round { plan, .. } = access.round_taking_proposals(db, tx, id)
   saved = access.own_proposal(db, user, id)
   division = entries.to_division(change.over(entries.of(saved?.division, plan.causes.size)))
+  count = access.own_times_sent(db, user, id)
+  seen_count.check_unchanged(count, message: "You've sent another proposal from somewhere else.")
   if not poll.divides(division, plan.fund.units, plan.causes.size) {
     fail calls.invalid("Your amounts have to add up to the whole fund, no more and no less.")
   }
 
   db.proposals.put((id, tx.user_id), Private(tx.user_id, Proposal { division, sent_at: tx.now }))
+  db.times_sent.put((id, tx.user_id), count + 1)
   entries.of(division, plan.causes.size)
 }
 

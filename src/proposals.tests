@@ -16,7 +16,8 @@ with scenarios
 // The call that a member's form would make now.
 pub fn proposing(member: TestClient, id: Str, amounts: List<Amount>) -> ExportCall<Entries> {
   shown = entries.of(sent_by(member, id), 3)
-  Server.proposals.send(id, Edit.of(shown, amounts.map(amount => some(amount))))
+  count = Seen.of(member.send(Server.proposals.times_sent(id)))
+  Server.proposals.send(id, count, Edit.of(shown, amounts.map(amount => some(amount))))
 }
 
 pub fn propose(member: TestClient, id: Str, amounts: List<Amount>) {

@@ -22,7 +22,7 @@ fn reply<T, E>(ask: fn() -> T fails E) -> Reply<T, E> {
 
 // Takes `sender`'s proposal out of a round, and puts in `replacement` as `new_sender`'s. If they're
 // the same member, this changes what was proposed, and otherwise it changes who proposed as well.
-pub data Swap { round_id: Text, sender: Text, new_sender: Text, replacement: Private<Proposal> }
+pub data Swap { round_id: Text, sender: Text, new_sender: Text, replacement: Private<Proposal>, times_sent: Int }
 
 // Returns none if the swap would change how many have proposed, which is no secret.
 fn swapped(db: State, swap: Swap) -> State? {
@@ -31,6 +31,8 @@ fn swapped(db: State, swap: Swap) -> State? {
   other.proposals.remove((swap.round_id, swap.sender))
   if other.proposals.has((swap.round_id, swap.new_sender)) { return none }
   other.proposals.put((swap.round_id, swap.new_sender), swap.replacement)
+  other.times_sent.remove((swap.round_id, swap.sender))
+  other.times_sent.put((swap.round_id, swap.new_sender), swap.times_sent)
   other
 }
 
@@ -51,7 +53,7 @@ pub fn a_round_keeps_secrets(db: State, swap: Swap, user: User, id: Text) -> Pro
 
   if swap.involves(user) { return proof_only(true) }
   is_unnoticed(db, swap, world => {
-    (reply(() => rounds.one(user, world, id)), reply(() => proposals.mine(user, world, id)))
+    (reply(() => rounds.one(user, world, id)), reply(() => proposals.mine(user, world, id)), reply(() => proposals.times_sent(user, world, id)))
   })
 }
 
@@ -85,7 +87,7 @@ pub fn other_queries_keep_secrets(
 
 // ## Mutations
 
-// A write's reply, and every table but the proposals as it leaves them. Comparing those shows that
+// A write's reply, and the tables that aren't secret as it leaves them. Comparing those shows that
 // it doesn't copy a secret to where a query would find it.
 data Effects<T, E> { reply: Reply<T, E>, rest: State }
 
@@ -99,12 +101,13 @@ fn effects_of<T, E>(
   // allow(lost-edit): Nothing here is meant to be saved.
   replied = reply(() => write(edit changed, edit own_tx))
   changed.proposals = store.Table()
+  changed.times_sent = store.Table()
   Effects { reply: replied, rest: changed }
 }
 
 type Answer = done(()) | new_id(Text) | saved(Plan) | sent(Entries)
 
-pub type MemberWrite = send(Edit<Entries>) | withdraw(Seen<OwnProposal>)
+pub type MemberWrite = send(Seen<Int>, Edit<Entries>) | withdraw(Seen<OwnProposal>)
 
 pub fn proposing_keeps_secrets(
   db: State,
@@ -119,7 +122,7 @@ pub fn proposing_keeps_secrets(
   if swap.involves(user) { return proof_only(true) }
   is_unnoticed(db, swap, world => {
     effects_of(world, tx, (state, own_tx) => match write {
-      :send(change) => Answer.sent(proposals.send(user, edit state, edit own_tx, id, change))
+      :send(count, change) => Answer.sent(proposals.send(user, edit state, edit own_tx, id, count, change))
       :withdraw(seen) => Answer.done(proposals.withdraw(user, edit state, edit own_tx, id, seen))
     })
   })

@@ -20,6 +20,10 @@ pub type State {
   pub names: store.Table<Text, UserName> = store.Table(),
   pub rounds: store.Table<Text, Round, store.InMemory, RoundIndexes> = store.Table(),  // by id
   pub proposals: Proposals = store.Table(),
+
+  // How many proposals each member has sent in each round, including those that they've replaced or
+  // withdrawn. It has the same keys as the proposals, and is as secret.
+  pub times_sent: store.Table<(Text, Text), Int> = store.Table(),
 }
 
 pub State is store.Tables
@@ -46,7 +50,7 @@ pub State is saved_state.Stored {
   // nothing is saved. `proved require` has `stet prove` show that no change ever breaks it.
   fn rules(before: State, after: State, edit tx: saved_state.Tx) {
     // A new table won't compile until it's listed here, which is a reminder to give it a rule.
-    State { names: _, rounds: _, proposals: _ } = after
+    State { names: _, rounds: _, proposals: _, times_sent: _ } = after
 
     kept_names = tx.keeps_rule(
       "only the board can set someone else's name",
@@ -75,6 +79,12 @@ pub State is saved_state.Stored {
       rules.proposals_are_own(before, after, tx),
     )
     proved require kept_own
+
+    kept_times_sent = tx.keeps_rule(
+      "each proposal that's sent adds one to its member's count",
+      rules.sending_is_counted(before, after, tx),
+    )
+    proved require kept_times_sent
 
     kept_in_time = tx.keeps_rule(
       "proposals change only while their round is open",

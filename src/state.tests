@@ -12,6 +12,11 @@ fn proposal(owner: Str, division: Division = [900_00, 0, 0]) -> Private<Proposal
   Private(owner, Proposal { division, sent_at: now })
 }
 
+fn save(edit db: State, key: (Text, Text), stored: Private<Proposal>) {
+  db.proposals.put(key, stored)
+  db.times_sent.put(key, (db.times_sent.get(key) else 0) + 1)
+}
+
 fn closed(awards: Division = [0, 900_00, 0], averages: Division = [0, 900_00, 0]) -> Round {
   round_at(:closed(Outcome { closed_at: now, awards, averages }))
 }
@@ -29,6 +34,7 @@ fn sample_state() -> State {
   for id in ["open", "canceled", "due"] {
     for name in ["ann", "bo"] {
       sample.proposals.insert((id, name), proposal(name, [0, 900_00, 0]))
+      sample.times_sent.insert((id, name), 1)
     }
   }
 
@@ -78,18 +84,26 @@ test "a round that has ended never changes" {
 }
 
 test "a proposal is a member's, and only they change it" {
-  expect is_allowed(:member, db => db.proposals.put(("open", "ann"), proposal("ann")))
+  expect is_allowed(:member, db => save(edit db, ("open", "ann"), proposal("ann")))
   expect is_allowed(:member, db => db.proposals.remove(("open", "ann")))
-  expect not is_allowed(:applicant, db => db.proposals.put(("open", "ann"), proposal("ann")))
+  expect not is_allowed(:applicant, db => save(edit db, ("open", "ann"), proposal("ann")))
   expect not is_allowed(:admin, db => db.proposals.remove(("open", "bo")))
   for (key, owner) in [("bo", "bo"), ("ann", "bo"), ("ann again", "ann")] {
-    expect not is_allowed(:admin, db => db.proposals.put(("open", key), proposal(owner)))
+    expect broken_rule(:admin, db => save(edit db, ("open", key), proposal(owner)))
+      == "a proposal is a member's, and only they change it"
   }
+}
+
+test "each proposal that's sent adds one to its member's count" {
+  expect not is_allowed(:member, db => db.proposals.put(("open", "ann"), proposal("ann")))
+  expect not is_allowed(:member, db => db.times_sent.put(("open", "ann"), 0))
+  expect not is_allowed(:member, db => db.times_sent.remove(("open", "ann")))
+  expect not is_allowed(:admin, db => db.times_sent.put(("open", "bo"), 2))
 }
 
 test "proposals change only while their round is open" {
   for id in ["draft", "canceled", "due", "missing"] {
-    expect not is_allowed(:admin, db => db.proposals.put((id, "ann"), proposal("ann")))
+    expect not is_allowed(:admin, db => save(edit db, (id, "ann"), proposal("ann")))
   }
 
   expect not is_allowed(:admin, db => db.proposals.remove(("due", "ann")))
@@ -98,10 +112,7 @@ test "proposals change only while their round is open" {
 test "a proposal divides the whole fund" {
   mistakes: List<Division> = [[899_99, 0, 0], [900_00, 0, 1], [900_00, 0]]
   for division in mistakes {
-    expect not is_allowed(
-      :member,
-      db => db.proposals.put(("open", "ann"), proposal("ann", division)),
-    )
+    expect not is_allowed(:member, db => save(edit db, ("open", "ann"), proposal("ann", division)))
   }
 }
 

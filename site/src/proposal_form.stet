@@ -14,7 +14,7 @@ import ../../src/proposals { OwnProposal }
 import ./formats
 import ./round_parts { CauseText }
 
-pub view ProposalForm(id: Text, plan: Plan, sent: OwnProposal?) {
+pub view ProposalForm(id: Text, plan: Plan, sent: OwnProposal?, times_sent: Int) {
   var draft = Draft.of(entries.of(sent?.division, plan.causes.size))
   live typed: Division = @draft.map(cents_in)
   live left = plan.fund.units - @typed.sum()
@@ -38,7 +38,8 @@ pub view ProposalForm(id: Text, plan: Plan, sent: OwnProposal?) {
     data-never-store=""
     data-validate-on-blur=""
     on.submit={
-      await Server.proposals.send(id, form)
+      // allow(unchecked-edit): The form itself asks, if a refresh has brought other amounts.
+      await Server.proposals.send(id, calls.Seen.of(times_sent), form)
       toasts.show("Your proposal is in. Thank you!", kind: :success)
     }
   >

@@ -17,6 +17,7 @@ import ./round_parts { CauseText, StageBadge }
 view RoundScreen(id: Text) at "/rounds/{id}" in Shell {
   live round = await Server.rounds.one(id)
   live sent = await Server.proposals.mine(id)
+  live times_sent = await Server.proposals.times_sent(id)
   live me = await Server.account.me()
 
   <title>"{@round.plan.title} · Giving Split"</title>
@@ -28,7 +29,7 @@ view RoundScreen(id: Text) at "/rounds/{id}" in Shell {
   <Figures round={@round}/>
   <StageNotice round={@round}/>
   match @round.stage {
-    :open(_) => <ProposalForm id={id} plan={@round.plan} sent={@sent}/>
+    :open(_) => <ProposalForm id={id} plan={@round.plan} sent={@sent} times_sent={@times_sent}/>
     :closed(outcome) => <Results
       plan={@round.plan}
       rows={awards.rows(@round.plan, outcome, @sent)}
