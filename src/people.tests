@@ -1,5 +1,5 @@
 import test_tabs { css }
-import server/scenarios { TestClient, anonymous, becomes_true, checkpoint }
+import server/scenarios { TestClient, anonymous, becomes_true, checkpoint, wait }
 import ./account { joined, mailed_code, signed_in }
 import ./main { play }
 import ./people
@@ -91,5 +91,19 @@ test "only the board lets someone in, and that never demotes them" with scenario
     (bea, bea_id) = invited("bea", :board)
     admin.send(Server.people.let_in(bea_id))
     expect bea.send(Server.account.me())?.role == :board
+  })
+}
+
+test "turning down an applicant doesn't shut out someone who has just been let in"
+    with scenarios, test_tabs {
+  play(() => {
+    (admin, ann) = (signed_in("admin"), joined("ann"))
+    office = invited("bea", :board).0.open_tab("/people")
+    office.set_network(:offline)
+    admin.open_tab("/people").click("Let in ann@example.com")
+    office.click("Turn down ann@example.com")
+    office.set_network(:ok)
+    wait(10s)
+    expect ann.send(Server.account.me())?.role == :member
   })
 }
