@@ -1,4 +1,4 @@
-import test_tabs { css }
+import test_tabs { BrowserTab, css }
 import server/scenarios { TestClient, anonymous, becomes_true, checkpoint, wait }
 import ./account { joined, mailed_code, signed_in }
 import ./main { play }
@@ -105,5 +105,40 @@ test "turning down an applicant doesn't shut out someone who has just been let i
     office.set_network(:ok)
     wait(10s)
     expect ann.send(Server.account.me())?.role == :member
+  })
+}
+
+table Decision | button: Str {
+  let_in       | "Let in ann@example.com"
+  turn_down    | "Turn down ann@example.com"
+  make_board   | "Board"
+  make_admin   | "Admin"
+  disable      | "Disable"
+}
+
+fn Decision.is_for_applicant(self) -> Bool { self is :let_in | :turn_down }
+
+fn Decision.make(self, office: BrowserTab) {
+  if not @is_for_applicant() { office.click("Change ann@example.com") }
+  office.click(@button)
+}
+
+test "of any two decisions about someone from the same list, only the first is carried out"
+    with scenarios, test_tabs {
+  set_time_limit(5m)
+  (first, second) = (each(Decision.all), each(Decision.all))
+  if first.is_for_applicant() != second.is_for_applicant() { return }
+  play(() => {
+    admin = signed_in("admin")
+    _ = if first.is_for_applicant() { joined("ann") } else { invited("ann").0 }
+    late = invited("bea", :admin).0.open_tab("/people")
+    late.set_network(:offline)
+    listed = admin.send(Server.people.list())
+    first.make(admin.open_tab("/people"))
+    decided = admin.send(Server.people.list())
+    second.make(late)
+    late.set_network(:ok)
+    wait(10s)
+    expect decided != listed and admin.send(Server.people.list()) == decided
   })
 }
