@@ -43,5 +43,6 @@ Awards:
 - A blank amount counts as nothing. An entry that isn't an amount has to be mended before the proposal can be scaled or sent.
 - Amounts that haven't been sent aren't kept on the device.
 - A proposal that's sent from an out-of-date screen doesn't replace a newer one until its member says so.
+- Letting someone in, turning them down, disabling or enabling them or giving them a role is refused if their entry has changed since it was shown.
 - Members see how many have proposed, but not who. Someone who is let in later sees the earlier results too.
 - Members get an email when a round is first opened and when its awards are in, and the board gets one when a round runs out of time. Nobody gets one when a round is rescheduled or canceled, or when someone applies or is let in.

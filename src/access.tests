@@ -6,7 +6,7 @@ import ../share/entries
 import ./account { joined, signed_in }
 import ./closing { Sample, closing_call }
 import ./main { play }
-import ./people { invited }
+import ./people { disabling, invited }
 import ./plan { spring_plan }
 import ./proposals { OwnProposal, propose, proposing, withdraw_from }
 import ./round { Stage }
@@ -201,6 +201,6 @@ fn set_up_users(name: Str) -> Customer {
     staff: [copy admin, copy clerk],  // They may see every user's data.
     staff_only: ["/_calls/people/*", "/_calls/drafts/*", "/_calls/schedule/*"],
     refused: [(signed_out, "/_calls/account/my_name /_calls/rounds/*"), (clerk, only_for_admins)],
-    leavers: [(leaver, admin.new_call(Server.people.set_disabled(leaver_id, true)))],
+    leavers: [(leaver, admin.new_call(disabling(admin, leaver_id)))],
   }
 }

@@ -6,7 +6,7 @@ import server/store
 import ../share/poll { Division }
 import ./account { joined, signed_in }
 import ./main { play }
-import ./people { invited }
+import ./people { disabling, invited }
 import ./plan { spring_plan }
 import ./proposals { all_for, propose, proposing, withdraw_from, withdrawing }
 import ./rounds
@@ -117,7 +117,7 @@ test "each of 5,000 proposals is counted" {
 test "the board can't drop a proposal by disabling its member" {
   play(() => {
     Sample { id, admin, cy_id, .. } = Sample()
-    admin.send(Server.people.set_disabled(cy_id, true))
+    admin.send(disabling(admin, cy_id))
     admin.send(closing_call(id))
     expect awards_in(admin, id) == sample_awards
   })

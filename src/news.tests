@@ -3,7 +3,7 @@ import server/scenarios { Checkpoint, checkpoint, set_peer, wait }
 import ./account { joined, signed_in }
 import ./closing { Sample, closing_call }
 import ./main { play }
-import ./people { invited }
+import ./people { disabling, invited }
 import ./proposals { withdraw_from }
 import ./schedule { open_round, stage_of }
 
@@ -16,7 +16,7 @@ fn mail_to(name: Str, since: Checkpoint) -> List<Text> {
 test "members hear that a round is open, and applicants and those who have left don't" {
   play(() => {
     (admin, _, (_, leaver), _) = (signed_in("admin"), invited("ann"), invited("bo"), joined("mal"))
-    admin.send(Server.people.set_disabled(leaver, true))
+    admin.send(disabling(admin, leaver))
     since = checkpoint()
     id = open_round(admin)
     wait(1m)

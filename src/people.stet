@@ -4,9 +4,9 @@
 //
 // Nothing here sets a password or an address, since whoever can do that can sign in as anyone, and
 // read what's private to them. People choose their own passwords, by a link that's mailed to them.
-import calls
+import calls { Seen }
 import server/backend { After, Staff, Tx }
-import server/members
+import server/members { Member }
 import server/password_reset
 import ./account
 import ./account { UserName }
@@ -37,17 +37,21 @@ pub data Person {
   may_change: Bool,
 }
 
-export query list(staff: Staff) -> List<Person> {
-  database.members().list().items.map(member => Person {
+fn shown(staff: Staff, db: State, member: Member) -> Person {
+  Person {
     id: member.id,
-    name: account.name_of(database.state(), member.id),
+    name: account.name_of(db, member.id),
     email: member.name,
     role: roles.with_rank(member.role),
     is_invited: member.invited,
     is_disabled: member.disabled,
     may_change: member.role < staff.role
       or (member.role == staff.role and staff.role >= Role.admin.rank() and member.id != staff.id),
-  })
+  }
+}
+
+export query list(staff: Staff) -> List<Person> {
+  database.members().list().items.map(member => shown(staff, database.state(), member))
 }
 
 // Adds a member, and mails them a link. Until they've used it, inviting them again sends a new one.
@@ -75,27 +79,43 @@ export mutation withdraw(staff: Staff, edit db: State, edit tx: Tx, id: Text) {
   db.names.remove(id)
 }
 
-// This leaves anyone but an applicant alone, so that a late press can't demote them.
-export mutation let_in(staff: Staff, edit _db: State, edit tx: Tx, id: Text) {
-  person = tx.members.get(id) else fail calls.not_found()
-  if person.role == Role.applicant.rank() {
+// Keeps a press on an out-of-date list from overriding what someone else has decided.
+fn check_as_seen(staff: Staff, db: State, tx: Tx, id: Str, seen: Seen<Person>) {
+  member = tx.members.get(id) else fail calls.not_found()
+  seen.check_unchanged(shown(staff, db, member))
+}
+
+// This leaves anyone but an applicant alone, so that it can't demote them.
+export mutation let_in(staff: Staff, edit db: State, edit tx: Tx, id: Text, seen: Seen<Person>) {
+  check_as_seen(staff, db, tx, id, seen)
+  if seen.value.role is :applicant {
     members.set_role(edit tx, id, Role.member.rank(), members.as_staff(staff), database)
   }
 }
 
-export mutation set_role(staff: Staff, edit _db: State, edit tx: Tx, id: Text, role: Role) {
+export mutation set_role(
+  staff: Staff,
+  edit db: State,
+  edit tx: Tx,
+  id: Text,
+  seen: Seen<Person>,
+  role: Role,
+) {
   roles.check_at_least(staff.role, :admin)
+  check_as_seen(staff, db, tx, id, seen)
   members.set_role(edit tx, id, role.rank(), members.as_staff(staff), database)
 }
 
 // For someone who has left. They're signed out and can't sign in, and their rows stay.
 export mutation set_disabled(
   staff: Staff,
-  edit _db: State,
+  edit db: State,
   edit tx: Tx,
   id: Text,
+  seen: Seen<Person>,
   is_disabled: Bool,
 ) {
+  check_as_seen(staff, db, tx, id, seen)
   if is_disabled {
     members.disable(edit tx, id, members.as_staff(staff), database)
   } else {

@@ -1,3 +1,4 @@
+import calls { ExportCall }
 import test_tabs { BrowserTab, css }
 import server/scenarios { TestClient, anonymous, becomes_true, checkpoint, wait }
 import ./account { joined, mailed_code, signed_in }
@@ -18,6 +19,16 @@ pub fn invited(name: Str, role: Role = :member) -> (TestClient, Text) {
 fn id_of(staff: TestClient, name: Str) -> Text {
   everyone = staff.send(Server.people.list())
   copy (everyone.first_where(it => it.email == "{name}@example.com") else panic("not listed")).id
+}
+
+fn seen_by(staff: TestClient, id: Str) -> Seen<Person> {
+  everyone = staff.send(Server.people.list())
+  Seen.of(everyone.first_where(it => it.id == id) else panic("not listed"))
+}
+
+// The call that this person's list would make now.
+pub fn disabling(staff: TestClient, id: Str) -> ExportCall<()> {
+  Server.people.set_disabled(id, seen_by(staff, id), true)
 }
 
 test "an admin invites someone to the board, demotes them, and disables them"
@@ -53,7 +64,7 @@ test "the board can't give a role, or change their equals or an admin" with scen
     inviting = Server.people.invite("cy", "cy@example.com", :board)
     expect ann.send(inviting) fails e and e.kind is :forbidden
     for person in ann.send(Server.people.list()) {
-      expect ann.send(Server.people.set_disabled(person.id, true)) fails e and e.kind is :forbidden
+      expect ann.send(disabling(ann, person.id)) fails e and e.kind is :forbidden
     }
   })
 }
@@ -61,9 +72,9 @@ test "the board can't give a role, or change their equals or an admin" with scen
 test "an admin can disable another, even the first, but not themselves" with scenarios {
   play(() => {
     ((ann, ann_id), first) = (invited("ann", :admin), signed_in("admin"))
-    ann.send(Server.people.set_disabled(id_of(ann, "admin"), true))
+    ann.send(disabling(ann, id_of(ann, "admin")))
     expect first.send(Server.people.list()) fails e and e.kind is :signed_out
-    expect ann.send(Server.people.set_disabled(ann_id, true)) fails e and e.kind is :forbidden
+    expect ann.send(disabling(ann, ann_id)) fails e and e.kind is :forbidden
   })
 }
 
@@ -84,12 +95,13 @@ test "an applicant waits until the board lets them in or turns them down"
 test "only the board lets someone in, and that never demotes them" with scenarios {
   play(() => {
     (admin, stranger, (ann, _)) = (signed_in("admin"), joined("mal"), invited("ann"))
-    letting_in = Server.people.let_in(id_of(admin, "mal"))
+    id = id_of(admin, "mal")
+    letting_in = Server.people.let_in(id, seen_by(admin, id))
     expect stranger.send(letting_in) fails e and e.kind is :forbidden
     expect ann.send(letting_in) fails e and e.kind is :forbidden
 
     (bea, bea_id) = invited("bea", :board)
-    admin.send(Server.people.let_in(bea_id))
+    admin.send(Server.people.let_in(bea_id, seen_by(admin, bea_id)))
     expect bea.send(Server.account.me())?.role == :board
   })
 }

@@ -1,4 +1,5 @@
 // The board's list of accounts. For anyone else the query is refused, and they get the error page.
+import calls
 import fields
 import icons { Icon }
 import extra/data_table { DataTable }
@@ -46,26 +47,30 @@ view Applicants(applicants: List<Person>) {
       <p>"Check that each belongs to the cooperative, and has no other account here."</p>
     </hgroup>
     <ul class="list">
-      for person in applicants {
-        <li>
-          <div>{person.name}<small>{person.email}</small></div>
-          <button
-            aria-label="Let in {person.email}"
-            on.click={await Server.people.let_in(person.id)}
-          >
-            "Let in"
-          </button>
-          <button
-            class="ghost"
-            aria-label="Turn down {person.email}"
-            on.click={await Server.people.set_disabled(person.id, true)}
-          >
-            "Turn down"
-          </button>
-        </li>
-      }
+      for person in applicants { <Applicant person={person}/> }
     </ul>
   </div>
+}
+
+view Applicant(person: Person) {
+  live decision = calls.deciding_on(person)
+
+  <li>
+    <div>{person.name}<small>{person.email}</small></div>
+    <button
+      aria-label="Let in {person.email}"
+      on.click={await Server.people.let_in(person.id, @decision.seen)}
+    >
+      "Let in"
+    </button>
+    <button
+      class="ghost"
+      aria-label="Turn down {person.email}"
+      on.click={await Server.people.set_disabled(person.id, @decision.seen, true)}
+    >
+      "Turn down"
+    </button>
+  </li>
 }
 
 view PeopleTable(listed: List<Person>, is_admin: Bool) {
@@ -97,17 +102,19 @@ fn roles_to_give(is_admin: Bool) -> List<Role> {
 }
 
 view PersonMenu(person: Person, is_admin: Bool) {
+  live decision = calls.deciding_on(person)
+
   <menus.Menu class="ghost icon small" aria-label="Change {person.email}">
     view label() { <Icon name={icons.ellipsis}/> }
     for role in roles_to_give(is_admin) if is_admin key role {
       <menus.RadioItem
         checked={role == person.role}
-        on.click={await Server.people.set_role(person.id, role)}
+        on.click={await Server.people.set_role(person.id, @decision.seen, role)}
       >
         {role.label}
       </menus.RadioItem>
     }
-    <menus.MenuItem on.click={await Server.people.set_disabled(person.id, not person.is_disabled)}>
+    <menus.MenuItem on.click={await Server.people.set_disabled(person.id, @decision.seen, not person.is_disabled)}>
       if person.is_disabled { "Enable" } else { "Disable" }
     </menus.MenuItem>
     if person.is_invited {
