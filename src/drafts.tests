@@ -126,3 +126,14 @@ test "a mistake in a draft is explained, and what was typed stays" with test_tab
     expect tab.value("Title") == "Harvest fund"
   })
 }
+
+test "the board doesn't lose a list of causes by reloading" with test_tabs {
+  play(() => {
+    tab = signed_in("admin").open_tab("/")
+    fill_in_plan(tab)
+    tab.click("Add a cause")
+    tab.type("Name of cause 3", "Shelter")
+    tab.reload()
+    expect tab.value("Title") == "Harvest fund" and tab.value("Name of cause 3") == "Shelter"
+  })
+}

@@ -364,6 +364,17 @@ test "a member is asked before they replace what they sent from another device" 
   })
 }
 
+test "a member doesn't lose their amounts by reading how it works" with test_tabs {
+  play(() => {
+    admin = signed_in("admin")
+    tab = admin.open_tab("/rounds/{open_round(admin)}")
+    tab.click("Split evenly")
+    tab.click("How it works")
+    if tab.address() == "/how-it-works" { tab.back() }
+    expect amounts_in(tab) == ["300.00", "300.00", "300.00"]
+  })
+}
+
 test "the largest round that's allowed can be drafted, opened and divided" with test_tabs {
   play(() => {
     admin = signed_in("admin")
