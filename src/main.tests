@@ -1,7 +1,10 @@
 // Scenes run the real main on a simulated network, disk and clock.
-import test_tabs { css, open_tab }
+import test_tabs { BrowserTab, css, open_tab }
 import server/scenarios
-import ./account { joined }  // so that stet eval has it
+import ./account { joined, signed_in }  // `joined` is for stet eval
+import ./drafts
+import ./plan { spring_plan }
+import ./schedule { open_round }
 
 // Starts the server and runs a scene. Put any settings that the server needs here, as in "LIMIT=5".
 pub fn play(scene: fn()) {
@@ -38,5 +41,53 @@ test "a visitor tries the method, and finds that exaggerating gains nothing"
     tab.type("Your amount for the choir", "300")
     expect tab.is_visible("The medians total $1,000: just right")
     expect tab.texts(css(".stats dd")) == ["$150", "$140"]
+  })
+}
+
+// ## Work that hasn't been saved
+// Add a case for each new form that takes more than a moment to fill in.
+
+type Work = typed_amount | slid_amount | even_split | new_round | added_cause | removed_cause
+type Exit = reload | link_and_back | link_and_address
+
+fn Work.begin(self, board: scenarios.TestClient) -> BrowserTab {
+  tab = board.open_tab(match self {
+    :typed_amount | :slid_amount | :even_split => "/rounds/{open_round(board)}"
+    :new_round => "/rounds/new"
+    :added_cause | :removed_cause => "/rounds/{board.send(Server.drafts.add(spring_plan()))}/edit"
+  })
+
+  match self {
+    :typed_amount => tab.type("Amount for Library", "250")
+    :slid_amount => tab.type("Percent for Library", "25")
+    :even_split => tab.click("Split evenly")
+    :new_round => tab.type("Name of cause 2", "Shelter")
+    :added_cause => {
+      tab.click("Add a cause")
+      tab.type("Name of cause 4", "Shelter")
+    }
+    :removed_cause => tab.click("Remove cause 1")
+  }
+
+  tab
+}
+
+// `screen` writes each field as <label: "value">.
+fn fields_in(tab: BrowserTab) -> List<Text> {
+  tab.screen().split('<').list()[1..].map(rest => Text(rest.cut('>').0))
+}
+
+test "however someone leaves a form, they're asked first, or their work is there when they return"
+    with scenarios, test_tabs {
+  set_time_limit(5m)
+  (work, exit) = (each(Work.all), each(Exit.all))
+  play(() => {
+    tab = work.begin(signed_in("admin"))
+    (address, entered) = (tab.address(), fields_in(tab))
+    if exit is :reload { tab.reload() } else { tab.click("How it works") }
+    was_asked = not tab.browser_messages().is_empty()
+    if not was_asked and exit is :link_and_back { tab.back() }
+    if not was_asked and exit is :link_and_address { tab.visit(address) }
+    expect was_asked or fields_in(tab) == entered
   })
 }
