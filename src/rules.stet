@@ -43,9 +43,10 @@ pub fn proposals_are_own(before: State, after: State, tx: Tx) -> Bool {
 pub fn sending_is_counted(before: State, after: State, tx: Tx) -> Bool {
   after.proposals.all_changes(before.proposals, (key, _, stored) => {
     stored is none or after.times_sent.get(key) != before.times_sent.get(key)
-  }) and after.times_sent.all_changes(before.times_sent, ((_, user_id), was, now) => {
-    user_id == tx.user_id and now == (was else 0) + 1
   })
+    and after.times_sent.all_changes(before.times_sent, ((_, user_id), was, now) => {
+      user_id == tx.user_id and now == (was else 0) + 1
+    })
 }
 
 pub fn proposals_are_in_time(before: State, after: State, tx: Tx) -> Bool {

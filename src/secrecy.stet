@@ -22,7 +22,13 @@ fn reply<T, E>(ask: fn() -> T fails E) -> Reply<T, E> {
 
 // Takes `sender`'s proposal out of a round, and puts in `replacement` as `new_sender`'s. If they're
 // the same member, this changes what was proposed, and otherwise it changes who proposed as well.
-pub data Swap { round_id: Text, sender: Text, new_sender: Text, replacement: Private<Proposal>, times_sent: Int }
+pub data Swap {
+  round_id: Text,
+  sender: Text,
+  new_sender: Text,
+  replacement: Private<Proposal>,
+  times_sent: Int,
+}
 
 // Returns none if the swap would change how many have proposed, which is no secret.
 fn swapped(db: State, swap: Swap) -> State? {
@@ -53,7 +59,11 @@ pub fn a_round_keeps_secrets(db: State, swap: Swap, user: User, id: Text) -> Pro
 
   if swap.involves(user) { return proof_only(true) }
   is_unnoticed(db, swap, world => {
-    (reply(() => rounds.one(user, world, id)), reply(() => proposals.mine(user, world, id)), reply(() => proposals.times_sent(user, world, id)))
+    (
+      reply(() => rounds.one(user, world, id)),
+      reply(() => proposals.mine(user, world, id)),
+      reply(() => proposals.times_sent(user, world, id)),
+    )
   })
 }
 
@@ -122,7 +132,8 @@ pub fn proposing_keeps_secrets(
   if swap.involves(user) { return proof_only(true) }
   is_unnoticed(db, swap, world => {
     effects_of(world, tx, (state, own_tx) => match write {
-      :send(count, change) => Answer.sent(proposals.send(user, edit state, edit own_tx, id, count, change))
+      :send(count, change) =>
+        Answer.sent(proposals.send(user, edit state, edit own_tx, id, count, change))
       :withdraw(seen) => Answer.done(proposals.withdraw(user, edit state, edit own_tx, id, seen))
     })
   })

@@ -114,7 +114,9 @@ view PersonMenu(person: Person, is_admin: Bool) {
         {role.label}
       </menus.RadioItem>
     }
-    <menus.MenuItem on.click={await Server.people.set_disabled(person.id, @decision.seen, not person.is_disabled)}>
+    <menus.MenuItem
+      on.click={await Server.people.set_disabled(person.id, @decision.seen, not person.is_disabled)}
+    >
       if person.is_disabled { "Enable" } else { "Disable" }
     </menus.MenuItem>
     if person.is_invited {
