@@ -41,7 +41,7 @@ Awards:
 - If time runs out with fewer than three proposals, the round takes no more until the board gives it a new closing time. Those that it has still stand.
 - To mend a mistake in an open round, the board cancels it and copies it to a new draft. Proposals aren't copied.
 - A blank amount counts as nothing. An entry that isn't an amount has to be mended before the proposal can be scaled or sent.
-- Amounts that haven't been sent aren't kept on the device.
+- Amounts that haven't been sent aren't kept on the device, so the page asks before they're left, though a phone may not at a reload. The board's unsaved form for a round is kept there until it's saved or canceled, or they sign out.
 - A proposal that's sent from an out-of-date screen doesn't replace a newer one until its member says so.
 - Letting someone in, turning them down, disabling or enabling them or giving them a role is refused if their entry has changed since it was shown.
 - Members see how many have proposed, but not who. Someone who is let in later sees the earlier results too.

@@ -1,6 +1,6 @@
 import test_tabs { BrowserTab, css }
 import server/scenarios { TestClient }
-import ./account { joined, signed_in }
+import ./account { joined, sign_in_by_form, signed_in }
 import ./main { play }
 import ./people { invited }
 import ./plan { spring_plan }
@@ -135,5 +135,17 @@ test "the board doesn't lose a list of causes by reloading" with test_tabs {
     tab.type("Name of cause 3", "Shelter")
     tab.reload()
     expect tab.value("Title") == "Harvest fund" and tab.value("Name of cause 3") == "Shelter"
+  })
+}
+
+test "a form that was saved, canceled or signed out of starts blank the next time" with test_tabs {
+  play(() => {
+    tab = signed_in("admin").open_tab("/")
+    fill_in_plan(tab)
+    ending = each("Save draft", "Cancel", "Sign out")
+    tab.click(ending)
+    if ending == "Sign out" { sign_in_by_form(tab, "admin", "a-password") }
+    tab.visit("/rounds/new")
+    expect tab.value("Title") == "" and not tab.screen().contains("Orchard")
   })
 }

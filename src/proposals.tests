@@ -375,6 +375,17 @@ test "a member doesn't lose their amounts by reading how it works" with test_tab
   })
 }
 
+test "a member isn't asked before leaving if there's nothing to lose" with test_tabs {
+  play(() => {
+    admin = signed_in("admin")
+    tab = admin.open_tab("/rounds/{open_round(admin)}")
+    presses = ["Split evenly", "Send my proposal", "Withdraw", "Withdraw it"]
+    for label in presses[..each(0, 2, 4)] { tab.click(label) }
+    tab.click("How it works")
+    expect tab.address() == "/how-it-works" and tab.browser_messages().is_empty()
+  })
+}
+
 test "the largest round that's allowed can be drafted, opened and divided" with test_tabs {
   play(() => {
     admin = signed_in("admin")

@@ -12,8 +12,8 @@ import ./reset_screens
 import ./round_screen
 import ./welcome { Welcome }
 
-// The page's settings, which are all Stet's defaults.
-const config = site.Config {}
+// Members may share a device, so the board's unsaved work doesn't outlast a sign-out.
+const config = site.Config { erase_unsent_at_sign_out: true }
 
 // This takes a screen's place if there's no such address, or if a query that the screen awaits is
 // refused.

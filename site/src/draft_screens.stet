@@ -1,4 +1,5 @@
 // The board's form for a round's fund and causes.
+import drafts as unsaved { Autosave }
 import editing { Draft }
 import icons { Icon }
 import router
@@ -26,8 +27,17 @@ view NewDraftScreen() at "/rounds/new" in Shell {
     }
   >
     <PlanFields plan={edit @draft}/>
+    <Autosave name="plan"/>
     <footer>
-      <button type="button" on.click={router.push("/")}>"Cancel"</button>
+      <button
+        type="button"
+        on.click={
+          form.reset()
+          router.push("/")
+        }
+      >
+        "Cancel"
+      </button>
       <button class="primary">"Save draft"</button>
     </footer>
   </form>
@@ -48,8 +58,17 @@ view EditDraftScreen(id: Text) at "/rounds/{id}/edit" in Shell {
     }
   >
     <PlanFields plan={edit @draft}/>
+    <Autosave name="plan"/>
     <footer>
-      <button type="button" on.click={router.push("/rounds/{id}")}>"Cancel"</button>
+      <button
+        type="button"
+        on.click={
+          form.reset()
+          router.push("/rounds/{id}")
+        }
+      >
+        "Cancel"
+      </button>
       <button class="primary">"Save draft"</button>
     </footer>
   </form>

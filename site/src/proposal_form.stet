@@ -2,8 +2,10 @@
 import calls
 import decimal
 import editing { Draft }
+import form_state
 import icons { Icon }
 import locale
+import router
 import widgets/dialog
 import widgets/toasts
 import ../../share/entries
@@ -28,10 +30,17 @@ pub view ProposalForm(id: Text, plan: Plan, sent: OwnProposal?, times_sent: Int)
     for at, share in shares { @draft[at].set(entries.amount(Cents(share))) }
   }
 
+  task ask_first {
+    run while form_state.is_dirty("proposal")
+
+    await router.ask_before_leaving("Leave without sending your amounts?")
+  }
+
   if sent is some(proposal) { <Receipt id={id} sent={proposal}/> }
 
   // What's typed is kept off the device, which may be one that members share.
   <form
+    id="proposal"
     class="card"
     edits={edit @draft}
     key={id}
@@ -84,7 +93,9 @@ pub view ProposalForm(id: Text, plan: Plan, sent: OwnProposal?, times_sent: Int)
 
 fn cents_in(entry: Draft<Amount?>) -> Cents { Cents(entry.value()?.units else 0) }
 
-fn is_mistyped(entry: Draft<Amount?>) -> Bool { entry.value() is none and not entry.text().is_blank() }
+fn is_mistyped(entry: Draft<Amount?>) -> Bool {
+  entry.value() is none and not entry.text().is_blank()
+}
 
 view EntryRow(plan: Plan, cause: Cause, edit entry: Draft<Amount?>, left: Int) {
   live cents = cents_in(@entry)
@@ -124,7 +135,10 @@ view EntryRow(plan: Plan, cause: Cause, edit entry: Draft<Amount?>, left: Int) {
 
 view Balance(plan: Plan, left: Int, is_sent: Bool, mistyped: Text?) {
   <div class="balance">
-    <p role="status" class={if mistyped is not none or left < 0 { "danger" } else if left == 0 { "success" }}>
+    <p
+      role="status"
+      class={if mistyped is not none or left < 0 { "danger" } else if left == 0 { "success" }}
+    >
       if mistyped is some(name) {
         "Check the amount for {name}"
       } else if left > 0 {
