@@ -10,3 +10,15 @@ pub fn spring_plan() -> Plan {
     ],
   }
 }
+
+fn are_both_allowed(first: Str, second: Str) -> Bool {
+  plan = Plan {
+    ..spring_plan(),
+    causes: [Cause { id: 1, name: first }, Cause { id: 2, name: second }],
+  }
+
+  plan.check_causes_differ() catch _ { return false }
+  true
+}
+
+expect not are_both_allowed("Food bank", "Food  bank")
