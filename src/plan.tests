@@ -1,3 +1,5 @@
+import random { Rng }
+
 // The plan that most tests use, which has $900 for three causes.
 pub fn spring_plan() -> Plan {
   Plan {
@@ -22,3 +24,29 @@ fn are_both_allowed(first: Str, second: Str) -> Bool {
 }
 
 expect not are_both_allowed("Food bank", "Food  bank")
+
+// A page shows each of these gaps as a space, and none of these marks, which come with pasted text.
+const gaps: List<Text> = [" ", "  ", "\t", "\n", "\u{a0}", " \u{200b} "]
+const marks: List<Text> = ["", "", "", "\u{ad}", "\u{200b}", "\u{200e}", "\u{feff}"]
+
+fn respelled(name: Str, edit rng: Rng) -> Text {
+  var text = ""
+  for letter in name.chars {
+    plain = if letter == ' ' { gaps[rng.below(gaps.size)] } else { "{letter}" }
+    text.add(if rng.below(2) == 0 { unicode.upper(plain) } else { unicode.nfd(plain) })
+    text.add(marks[rng.below(marks.size)])
+  }
+
+  text
+}
+
+test "two causes are allowed just if their names read differently" (seed: u32) {
+  var rng = random.new(seed)
+  names = ["Food bank", "Foodbank", "Food bank 2", "Café club", "Cafe club"]
+  for first in names {
+    for second in names {
+      expect are_both_allowed(respelled(first, edit rng), respelled(second, edit rng))
+        == (first != second)
+    }
+  }
+}
