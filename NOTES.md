@@ -36,7 +36,7 @@ Awards:
 
 ## Other rules that a user would notice
 - An odd cent goes to the cause that came nearest to it, and in a tie to the one that's listed first. The averages are rounded in the same way.
-- A round has 2 to 40 causes with different names, and a fund of 0.01 to a billion, in one of seven currencies. Several rounds may be open at once.
+- A round has 2 to 40 causes whose names differ by more than case, spacing or hidden marks, and a fund of 0.01 to a billion, in one of seven currencies. Several rounds may be open at once.
 - A closing time is in the future, and within a year. The board can move it either way, or close early.
 - If time runs out with fewer than three proposals, the round takes no more until the board gives it a new closing time. Those that it has still stand.
 - To mend a mistake in an open round, the board cancels it and copies it to a new draft. Proposals aren't copied.

@@ -21,11 +21,17 @@ pub data Plan {
   causes: Causes,
 }
 
+// A page shows any run of spaces as one, and doesn't show marks such as a soft hyphen.
+fn as_read(name: Str) -> Text {
+  visible = unicode.split_where(name, unicode.is_default_ignorable).join("")
+  unicode.name_key(unicode.words(visible).join(" "))
+}
+
 // A cause that was listed twice would split its supporters.
 pub fn Plan.check_causes_differ(self) {
   var names = Set<Text>(), ids = Set<Int>()
   for position, cause in @causes {
-    if not names.add(unicode.name_key(cause.name)) or not ids.add(cause.id) {
+    if not names.add(as_read(cause.name)) or not ids.add(cause.id) {
       fail calls.invalid("That cause is already listed.", field: "causes[{position}].name")
     }
   }
