@@ -247,6 +247,18 @@ test "the sliders stop at the fund, and scaling keeps the proportions" with test
   })
 }
 
+test "someone with only a keyboard can find out what Scale to fit does" with test_tabs {
+  play(() => {
+    admin = signed_in("admin")
+    tab = admin.open_tab("/rounds/{open_round(admin)}")
+    tab.type("Amount for Food bank", "4")
+    tab.press_in("Split evenly", "tab")
+    wait(1s)
+    expect tab.is_focused("Scale to fit")
+    expect tab.is_visible("Keep your proportions, and make them add up to the fund")
+  })
+}
+
 test "an entry that isn't an amount stops the proposal" with test_tabs {
   play(() => {
     admin = signed_in("admin")
