@@ -37,7 +37,7 @@ Where the proofs stop:
 Proposals are hidden from the app's users, and not from whoever can read the server's disk.
 
 ## Stet's parts
-The page uses the starter's look, data_table, sortable, dialog, menus, toasts, relative_time, avatar and icons. The charts are drawn by hand, since there's no part for them. The proposal form isn't a data_table grid, because that edits one cell at a time, and here every cause has a slider and a field on show.
+The page uses the starter's look, data_table, sortable, dialog, menus, toasts, tooltips, relative_time, avatar and icons. The charts are drawn by hand, since there's no part for them. The proposal form isn't a data_table grid, because that edits one cell at a time, and here every cause has a slider and a field on show.
 
 ## Putting it online
 Stet's pages are experimental, and `stet doc KNOWN.pages` lists their known bugs.

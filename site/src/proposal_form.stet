@@ -63,7 +63,7 @@ pub view ProposalForm(id: Text, plan: Plan, sent: OwnProposal?, times_sent: Int)
         </button>
         <button
           type="button"
-          title="Keep your proportions, and make them add up to the fund"
+          data-tip="Keep your proportions, and make them add up to the fund"
           disabled={@mistyped is not none or @left == 0 or @typed.sum() == 0}
           on.click={divide_by(@typed.map(cents => Int(cents)))}
         >
