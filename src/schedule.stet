@@ -47,6 +47,8 @@ export mutation open(
     db.rounds.row(id) == Round { plan: seen.value, stage: :open(closes_at) }
   }
 
+  claim state.changes_only_round(old db, db, id)
+
   saved = access.draft(db, staff, id)
   seen.check_unchanged(saved.plan)
   check_closing_time(closes_at, tx.now)
@@ -65,6 +67,7 @@ export mutation reschedule(
   claim succeeds
     == (is_under_way_as_seen(old db, id, seen) and is_within_a_year(closes_at, (old tx).now))
   claim if succeeds { stage_in(db, id) == Stage.open(closes_at) }
+  claim state.changes_only_round(old db, db, id)
 
   saved = access.round_under_way(db, staff, id)
   seen.check_unchanged(saved.stage)
@@ -77,6 +80,7 @@ export mutation close(staff: Staff, edit db: State, edit tx: Tx, id: Text, seen:
   claim succeeds
     == (is_under_way_as_seen(old db, id, seen) and (old db).proposals.count_in(:under(id)) >= 3)
   claim if succeeds { stage_in(db, id) is some(:closed(_)) }
+  claim state.changes_only_round(old db, db, id)
 
   saved = access.round_under_way(db, staff, id)
   seen.check_unchanged(saved.stage)
@@ -91,6 +95,7 @@ export mutation close(staff: Staff, edit db: State, edit tx: Tx, id: Text, seen:
 export mutation cancel(staff: Staff, edit db: State, id: Text, seen: Seen<Stage>) {
   claim succeeds == is_under_way_as_seen(old db, id, seen)
   claim if succeeds { stage_in(db, id) is some(:canceled) }
+  claim state.changes_only_round(old db, db, id)
 
   saved = access.round_under_way(db, staff, id)
   seen.check_unchanged(saved.stage)

@@ -28,6 +28,12 @@ pub type State {
 
 pub State is store.Tables
 
+pub spec fn changes_only_round(before: State, after: State, id: Str) -> Bool {
+  every other: Text {
+    other == id or identical(after.rounds.row(other), before.rounds.row(other))
+  }
+}
+
 pub const database = saved_state.Database<State>.new()
 
 // Users sign in with an email address that they've shown is theirs. Their session is in a cookie.
