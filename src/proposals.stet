@@ -8,6 +8,7 @@ import ../share/poll { Division }
 import ./access
 import ./roles { Role }
 import ./round { Proposal, Round, division_in }
+import ./rounds
 import ./state { State }
 
 pub data OwnProposal { division: Division, sent_at: Moment }
@@ -17,6 +18,7 @@ fn shown(saved: Proposal) -> OwnProposal {
 }
 
 export query mine(user: User, db: State, id: Text) -> OwnProposal? {
+  claim succeeds == rounds.is_visible(db, user, id)
   claim if succeeds {
     match db.proposals.row((id, user.id)) {
       some(stored) if stored.owner == user.id => result?.division == division_in(stored)
@@ -30,6 +32,7 @@ export query mine(user: User, db: State, id: Text) -> OwnProposal? {
 
 // How many proposals the member has sent in this round, which the page passes back to `send`.
 export query times_sent(user: User, db: State, id: Text) -> Int {
+  claim succeeds == rounds.is_visible(db, user, id)
   claim if succeeds { result == count_in(db, id, user.id) }
 
   _ = access.round(db, user, id)
@@ -79,10 +82,11 @@ export mutation send(
       and typed.size == plan.causes.size
       and cents_in(typed).sum() == plan.fund.units)
 
-  // What's saved is what they typed, and no other proposal changes.
+  // What's saved and sent back is what they typed, and no other proposal changes.
   claim if succeeds {
     db.proposals.row(key) is some(stored)
       and division_in(stored) == cents_in(change.over(current))
+      and cents_in(result) == division_in(stored)
       and db.proposals.differs_only_at(old db.proposals, key)
   } else {
     identical(db, old db)
@@ -114,6 +118,11 @@ export mutation withdraw(
   // The proposal is gone, and no other changes.
   claim if succeeds { db.proposals.row(key) is none }
   claim identical(db, old db) or (succeeds and db.proposals.differs_only_at(old db.proposals, key))
+
+  // It removes only the proposal that they saw.
+  claim if succeeds and access.own_proposal(old db, user, id) is some(was) {
+    (was.division, was.sent_at) == (seen.value.division, seen.value.sent_at)
+  }
 
   // A member isn't refused if they're in time, on a screen that's up to date.
   claim if may_propose(old db, old tx, id)

@@ -25,19 +25,22 @@ fn shown(db: State, user: User, id: Str, round: Round) -> ShownRound {
 }
 
 // Keep this apart from `access.may_see`, which it checks.
-spec fn is_visible(db: State, user: User, id: Text) -> Bool {
+pub spec fn is_visible(db: State, user: User, id: Text) -> Bool {
   round = db.rounds.row(id) else return false
   user.role >= Role.board.rank() or (user.role >= Role.member.rank() and round.stage is not :draft)
 }
 
-spec fn is_as_saved(db: State, sent: ShownRound) -> Bool {
+spec fn is_as_saved(db: State, user: User, sent: ShownRound) -> Bool {
   db.rounds.row(sent.id) == Round { plan: sent.plan, stage: sent.stage }
     and sent.proposal_count == db.proposals.count_in(:under(sent.id))
+    and sent.has_proposed == (db.proposals.row((sent.id, user.id))?.owner == user.id)
 }
 
 export query list(user: User, db: State) -> List<ShownRound> {
-  claim succeeds
-    and every sent in result { is_visible(db, user, sent.id) and is_as_saved(db, sent) }
+  claim succeeds and every sent in result {
+    is_visible(db, user, sent.id) and is_as_saved(db, user, sent)
+  }
+
   claim succeeds and every id: Text {
     if is_visible(db, user, id) {
       any sent in result { sent.id == id }
@@ -49,7 +52,7 @@ export query list(user: User, db: State) -> List<ShownRound> {
 
 export query one(user: User, db: State, id: Text) -> ShownRound {
   claim succeeds == is_visible(db, user, id)
-  claim if succeeds { result.id == id and is_as_saved(db, result) }
+  claim if succeeds { result.id == id and is_as_saved(db, user, result) }
 
   shown(db, user, id, access.round(db, user, id))
 }
