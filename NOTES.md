@@ -1,9 +1,12 @@
 # Notes
 
 ## Open questions for the owner
-- **Which moving phantoms?** The name covers a family of methods. The brief's phantoms "slide upward together", so this is the *ladder* of Freeman and Schmidt-Kraepelin. For n proposals there are n + 1 phantoms, a nth of the fund apart, which rise at one speed and count as nothing while they're below zero. Another member of the family, such as independent markets, would give other awards.
-- **Are three proposals enough to keep them private?** With one, the result would be that member's proposal. With two, each member could work out the other's from the average. So a round needs three to be counted. Even then, a result says something: an average of nothing shows that nobody gave much, and if all the others pool their proposals, they can work out the last one. So could a board that let in made-up members and closed a round early, so it's trusted not to.
-- **Should a proposal count after its member has left?** It does. Otherwise the board could change a result, or single out a proposal, by disabling people.
+Please answer the first three before a real round.
+- **Are three proposals enough to keep them private?** With one, the result would be that member's proposal. With two, each member could work out the other's from the average. So a round needs three to be counted. But a median is often someone's own amount, and with two causes the awards may well be one member's whole proposal. Say that three members give the first of two causes $600, $512.34 and $100, out of $900. It gets $512.34, and with the average, the first member can infer both of the others' proposals, though not whose is whose. A higher minimum would help, and so would leaving out the averages in a small round. In any round, all the others together can work out the last proposal.
+- **May one person on the board close a round early?** They may, with no notice and no quorum. So three people who propose first can divide the whole fund. And by inviting one made-up member and closing at three proposals, that person can work out a real member's to within a few cents. The board can also disable members before they've proposed. It's trusted to do none of this. The alternatives are a closing time that can only move later, a quorum, or a second person's approval.
+- **Should the number of proposals show while a round is open?** It does, within a second. So someone who knows when a member is at their screen can tell that they proposed, which puts a name to what a small round gives away. It could be hidden until closing, but then the board couldn't follow the turnout.
+- **Which moving phantoms?** The name covers a family of methods. The brief's phantoms "slide upward together", so this is the *ladder* of Freeman and Schmidt-Kraepelin. For n proposals there are n + 1 phantoms, a nth of the fund apart, which rise at one speed and count as nothing while they're below zero. Another member of the family, such as independent markets, would give other awards. With this one, members who each give everything to one cause share the fund by their numbers, just as averaging would.
+- **Should a proposal count after its member has left?** It does. Otherwise the board could change a result, or single out a proposal, by disabling people. But someone who is given a second account in mid-round then counts twice, even if the first is disabled.
 
 ## Rules that always hold
 Who may see and do what:
@@ -14,7 +17,7 @@ Who may see and do what:
 - An **admin** is on the board, and also gives out roles.
 
 Proposals:
-1. Nobody sees another member's proposal, not even the board or an admin.
+1. Nobody is shown another member's proposal, not even the board or an admin. The questions above say what a result can give away.
 2. Only a member can send a proposal, and only they can change or withdraw it.
 3. Each member has at most one proposal in a round, which is their latest. A request that was held up never undoes a later proposal or withdrawal.
 4. A proposal divides the whole fund among the round's causes, to the cent.

@@ -16,11 +16,11 @@ Start reading at share/phantoms.stet for the method, src/state.stet for the data
 
 ## What's proved
 - **The method, for any set of proposals** (share/). Each award is the median of its cause's proposals and the phantoms, just before or just after one and the same step of the ladder. That step is at most a cent, and the causes take it in the order that they're listed. The awards total the fund. No cause gets more than someone proposed for it, so one that everyone gave nothing gets nothing. If all the proposals are the same, that is the result. The averages total the fund too, and each is less than a cent from the exact one.
-- **Your latest proposal is the one that's kept** (src/proposals.stet). Sending saves the amounts that were sent in place of your earlier ones, and withdrawing removes them. Neither touches another proposal, and a refusal changes nothing. The amounts that the server gives back to you are the saved ones. A member's proposal is accepted if it divides the whole fund, comes in time, and passes the check for an out-of-date screen. That check is only tested.
+- **Your latest proposal is the one that's kept** (src/proposals.stet). Sending saves the amounts that were sent in place of your earlier ones, and withdrawing removes them. Neither touches another proposal, and a refusal changes nothing. For any round that you can see, the server tells you whether you have a proposal, and gives back the saved amounts. A member's proposal is accepted just if it divides the whole fund, comes in time, and passes two checks for an out-of-date screen. One is proved: it names how many they've sent so far, and each proposal that's saved adds one to that. The other, that the screen had their saved amounts, is only tested. A withdrawal removes only the proposal that it names.
 - **The count** (src/closing.stet). A saved result has the awards and the averages for its round's fund and proposals. Each of those counts once, and no other does.
 - **Every change to the saved data** (src/state.stet). Only a member can send a proposal, they have at most one in a round, and only they change it. It divides the whole fund, and changes only while its round is open and before its closing time. Only the board changes a round, except that one can close or stall once its time has come. An opened round keeps its fund and causes, and one that has ended never changes. A round is closed only with three or more proposals, and only with that count as its result. These rules are also checked at run time, before each change is saved.
-- **Rounds** (src/rounds.stet, src/schedule.stet). In the list and by its id, an applicant is sent no round, a member every one but the drafts, and the board all of them, each with its saved plan, stage and number of proposals. The board's fair requests to open, move, close or cancel one are carried out, and a closing time is in the future and within a year. When the closing job runs for a round that's due, it closes it, or stalls it if there are fewer than three proposals.
-- **Privacy** (src/secrecy.stet). Suppose that someone else's proposal had other amounts, or had come from another member who hasn't proposed. That makes no difference to your answer or refusal from any query about rounds, drafts, your proposal or your account, or from any write to a proposal, a draft or a round. Nor does it change what those writes save in the other tables, except for the result at closing. The compiler also checks that only three functions can look inside a proposal: the one that gives you your own, the one that closes a round, and the rules.
+- **Rounds** (src/rounds.stet, src/drafts.stet, src/schedule.stet). In the list and by its id, an applicant is sent no round, a member every one but the drafts, and the board all of them, each with its saved plan, stage and number of proposals. The board's fair requests to open, move, close or cancel one are carried out, and a closing time is in the future and within a year. When the closing job runs for a round that's due, it closes it, or stalls it if there are fewer than three proposals. A draft is saved as it was sent or copied. Neither that job nor a request to draft, open, move, close or cancel a round changes any other round.
+- **Privacy** (src/secrecy.stet). Suppose that someone else's proposal had other amounts, or had come from another member who hasn't proposed. That makes no difference to your answer or refusal from any query about rounds, drafts, your proposal or your account, or from any write to a proposal, a draft or a round. Nor does it change what those writes save about rounds and names, except for the result at closing. The compiler also checks that only three functions can look inside a proposal: the one that gives you your own, the one that closes a round, and the rules.
 
 Where the proofs stop:
 - They're about calls that return, so they don't rule out a panic. They trust Stet's store, and its sign-in to say who is calling.
@@ -30,17 +30,19 @@ Where the proofs stop:
 ## What's only tested
 - That the awards are within a cent of the published method's in real numbers, that an odd cent of an award or an average goes to the cause that came nearest to it, that a tie between averages goes to the first, and that bluffing doesn't bring the awards closer to what a member wants. These run on drawn polls, with funds of up to a billion and up to 40 causes.
 - That the other routes, such as those for people and signing in, don't give away what was proposed or by whom, or a result before closing. These tests find a new route by themselves. Also that a result doesn't say whose proposal was whose, that a letter says nothing of the proposals, and that only the board sees email addresses.
-- That only the board can use the drafting routes, that a round's causes have different names, and who may let people in, disable them or give roles.
+- That only the board can use the drafting routes, that a round's causes have different names, who may let people in, disable them or give roles, and that none of those is done from an out-of-date list.
 - That the closing job runs on time, and that proposals and results survive races, crashes and restarts. src/routes.tests compares the whole server with a plain model. The races are tried in only 8 to 14 orders each.
 - The emails, the accounts, and everything that the page shows or sends.
 
-Proposals are hidden from the app's users, and not from whoever can read the server's disk.
+Proposals are hidden from the app's users, and not from whoever can read the server's disk. The server's log has no amounts, but it shows which account proposed in which round, and when.
 
 ## Stet's parts
 The page uses the starter's look, data_table, sortable, dialog, menus, toasts, tooltips, relative_time, avatar and icons. The charts are drawn by hand, since there's no part for them. The proposal form isn't a data_table grid, because that edits one cell at a time, and here every cause has a slider and a field on show.
 
 ## Putting it online
 Stet's pages are experimental, and `stet doc KNOWN.pages` lists their known bugs.
+
+Closing a round of 20,000 proposals, with 40 causes and the largest fund, took 7 seconds on a busy machine, and other writes wait for it. The server stops a request after 10 seconds of computing, so try a larger round before you rely on it.
 
 For a hosting service, run `stet release --verify --target x86_64-linux-gnu` and then `stet deploy docker`, which adds a Dockerfile and out/backup. Ship everything in out/, and give it these settings. `stet doc DEPLOY BACKUPS` has the rest.
 - HOST=0.0.0.0 serves other machines, and PORT is 8080 by default. HOSTS lists the names that people call it by, separated by commas, such as notes.example.com or a router's nas.lan or nas.fritz.box. The server refuses any other, apart from an address or a local name such as localhost.

@@ -19,8 +19,8 @@ import ./routes
 import ./secrecy  // so that a release proves it
 import ./state { database }
 
-// No other code can look inside a proposal. The first of these gives members their own, and the
-// others return nothing.
+// No other code can look inside a proposal. The first of these gives members their own, the
+// second saves a round's result, and the third only checks.
 claim never uses private_rows.read_as except [access.own_proposal, closing.close, state.State.rules]
 
 fn main() {
