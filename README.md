@@ -1,6 +1,6 @@
 # Giving Split
 
-A cooperative divides its charity fund by the medians of its members' private proposals. The board lists causes and a sum, each member divides that sum, and at closing the awards are worked out by *moving phantoms* and charted beside the plain averages. The screen "How it works" lets anyone play with the method. NOTES.md has the rules, and the open questions.
+A cooperative divides its charity fund by the medians of its members' private proposals. The board lists causes and a sum, each member divides that sum, and at closing the awards are worked out by *moving phantoms* and charted beside the plain averages. The screen "How it works" lets anyone play with the method. NOTES.md has the rules.
 
 ## Starting it
 It's written in Stet. Its tests and `stet run --watch` need Node 22.15 or later.
@@ -14,6 +14,15 @@ Open http://127.0.0.1:8081, sign in, and draft a round. Invite members under Peo
 
 Start reading at share/phantoms.stet for the method, src/state.stet for the data and its rules, and src/access.stet for who may see what. The page is in site/.
 
+## What a result can give away
+Nobody is shown another member's proposal, but no minimum keeps each one private.
+- An award is a median, so it may equal an amount that someone proposed. With two causes, the awards may be one member's whole proposal, though they don't say whose.
+- The averages give each cause's total. So members who pool what they proposed learn the sum of the rest, and all but one of them can work out the last proposal to within a few cents. The smaller the round, the less that takes.
+- If a cause's average is nothing, or the whole fund, everyone gave it that or very nearly.
+- The number of proposals is live, so someone who watches it may tell who has just proposed.
+
+**The board is trusted to keep the list of members honest.** Someone on it could invite made-up members and propose as them, or disable real ones before they've proposed. That could swing a result, or single out a real member's proposal, and the app can't tell. Someone who is given a second account in mid-round counts twice, even if the first is disabled.
+
 ## What's proved
 - **The method, for any set of proposals** (share/). Each award is the median of its cause's proposals and the phantoms, just before or just after one and the same step of the ladder. That step is at most a cent, and the causes take it in the order that they're listed. The awards total the fund. No cause gets more than someone proposed for it, so one that everyone gave nothing gets nothing. If all the proposals are the same, that is the result. The averages total the fund too, and each is less than a cent from the exact one.
 - **Your latest proposal is the one that's kept** (src/proposals.stet). Sending saves the amounts that were sent in place of your earlier ones, and withdrawing removes them. Neither touches another proposal, and a refusal changes nothing. For any round that you can see, the server tells you whether you have a proposal, and gives back the saved amounts. A member's proposal is accepted just if it divides the whole fund, comes in time, and passes two checks for an out-of-date screen. One is proved: it names how many they've sent so far, and each proposal that's saved adds one to that. The other, that the screen had their saved amounts, is only tested. A withdrawal removes only the proposal that it names.
@@ -25,7 +34,7 @@ Start reading at share/phantoms.stet for the method, src/state.stet for the data
 Where the proofs stop:
 - They're about calls that return, so they don't rule out a panic. They trust Stet's store, and its sign-in to say who is calling.
 - The rules on saved data are about this program's changes, and not about rows that another version saved.
-- The privacy proof covers the exports that it lists, so a new one has to be added to it. It leaves out the closing job, mail, how long a reply takes, and what can be worked out from a result (see NOTES.md). Someone who watches the number of proposals can tell when one arrives.
+- The privacy proof covers the exports that it lists, so a new one has to be added to it. It leaves out the closing job, mail, how long a reply takes, and what can be worked out from a result.
 
 ## What's only tested
 - That the awards are within a cent of the published method's in real numbers, that an odd cent of an award or an average goes to the cause that came nearest to it, that a tie between averages goes to the first, and that bluffing doesn't bring the awards closer to what a member wants. These run on drawn polls, with funds of up to a billion and up to 40 causes.
