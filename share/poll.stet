@@ -1,9 +1,9 @@
 // The proposals for one fund, with nothing to say whose they are.
 import ./money { Cents }
 
-// One proposal would be published as the result, and of two, each member could work out the other's
-// from the average. So a round isn't counted with fewer than this.
-pub const fewest_proposals = 3
+// A round isn't counted with fewer than this, since one member could too often work out the others'
+// proposals from the result. No minimum rules that out.
+pub const fewest_proposals = 5
 
 // An amount for each cause, in the order that the causes are listed.
 pub type Division = List<Cents>

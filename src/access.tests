@@ -40,6 +40,11 @@ fn past_rounds() -> Sample {
   sample
 }
 
+// Has each of these give everything to the second cause.
+fn propose_as(names: [Str], id: Str) {
+  for name in names { propose(signed_in(name), id, [0, 900, 0]) }
+}
+
 // Has each outsider send each write about a round, whether or not it can work. They guess that a
 // proposal gave everything to the first cause. If they're on the board, they close the round if
 // they can, and otherwise move it to March 3, after which their canceling is out of date.
@@ -74,8 +79,8 @@ test "only the board can tell what a member's email address is" with scenarios {
     _ = worlds.secretly_either(
       owner: admin,
       outsiders,
-      () => admin.post_call(Server.people.invite("Di", "di@example.com", :member)),
-      () => admin.post_call(Server.people.invite("Di", "dy@example.com", :member)),
+      () => admin.post_call(Server.people.invite("Vi", "vi@example.com", :member)),
+      () => admin.post_call(Server.people.invite("Vi", "vy@example.com", :member)),
     )
 
     try_writes(outsiders, id)
@@ -112,9 +117,9 @@ test "nobody gets a result before closing, even with enough proposals for one" w
   set_time_limit(5m)
   is_canceled = each(false, true)
   two_worlds.run(play, except: ["POST /_calls/schedule/close"], worlds => {
-    Sample { admin, ann, cy, .. } = past_rounds()
+    Sample { admin, ann, .. } = past_rounds()
     (bo, id) = (signed_in("bo"), open_round(admin))
-    for member in [copy bo, cy] { propose(member, id, [0, 900, 0]) }
+    propose_as(["admin", "bo", "cy", "di"], id)
     _ = worlds.secretly_either(
       owner: ann,
       outsiders: [copy admin, bo],
@@ -136,9 +141,7 @@ test "others can tell how many have proposed, but not who" with scenarios {
   two_worlds.run(play, worlds => {
     Sample { admin, ann, cy, .. } = past_rounds()
     (bo, id) = (signed_in("bo"), open_round(admin))
-    if ending is :closed {
-      for member in [copy admin, copy bo] { propose(member, id, [0, 900, 0]) }
-    }
+    if ending is :closed { propose_as(["admin", "bo", "di", "ed"], id) }
 
     (call, outsiders) = (proposing(ann, id, [900, 0, 0]), [anonymous(), copy bo, admin])
     _ = worlds.secretly_either(
@@ -153,7 +156,7 @@ test "others can tell how many have proposed, but not who" with scenarios {
     shown = bo.send(Server.rounds.one(id))
     expect (ending, shown.stage, shown.proposal_count) is (:open, :open(_), 1)
       | (:stalled, :stalled, 1)
-      | (:closed, :closed(_), 3)
+      | (:closed, :closed(_), 5)
   })
 }
 
@@ -163,6 +166,7 @@ test "a result doesn't tell anyone whose proposal was whose" with scenarios {
     Sample { admin, ann, cy, .. } = past_rounds()
     (bo, id) = (signed_in("bo"), open_round(admin))
     propose(bo, id, [500, 400, 0])
+    propose_as(["admin", "di"], id)
     outsiders = [copy admin, bo]
     _ = worlds.secretly_either(
       owner: ann,

@@ -66,7 +66,7 @@ pub fn close(edit db: State, edit tx: Tx, id: Str, round: Round) {
 pub fn close_on_time(edit db: State, edit tx: Tx, id: Str) {
   claim state.changes_only_round(old db, db, id)
   claim if (old db).rounds.row(id)?.stage is some(:open(closes_at)) and closes_at <= (old tx).now {
-    if db.proposals.count_in(:under(id)) >= 3 {
+    if db.proposals.count_in(:under(id)) >= 5 {
       db.rounds.row(id)?.stage is some(:closed(_))
     } else {
       db.rounds.row(id)?.stage is some(:stalled)

@@ -14,8 +14,9 @@ import ./schedule { march, open_round, stage_of }
 
 with scenarios
 
-// An open round in which three members have proposed. The phantoms stop at $0, $150, $450 and
-// $750, where the medians are $450, $300 and $150. The averages are $366.67, $233.33 and $300.
+// An open round with five proposals, none of them the admin's. The phantoms stop at $0, $30, $210,
+// $390, $570 and $750, where the medians are $390, $300 and $210. The averages are $366.67, $233.33
+// and $300.
 pub data Sample { id: Text, admin: TestClient, ann: TestClient, cy: TestClient, cy_id: Text }
 
 pub fn Sample.new() -> Sample {
@@ -25,10 +26,12 @@ pub fn Sample.new() -> Sample {
   propose(ann, id, [600, 300, 0])
   propose(bo, id, [500, 400, 0])
   propose(cy, id, [0, 0, 900])
+  propose(invited("di").0, id, [500, 300, 100])
+  propose(invited("ed").0, id, [233.33, 166.67, 500])
   Sample { id, admin, ann, cy, cy_id }
 }
 
-const sample_awards: Division = [450_00, 300_00, 150_00]
+const sample_awards: Division = [390_00, 300_00, 210_00]
 
 pub fn closing_call(id: Str) -> ExportCall<()> {
   Server.schedule.close(id, Seen.of(:open(march(2))))
@@ -68,7 +71,7 @@ test "only the latest proposals in this round count, and if they agree that is t
   play(() => {
     Sample { id, admin, ann, cy, .. } = Sample()
     propose(ann, open_round(admin), [0, 0, 900])
-    for member in [ann, cy] { propose(member, id, [500, 400, 0]) }
+    for member in [ann, cy, signed_in("di"), signed_in("ed")] { propose(member, id, [500, 400, 0]) }
     admin.send(closing_call(id))
     expect stage_of(admin, id) is :closed(outcome)
       and outcome.awards == [500_00, 400_00, 0]
@@ -136,11 +139,11 @@ test "a round closes by itself, even if the server was down at the time" {
   })
 }
 
-test "a round with two proposals isn't counted, and waits for the board to give it more time" {
+test "a round with four proposals isn't counted, and waits for the board to give it more time" {
   play(() => {
     Sample { id, admin, cy, .. } = Sample()
     withdraw_from(cy, id)
-    expect admin.send(closing_call(id)) fails e and e.message.contains("at least 3 proposals")
+    expect admin.send(closing_call(id)) fails e and e.message.contains("at least 5 proposals")
     wait(34h)
     expect stage_of(admin, id) is :stalled
 
@@ -164,7 +167,7 @@ test "a proposal that races with the closing is counted exactly if it was accept
     })
 
     expected: Division = if replies[0].status() == 200 {
-      [600_00, 300_00, 0]
+      [500_00, 300_00, 100_00]
     } else {
       sample_awards
     }
@@ -173,7 +176,7 @@ test "a proposal that races with the closing is counted exactly if it was accept
   })
 }
 
-test "if the third proposal is withdrawn just as the round is closed, only one of those happens" {
+test "if the fifth proposal is withdrawn just as the round is closed, only one of those happens" {
   play(() => {
     Sample { id, admin, cy, .. } = Sample()
     racers = [(copy cy, withdrawing(cy, id)), (copy admin, closing_call(id))]
@@ -183,7 +186,7 @@ test "if the third proposal is withdrawn just as the round is closed, only one o
 
     expected: Division? = if accepted[1] { sample_awards } else { none }
     expect accepted[0] != accepted[1] and awards_in(admin, id) == expected
-    expect admin.send(Server.rounds.one(id)).proposal_count == if accepted[0] { 2 } else { 3 }
+    expect admin.send(Server.rounds.one(id)).proposal_count == if accepted[0] { 4 } else { 5 }
   })
 }
 
@@ -218,22 +221,22 @@ test "a member who is watching sees the awards beside the averages and their own
     expect becomes_true(5s, () => tab.is_visible("Where the fund goes"))
 
     expect tab.texts(css("figure strong")) == ["Food bank", "Library", "River trust"]
-    expect tab.texts(css(".bar.award")) == ["$450.00", "$300.00", "$150.00"]
+    expect tab.texts(css(".bar.award")) == ["$390.00", "$300.00", "$210.00"]
     expect tab.texts(css(".bar.average")) == ["$366.67", "$233.33", "$300.00"]
-    expect bar_lengths(tab, "award") == [75, 50, 25]
+    expect bar_lengths(tab, "award") == [65, 50, 35]
     expect bar_lengths(tab, "average") == [61, 39, 50]
     expect bar_lengths(tab, "own") == [100, 50, 0]
     expect tab.texts(css("tbody td")).chunks(6).map(row => row.join(" | ")) == [
-      "Food bank | $450.00 | 50% | $366.67 | +$83.33 | $600.00",
+      "Food bank | $390.00 | 43.3% | $366.67 | +$23.33 | $600.00",
       "Library | $300.00 | 33.3% | $233.33 | +$66.67 | $300.00",
-      "River trust | $150.00 | 16.7% | $300.00 | -$150.00 | $0.00",
+      "River trust | $210.00 | 23.3% | $300.00 | -$90.00 | $0.00",
     ]
-    expect tab.is_visible("Plain averaging would have sent $150.00 of it elsewhere.")
+    expect tab.is_visible("Plain averaging would have sent $90.00 of it elsewhere.")
     expect tab.is_visible("The awards total $900.00.")
-    expect tab.texts(css(".stats dd"))[..2] == ["$900.00", "3"]
+    expect tab.texts(css(".stats dd"))[..2] == ["$900.00", "5"]
 
     // The admin sent no proposal, and is shown nobody's.
-    expect not office.is_visible("Your proposal") and bar_lengths(office, "award") == [100, 67, 33]
+    expect not office.is_visible("Your proposal") and bar_lengths(office, "award") == [100, 77, 54]
   })
 }
 
@@ -248,9 +251,9 @@ test "the largest award comes first, and the download has nobody's proposal" wit
     expect tab.downloads()[0].body.starts_with("\u{feff}")
     expect tab.downloads()[0].text().replace(`"`, "").lines() == [
       "Cause,Award,Plain average,Currency",
-      "River trust,500.00,600.00,USD",
-      "Food bank,200.00,166.67,USD",
-      "Library,200.00,133.33,USD",
+      "River trust,420.00,480.00,USD",
+      "Food bank,240.00,246.67,USD",
+      "Library,240.00,173.33,USD",
     ]
   })
 }
@@ -260,14 +263,18 @@ test "a round with too few proposals says why it has no result" with test_tabs {
     admin = signed_in("admin")
     id = open_round(admin)
     office = admin.open_tab("/rounds/{id}")
+    expect office.is_visible("A result takes at least 5")
     office.click("Close now")
     office.click("Close and count")
-    expect office.has_text(css("body"), "It takes at least 3 proposals to keep each one private.")
+    expect office.has_text(css("body"), "A result takes at least 5 proposals.")
     office.close()
 
     wait(34h)
     later = admin.open_tab("/rounds/{id}")
-    expect later.has_text(css("main"), "Time ran out with fewer than 3 proposals")
+    expect later.has_text(
+      css("main"),
+      "Time ran out with fewer than 5 proposals, so there's no result.",
+    )
     expect later.is_visible("Change closing time") and not later.is_visible("Send my proposal")
   })
 }

@@ -201,6 +201,8 @@ test "a member types a proposal, sends it, replaces it and withdraws it" with te
     tab = ann.open_tab("/")
     expect tab.is_visible("Make your proposal")
     tab.click("Spring giving")
+    expect tab.texts(css("#proposal hgroup p"))
+      == ["Nobody else is shown your proposal, though an award may equal an amount in it."]
     tab.type("Amount for Food bank", "600")
     expect tab.is_visible("$300.00 left to give") and tab.is_disabled("Send my proposal")
     expect tab.attribute(css(".track div"), "style") is some(style) and style.contains("66.6")

@@ -36,7 +36,7 @@ test "the first screen puts open rounds first, and shows drafts only to the boar
     (tab, office) = (ann.open_tab("/"), admin.open_tab("/"))
     expect tab.texts(css(".badge")) == ["Open", "Closed"]
     expect tab.texts(css(".next")) == ["Make your proposal", "See the awards"]
-    expect tab.texts(css(".preview strong")) == ["$450.00", "$300.00", "$150.00"]
+    expect tab.texts(css(".preview strong")) == ["$390.00", "$300.00", "$210.00"]
     expect not tab.is_visible("New round") and not tab.is_visible("People")
     expect office.texts(css(".badge")) == ["Open", "Draft", "Closed"]
     expect office.is_visible("and 2 more")

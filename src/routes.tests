@@ -10,7 +10,7 @@ import ./proposals { all_for, proposing, sent_by, withdrawing }
 import ./round { Stage }
 import ./schedule { march, open_round, stage_of }
 
-type Member = Int where 0 <= it < 4
+type Member = Int where 0 <= it < 6
 type Cause = Int where 0 <= it < 3
 type RoundNumber = Int where 0 <= it < 2
 
@@ -39,7 +39,7 @@ fn Model.apply(edit self, request: Request, day: Int) -> Bool {
   match request {
     :propose(member, cause) if @stage is :open(_) => @backed[member] = cause
     :withdraw(member) if @stage is :open(_) => @backed[member] = none
-    :close if is_under_way and @count() >= 3 => @stage = :closed
+    :close if is_under_way and @count() >= 5 => @stage = :closed
     :extend if is_under_way => @stage = :open(day + 2)
     :cancel if is_under_way => @stage = :canceled
     else => return false
@@ -50,7 +50,7 @@ fn Model.apply(edit self, request: Request, day: Int) -> Bool {
 
 fn Model.begin_day(edit self, day: Int) {
   if @stage is :open(last_day) and last_day < day {
-    @stage = if @count() >= 3 { :closed } else { :stalled }
+    @stage = if @count() >= 5 { :closed } else { :stalled }
   }
 }
 
@@ -94,14 +94,15 @@ fn expect_agreement(members: [TestClient], id: Str, model: Model) {
 test "the server agrees with a plain model of two rounds" (steps: Steps) with scenarios {
   set_time_limit(5m)
   play(() => {
-    members = [signed_in("admin"), invited("ann").0, invited("bo").0, invited("cy").0]
+    members = [signed_in("admin")] + ["ann", "bo", "cy", "di", "ed"].map(name => invited(name).0)
     ids = [open_round(members[0]), open_round(members[0])]
-    var models = List.filled(2, Model { stage: :open(2), backed: [none, none, none, none] })
+    var models = List.filled(2, Model { stage: :open(2), backed: List.filled(6, none) })
     var day = 1
 
     // One round starts a proposal short of a result, and the other with just enough.
     starts: List<(RoundNumber, Member, Cause)> = [
-      (0, 0, 0), (0, 1, 1), (1, 1, 2), (1, 2, 2), (1, 3, 0),
+      (0, 0, 0), (0, 1, 1), (0, 4, 1), (0, 5, 2), (1, 1, 2), (1, 2, 2), (1, 3, 0), (1, 4, 1),
+      (1, 5, 2),
     ]
     first_steps = starts.map(((round, member, cause)) => Step {
       round,

@@ -64,9 +64,9 @@ pub fn proposals_are_whole(before: State, after: State) -> Bool {
   })
 }
 
-pub fn results_hide_proposals(before: State, after: State) -> Bool {
+pub fn results_have_enough_proposals(before: State, after: State) -> Bool {
   after.rounds.all_changes(before.rounds, (id, _, round) => {
-    round?.stage is not some(:closed(_)) or after.proposals.count_under(id) >= 3
+    round?.stage is not some(:closed(_)) or after.proposals.count_under(id) >= 5
   })
 }
 

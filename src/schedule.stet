@@ -78,14 +78,14 @@ export mutation reschedule(
 // Closes a round ahead of its time.
 export mutation close(staff: Staff, edit db: State, edit tx: Tx, id: Text, seen: Seen<Stage>) {
   claim succeeds
-    == (is_under_way_as_seen(old db, id, seen) and (old db).proposals.count_in(:under(id)) >= 3)
+    == (is_under_way_as_seen(old db, id, seen) and (old db).proposals.count_in(:under(id)) >= 5)
   claim if succeeds { stage_in(db, id) is some(:closed(_)) }
   claim state.changes_only_round(old db, db, id)
 
   saved = access.round_under_way(db, staff, id)
   seen.check_unchanged(saved.stage)
   if not closing.has_enough_proposals(db, id) {
-    fail calls.invalid("It takes at least {fewest_proposals} proposals to keep each one private.")
+    fail calls.invalid("A result takes at least {fewest_proposals} proposals.")
   }
 
   closing.close(edit db, edit tx, id, saved)

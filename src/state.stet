@@ -103,8 +103,8 @@ pub State is saved_state.Stored {
     proved require kept_whole
 
     kept_enough = tx.keeps_rule(
-      "a result comes from at least three proposals",
-      rules.results_hide_proposals(before, after),
+      "a result comes from at least five proposals",
+      rules.results_have_enough_proposals(before, after),
     )
     proved require kept_enough
 

@@ -21,8 +21,8 @@ fn closed(awards: Division = [0, 900_00, 0], averages: Division = [0, 900_00, 0]
   round_at(:closed(Outcome { closed_at: now, awards, averages }))
 }
 
-// Each round's id says what stage it's at. Ann and Bo have proposed in three, and Cy in the open
-// one.
+// Each round's id says what stage it's at. Four members have proposed in three, and a fifth in
+// the open one.
 fn sample_state() -> State {
   var sample = State {}
   sample.rounds.insert("draft", round_at(:draft))
@@ -32,7 +32,7 @@ fn sample_state() -> State {
   sample.rounds.insert("closed", closed())
   sample.proposals.insert(("open", "cy"), proposal("cy", [0, 900_00, 0]))
   for id in ["open", "canceled", "due"] {
-    for name in ["ann", "bo"] {
+    for name in ["ann", "bo", "di", "ed"] {
       sample.proposals.insert((id, name), proposal(name, [0, 900_00, 0]))
       sample.times_sent.insert((id, name), 1)
     }
@@ -116,10 +116,10 @@ test "a proposal divides the whole fund" {
   }
 }
 
-test "a result totals the fund, and is the count of at least three proposals" {
+test "a result totals the fund, and is the count of at least five proposals" {
   expect is_allowed(:board, db => db.rounds.put("open", closed()))
   expect broken_rule(:board, db => db.rounds.put("due", closed()))
-    == "a result comes from at least three proposals"
+    == "a result comes from at least five proposals"
   for short in [closed(awards: [0, 899_99, 0]), closed(averages: [0, 899_99, 0])] {
     expect broken_rule(:board, db => db.rounds.put("open", short))
       == "the awards and the averages each total the fund"

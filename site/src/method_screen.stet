@@ -54,7 +54,7 @@ view MethodScreen() at "/how-it-works" in Shell {
     <li>"If everyone sends the same division, that is the result."</li>
     <li>"No screen shows your proposal to anyone else, and only your latest one counts."</li>
     <li>
-      "A round needs {fewest_proposals} proposals, since a result from fewer would give them away."
+      "A result takes at least {fewest_proposals} proposals. An award may still equal an amount that you proposed."
     </li>
   </ul>
 }

@@ -55,7 +55,7 @@ pub view ProposalForm(id: Text, plan: Plan, sent: OwnProposal?, times_sent: Int)
     <div class="row">
       <hgroup>
         <h2>"How would you divide it?"</h2>
-        <p>"Nobody else sees your amounts, not even the board."</p>
+        <p>"Nobody else is shown your proposal, though an award may equal an amount in it."</p>
       </hgroup>
       <div class="row end">
         <button type="button" on.click={divide_by(List.filled(plan.causes.size, 1))}>

@@ -46,7 +46,7 @@ view Figures(round: ShownRound) {
         <dt>"Proposals"</dt>
         <dd>{round.proposal_count.with_commas()}</dd>
         if round.stage is :open(_) and round.proposal_count < fewest_proposals {
-          <dd>"A result takes at least {fewest_proposals}, so that each stays private"</dd>
+          <dd>"A result takes at least {fewest_proposals}"</dd>
         }
       </div>
     }
@@ -71,7 +71,7 @@ view StageNotice(round: ShownRound) {
   match round.stage {
     :draft => <div class="alert">"Only the board can see this draft."</div>
     :stalled => <div class="alert warning">
-      "Time ran out with fewer than {fewest_proposals} proposals, and a result would give them away. The board can give the round more time, or cancel it."
+      "Time ran out with fewer than {fewest_proposals} proposals, so there's no result. The board can give the round more time, or cancel it."
     </div>
     :canceled => <div class="alert">
       "The board canceled this round, so its proposals weren't counted."
