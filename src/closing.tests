@@ -126,6 +126,18 @@ test "the board can't drop a proposal by disabling its member" {
   })
 }
 
+test "the board can't single out a proposal by adding extremes and closing early" {
+  play(() => {
+    admin = signed_in("admin")
+    (id, members) = (open_round(admin), List.filled_by(11, at => invited("member{at}").0))
+    propose(members[0], id, [512.34, 387.66, 0])
+    propose(admin, id, all_for(0))
+    for at, cause in [1, 0, 1] { propose(invited("made-up{at}").0, id, all_for(cause)) }
+    _ = admin.post_call(closing_call(id))
+    expect awards_in(admin, id) == none
+  })
+}
+
 test "a round closes by itself, even if the server was down at the time" {
   play(() => {
     Sample { id, ann, .. } = Sample()
