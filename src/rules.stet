@@ -70,6 +70,16 @@ pub fn results_have_enough_proposals(before: State, after: State) -> Bool {
   })
 }
 
+// Keep this count of the members apart from `schedule.count_members`, which it checks.
+pub fn early_closings_have_turnout(before: State, after: State, tx: Tx) -> Bool {
+  after.rounds.all_changes(before.rounds, (id, old_round, new_round) => {
+    if new_round?.stage is not some(:closed(_)) { return true }
+    if old_round?.stage is some(:open(closes_at)) and closes_at <= tx.now { return true }
+    after.proposals.count_under(id)
+      >= tx.members.list().items.count(it => it.role >= Role.member.rank() and not it.disabled)
+  })
+}
+
 pub fn results_total_the_fund(before: State, after: State) -> Bool {
   after.rounds.all_changes(before.rounds, (_, _, changed) => {
     some(Round { plan, stage: :closed(outcome) }) = changed else return true

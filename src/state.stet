@@ -108,6 +108,12 @@ pub State is saved_state.Stored {
     )
     proved require kept_enough
 
+    kept_turnout = tx.keeps_rule(
+      "a round closes early only with as many proposals as members",
+      rules.early_closings_have_turnout(before, after, tx),
+    )
+    proved require kept_turnout
+
     kept_totals = tx.keeps_rule(
       "the awards and the averages each total the fund",
       rules.results_total_the_fund(before, after),

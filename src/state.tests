@@ -42,9 +42,14 @@ fn sample_state() -> State {
 }
 
 // Returns the first rule that Ann, who has this role, would break by this edit to the sample.
-fn broken_rule(role: Role, make_edit: fn(edit State)) -> Text? {
+fn broken_rule(role: Role, member_count: Int = 0, make_edit: fn(edit State)) -> Text? {
   before = sample_state()
   var after = copy before, tx = saved_state.fake_tx("ann", now, role.rank())
+  for number in 0..member_count {
+    added = members.add_account(edit tx, "m{number}@example.com", members.no_password(), database)
+    members.set_role(edit tx, added.id, Role.member.rank(), members.allowed_by_app(), database)
+  }
+
   make_edit(edit after)
   saved_state.run_rules(before, after, edit tx)
   tx.broken_rule.map(rule => "{rule.text()}")
@@ -129,4 +134,10 @@ test "a result totals the fund, and is the count of at least five proposals" {
     expect broken_rule(:board, db => db.rounds.put("open", wrong))
       == "a result is the count of its round's proposals"
   }
+}
+
+test "a round closes early only with as many proposals as members" {
+  expect broken_rule(:board, member_count: 5, db => db.rounds.put("open", closed())) is none
+  expect broken_rule(:board, member_count: 6, db => db.rounds.put("open", closed()))
+    == "a round closes early only with as many proposals as members"
 }
