@@ -20,14 +20,15 @@ Rounds:
 6. Only the board changes a round, except that one closes by itself when its time comes.
 7. Once a round is opened, its fund and its causes never change, and it's never deleted.
 8. A round that's closed or canceled never changes again.
-9. There's no result before closing, and no new one comes from fewer than five proposals.
+9. A round closes ahead of its time only with at least as many proposals as members. That number includes the board, admins and unused invitations, even expired ones, but not applicants or disabled people. Only the two numbers are compared.
+10. There's no result before closing, and no new one comes from fewer than five proposals.
 
 Awards:
 
-10. The awards are the moving-phantom medians of the proposals that stood at closing. The phantoms are the *ladder* of Freeman and Schmidt-Kraepelin: for n proposals there are n + 1, a nth of the fund apart, which rise at one speed and count as nothing while they're below zero.
-11. The awards total the fund, to the cent. So do the averages beside them.
-12. A cause that everyone gave nothing gets nothing.
-13. If everyone submits the same division, that is the result.
+11. The awards are the moving-phantom medians of the proposals that stood at closing. The phantoms are the *ladder* of Freeman and Schmidt-Kraepelin: for n proposals there are n + 1, a nth of the fund apart, which rise at one speed and count as nothing while they're below zero.
+12. The awards total the fund, to the cent. So do the averages beside them.
+13. A cause that everyone gave nothing gets nothing.
+14. If everyone submits the same division, that is the result.
 
 ## Other rules that a user would notice
 - An odd cent goes to the cause that came nearest to it, and in a tie to the one that's listed first. The averages are rounded in the same way.

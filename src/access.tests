@@ -141,7 +141,12 @@ test "others can tell how many have proposed, but not who" with scenarios {
   two_worlds.run(play, worlds => {
     Sample { admin, ann, cy, .. } = past_rounds()
     (bo, id) = (signed_in("bo"), open_round(admin))
-    if ending is :closed { propose_as(["admin", "bo", "di", "ed"], id) }
+    if ending is :closed {
+      // A leaver's proposal makes up the number, so that the board can close it without Ann or Cy.
+      (_, leaver) = invited("ed")
+      propose_as(["admin", "bo", "di", "ed"], id)
+      admin.send(disabling(admin, leaver))
+    }
 
     (call, outsiders) = (proposing(ann, id, [900, 0, 0]), [anonymous(), copy bo, admin])
     _ = worlds.secretly_either(

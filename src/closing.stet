@@ -52,10 +52,6 @@ pub fn outcome_of(saved: Proposals, id: Str, plan: Plan, now: Moment) -> Outcome
   Outcome { closed_at: now, awards: phantoms.awards(counted), averages: averages.averages(counted) }
 }
 
-pub fn has_enough_proposals(db: State, id: Str) -> Bool {
-  db.proposals.count_under(id) >= fewest_proposals
-}
-
 pub fn close(edit db: State, edit tx: Tx, id: Str, round: Round) {
   outcome = outcome_of(db.proposals, id, round.plan, tx.now)
   db.rounds.put(id, Round { ..round, stage: :closed(outcome) })
@@ -78,7 +74,7 @@ pub fn close_on_time(edit db: State, edit tx: Tx, id: Str) {
   // The clock may have been set back since the round was found to be due.
   if not (due.stage is :open(closes_at) and closes_at <= tx.now) { return }
 
-  if has_enough_proposals(db, id) {
+  if db.proposals.count_under(id) >= fewest_proposals {
     close(edit db, edit tx, id, due)
   } else {
     db.rounds.put(id, Round { ..due, stage: :stalled })

@@ -3,20 +3,23 @@ import tasks
 import test_tabs { BrowserTab, css }
 import server/scenarios { TestClient, becomes_true, kill, start, wait }
 import server/store
+import ../share/money { Amount }
 import ../share/poll { Division }
 import ./account { joined, signed_in }
 import ./main { play }
-import ./people { disabling, invited }
+import ./people { disabling, id_of, invited, send_invitation }
+import ./drafts
 import ./plan { spring_plan }
 import ./proposals { all_for, propose, proposing, withdraw_from, withdrawing }
+import ./roles { Role }
 import ./rounds
 import ./schedule { march, open_round, stage_of }
 
 with scenarios
 
-// An open round with five proposals, none of them the admin's. The phantoms stop at $0, $30, $210,
-// $390, $570 and $750, where the medians are $390, $300 and $210. The averages are $366.67, $233.33
-// and $300.
+// An open round in which all five members have proposed. The phantoms stop at $0, $30, $210, $390,
+// $570 and $750, where the medians are $390, $300 and $210. The averages are $366.67, $233.33 and
+// $300.
 pub data Sample { id: Text, admin: TestClient, ann: TestClient, cy: TestClient, cy_id: Text }
 
 pub fn Sample.new() -> Sample {
@@ -27,7 +30,7 @@ pub fn Sample.new() -> Sample {
   propose(bo, id, [500, 400, 0])
   propose(cy, id, [0, 0, 900])
   propose(invited("di").0, id, [500, 300, 100])
-  propose(invited("ed").0, id, [233.33, 166.67, 500])
+  propose(admin, id, [233.33, 166.67, 500])
   Sample { id, admin, ann, cy, cy_id }
 }
 
@@ -71,7 +74,7 @@ test "only the latest proposals in this round count, and if they agree that is t
   play(() => {
     Sample { id, admin, ann, cy, .. } = Sample()
     propose(ann, open_round(admin), [0, 0, 900])
-    for member in [ann, cy, signed_in("di"), signed_in("ed")] { propose(member, id, [500, 400, 0]) }
+    for member in [ann, cy, signed_in("di"), copy admin] { propose(member, id, [500, 400, 0]) }
     admin.send(closing_call(id))
     expect stage_of(admin, id) is :closed(outcome)
       and outcome.awards == [500_00, 400_00, 0]
@@ -87,7 +90,11 @@ test "each of a dozen members counts once, and nobody from the rounds on either 
 
     // Those who each back one cause share the fund by their numbers, so each here is worth $75.
     for number, cause in [0, 1, 0, 2, 0, 1, 0, 0, 1, 0, 1, 0] {
-      propose(invited("member{number}").0, id, all_for(cause))
+      propose(
+        if number == 0 { copy admin } else { invited("member{number}").0 },
+        id,
+        all_for(cause),
+      )
     }
 
     is_early = each(false, true)
@@ -133,8 +140,56 @@ test "the board can't single out a proposal by adding extremes and closing early
     propose(members[0], id, [512.34, 387.66, 0])
     propose(admin, id, all_for(0))
     for at, cause in [1, 0, 1] { propose(invited("made-up{at}").0, id, all_for(cause)) }
-    _ = admin.post_call(closing_call(id))
+    expect admin.send(closing_call(id)) fails e and e.message.contains("5 proposals for 15 members")
     expect awards_in(admin, id) == none
+  })
+}
+
+// Opens $900 for two causes. Each of these members proposes that many dollars for the first.
+fn open_for_two_causes(admin: TestClient, members: [TestClient], dollars: [Amount]) -> Text {
+  plan = Plan { ..spring_plan(), causes: spring_plan().causes[..2] }
+  id = admin.send(Server.drafts.add(plan))
+  admin.send(Server.schedule.open(id, Seen.of(plan), march(2)))
+  for at, member in members { propose(member, id, [dollars[at], 900 - dollars[at]]) }
+  id
+}
+
+test "five proposals for six members are counted at the closing time, and not before" {
+  play(() => {
+    (admin, _, (_, leaver)) = (signed_in("admin"), joined("mal"), invited("left"))
+    admin.send(disabling(admin, leaver))
+    members = ["ann", "bo", "cy", "di", "ed"].map(name => invited(name).0)
+    id = open_for_two_causes(admin, members, [600, 500, 100, 300, 900])
+    expect admin.send(closing_call(id)) fails e and e.message.contains("5 proposals for 6 members")
+    wait(34h)
+    expect stage_of(admin, id) is :closed(outcome)
+      and outcome.awards == [500_00, 400_00]
+      and outcome.averages == [480_00, 420_00]
+  })
+}
+
+test "an unused invitation keeps a round open until it's withdrawn" {
+  play(() => {
+    admin = signed_in("admin")
+    members = ["ann", "bo", "cy", "di", "ed"].map(name => invited(name).0) + [copy admin]
+    id = open_for_two_causes(admin, members, [600, 500, 100, 300, 900, 480])
+    _ = send_invitation(admin, "new")
+    expect admin.send(closing_call(id)) fails e and e.message.contains("6 proposals for 7 members")
+    admin.send(Server.people.withdraw(id_of(admin, "new")))
+    admin.send(closing_call(id))
+    expect stage_of(admin, id) is :closed(outcome) and outcome.averages == [480_00, 420_00]
+  })
+}
+
+test "Close now waits for anyone but an applicant or someone who is disabled" {
+  (role, has_accepted, is_disabled) = (each(Role.all), each(false, true), each(false, true))
+  play(() => {
+    Sample { id, admin, .. } = Sample()
+    if has_accepted { _ = invited("new", role) } else { _ = send_invitation(admin, "new", role) }
+    if is_disabled { admin.send(disabling(admin, id_of(admin, "new"))) }
+    is_counted = role is not :applicant and not is_disabled
+    expect admin.send(Server.schedule.member_count()) == if is_counted { 6 } else { 5 }
+    expect admin.post_call(closing_call(id)).status() == if is_counted { 400 } else { 200 }
   })
 }
 
@@ -247,8 +302,9 @@ test "a member who is watching sees the awards beside the averages and their own
     expect tab.is_visible("The awards total $900.00.")
     expect tab.texts(css(".stats dd"))[..2] == ["$900.00", "5"]
 
-    // The admin sent no proposal, and is shown nobody's.
-    expect not office.is_visible("Your proposal") and bar_lengths(office, "award") == [100, 77, 54]
+    // An admin who sent no proposal is shown nobody's.
+    late = invited("bea", :admin).0.open_tab("/rounds/{id}")
+    expect not late.is_visible("Your proposal") and bar_lengths(late, "award") == [100, 77, 54]
   })
 }
 
@@ -278,7 +334,7 @@ test "a round with too few proposals says why it has no result" with test_tabs {
     expect office.is_visible("A result takes at least 5")
     office.click("Close now")
     office.click("Close and count")
-    expect office.has_text(css("body"), "A result takes at least 5 proposals.")
+    expect office.has_text(css("body"), "This round has 0 proposals for 1 member")
     office.close()
 
     wait(34h)

@@ -15,7 +15,7 @@ with scenarios
 
 // The call that a member's form would make now.
 pub fn proposing(member: TestClient, id: Str, amounts: List<Amount>) -> ExportCall<Entries> {
-  shown = entries.of(sent_by(member, id), 3)
+  shown = entries.of(sent_by(member, id), member.send(Server.rounds.one(id)).plan.causes.size)
   count = Seen.of(member.send(Server.proposals.times_sent(id)))
   Server.proposals.send(id, count, Edit.of(shown, amounts.map(amount => some(amount))))
 }

@@ -39,7 +39,7 @@ fn Model.apply(edit self, request: Request, day: Int) -> Bool {
   match request {
     :propose(member, cause) if @stage is :open(_) => @backed[member] = cause
     :withdraw(member) if @stage is :open(_) => @backed[member] = none
-    :close if is_under_way and @count() >= 5 => @stage = :closed
+    :close if is_under_way and @count() == @backed.size => @stage = :closed
     :extend if is_under_way => @stage = :open(day + 2)
     :cancel if is_under_way => @stage = :canceled
     else => return false
@@ -99,10 +99,10 @@ test "the server agrees with a plain model of two rounds" (steps: Steps) with sc
     var models = List.filled(2, Model { stage: :open(2), backed: List.filled(6, none) })
     var day = 1
 
-    // One round starts a proposal short of a result, and the other with just enough.
+    // One round starts a proposal short of a result, and the other with just enough to close early.
     starts: List<(RoundNumber, Member, Cause)> = [
       (0, 0, 0), (0, 1, 1), (0, 4, 1), (0, 5, 2), (1, 1, 2), (1, 2, 2), (1, 3, 0), (1, 4, 1),
-      (1, 5, 2),
+      (1, 5, 2), (1, 0, 1),
     ]
     first_steps = starts.map(((round, member, cause)) => Step {
       round,

@@ -1,13 +1,15 @@
 // How the board opens a round, and decides when it ends.
 import calls { Seen }
 import server/backend { Staff, Tx }
-import ../share/poll { fewest_proposals }
+import server/members { Members }
+import ../share/deadline
 import ./access
 import ./closing
 import ./news
 import ./plan { Plan }
+import ./roles { Role }
 import ./round { Round, Stage }
-import ./state { State }
+import ./state { database, State }
 
 // This catches a mistyped year.
 const longest_wait = 24h * 366
@@ -75,17 +77,27 @@ export mutation reschedule(
   db.rounds.put(id, Round { ..saved, stage: :open(closes_at) })
 }
 
-// Closes a round ahead of its time.
+// Someone who has been invited counts, since they may yet want a say.
+fn count_members(everyone: Members) -> Int {
+  everyone.list().items.count(it => roles.is_at_least(it.role, :member) and not it.disabled)
+}
+
+export query member_count(_: Staff) -> Int { count_members(database.members()) }
+
+// Closes a round ahead of its time. It compares two numbers, and doesn't look at who has proposed.
 export mutation close(staff: Staff, edit db: State, edit tx: Tx, id: Text, seen: Seen<Stage>) {
+  spec turnout = (old db).proposals.count_in(:under(id))
   claim succeeds
-    == (is_under_way_as_seen(old db, id, seen) and (old db).proposals.count_in(:under(id)) >= 5)
+    == (is_under_way_as_seen(old db, id, seen)
+      and turnout >= 5
+      and turnout >= count_members((old tx).members))
   claim if succeeds { stage_in(db, id) is some(:closed(_)) }
   claim state.changes_only_round(old db, db, id)
 
   saved = access.round_under_way(db, staff, id)
   seen.check_unchanged(saved.stage)
-  if not closing.has_enough_proposals(db, id) {
-    fail calls.invalid("A result takes at least {fewest_proposals} proposals.")
+  if deadline.why_not_close(db.proposals.count_under(id), count_members(tx.members)) is some(why) {
+    fail calls.invalid(why)
   }
 
   closing.close(edit db, edit tx, id, saved)
