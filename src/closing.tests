@@ -326,15 +326,41 @@ test "the largest award comes first, and the download has nobody's proposal" wit
   })
 }
 
+test "the board sees both numbers, and why it can't close the round, until it can" with test_tabs {
+  play(() => {
+    Sample { id, admin, ann, .. } = Sample()
+    (office, tab) = (admin.open_tab("/rounds/{id}"), ann.open_tab("/rounds/{id}"))
+    (ed, _) = invited("ed")
+    expect becomes_true(5s, () => office.is_disabled("Close now"))
+    expect office.is_visible(
+      "This round has 5 proposals for 6 members, so it can't be closed yet. That takes at least 5 proposals, and as many as there are members, counting unused invitations."
+    )
+    expect not tab.screen().contains("6 members")
+
+    propose(ed, id, all_for(0))
+    expect becomes_true(5s, () => not office.is_disabled("Close now"))
+    expect not office.screen().contains("can't be closed")
+  })
+}
+
+test "four proposals from four members aren't enough to close a round" with test_tabs {
+  play(() => {
+    Sample { id, admin, cy, cy_id, .. } = Sample()
+    withdraw_from(cy, id)
+    admin.send(disabling(admin, cy_id))
+    expect admin.send(closing_call(id)) fails e and e.message.contains("4 proposals for 4 members")
+    expect admin.open_tab("/rounds/{id}").is_disabled("Close now")
+  })
+}
+
 test "a round with too few proposals says why it has no result" with test_tabs {
   play(() => {
     admin = signed_in("admin")
     id = open_round(admin)
     office = admin.open_tab("/rounds/{id}")
     expect office.is_visible("A result takes at least 5")
-    office.click("Close now")
-    office.click("Close and count")
-    expect office.has_text(css("body"), "This round has 0 proposals for 1 member")
+    expect office.is_disabled("Close now")
+    expect office.has_text(css(".alert"), "This round has 0 proposals for 1 member, so")
     office.close()
 
     wait(34h)

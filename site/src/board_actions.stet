@@ -4,6 +4,7 @@ import icons { Icon }
 import router
 import widgets/dialog
 import widgets/menus
+import ../../share/deadline
 import ../../src/drafts
 import ../../src/rounds { ShownRound }
 import ../../src/schedule
@@ -57,8 +58,20 @@ view DraftActions(round: ShownRound) {
   }
 }
 
+helper turnout_of(round: ShownRound) {
+  live member_count = Server.schedule.member_count()
+  pub live why_not_close = deadline.why_not_close(round.proposal_count, try @member_count)
+}
+
+pub view TurnoutNotice(round: ShownRound) {
+  live turnout = turnout_of(round)
+
+  if @turnout.why_not_close is some(why) { <div class="alert">{why}</div> }
+}
+
 view RunningActions(round: ShownRound, closes_at: Moment? = none) {
   live decision = calls.deciding_on(round.stage)
+  live turnout = turnout_of(round)
   var is_rescheduling = false
 
   fn close() {
@@ -79,7 +92,9 @@ view RunningActions(round: ShownRound, closes_at: Moment? = none) {
     if is_sure { await Server.schedule.cancel(round.id, @decision.seen) }
   }
 
-  if round.stage is :open(_) { <button on.click={await close()}>"Close now"</button> }
+  if round.stage is :open(_) {
+    <button disabled={@turnout.why_not_close is not none} on.click={await close()}>"Close now"</button>
+  }
   <button on.click={@is_rescheduling = true}>"Change closing time"</button>
   <MoreMenu id={round.id}>
     <menus.MenuItem on.click={await cancel()}>"Cancel the round"</menus.MenuItem>

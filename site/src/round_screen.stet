@@ -7,7 +7,7 @@ import ../../src/plan { Plan }
 import ../../src/proposals { OwnProposal }
 import ../../src/rounds { ShownRound }
 import ./awards
-import ./board_actions { BoardActions }
+import ./board_actions { BoardActions, TurnoutNotice }
 import ./formats
 import ./layout { Shell }
 import ./proposal_form { ProposalForm }
@@ -28,6 +28,7 @@ view RoundScreen(id: Text) at "/rounds/{id}" in Shell {
   if not @round.plan.message.is_blank() { <p class="lead">{@round.plan.message}</p> }
   <Figures round={@round}/>
   <StageNotice round={@round}/>
+  if @me?.is_on_board == true and @round.stage is :open(_) { <TurnoutNotice round={@round}/> }
   match @round.stage {
     :open(_) => <ProposalForm id={id} plan={@round.plan} sent={@sent} times_sent={@times_sent}/>
     :closed(outcome) => <Results
