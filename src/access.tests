@@ -35,8 +35,8 @@ fn past_rounds() -> Sample {
   other = open_round(admin)
   propose(ann, other, [0, 900, 0])
   withdraw_from(ann, other)
-  admin.send(Server.schedule.reschedule(other, Seen.of(:open(march(2))), march(3)))
-  admin.send(Server.schedule.cancel(other, Seen.of(:open(march(3)))))
+  admin.send(Server.schedule.reschedule(other, Seen.of(:open(march(3))), march(4)))
+  admin.send(Server.schedule.cancel(other, Seen.of(:open(march(4)))))
   sample
 }
 
@@ -47,9 +47,9 @@ fn propose_as(names: [Str], id: Str) {
 
 // Has each outsider send each write about a round, whether or not it can work. They guess that a
 // proposal gave everything to the first cause. If they're on the board, they close the round if
-// they can, and otherwise move it to March 3, after which their canceling is out of date.
+// they can, and otherwise move it to March 4, after which their canceling is out of date.
 fn try_writes(outsiders: [TestClient], id: Str) {
-  (plan, stage) = (spring_plan(), Seen.of(Stage.open(march(2))))
+  (plan, stage) = (spring_plan(), Seen.of(Stage.open(march(3))))
   guess = OwnProposal { division: [900_00, 0, 0], sent_at: march(1) }
   typed = entries.of(guess.division, 3)
   for outsider in outsiders {
@@ -58,7 +58,7 @@ fn try_writes(outsiders: [TestClient], id: Str) {
       Server.proposals.send(id, Seen.of(1), Edit.of(typed, entries.of(none, 3)))
     )
     _ = outsider.post_call(Server.schedule.close(id, stage))
-    _ = outsider.post_call(Server.schedule.reschedule(id, stage, march(3)))
+    _ = outsider.post_call(Server.schedule.reschedule(id, stage, march(4)))
     _ = outsider.post_call(Server.schedule.cancel(id, stage))
 
     added = outsider.send(Server.drafts.add(plan)) catch _ { Text(id) }
@@ -105,7 +105,7 @@ test "nobody else can tell what a member has proposed, not even an admin" with s
     propose(bo, id, [900, 0, 0])
     try_writes([anonymous(), copy bo, copy admin], id)
     withdraw_from(bo, id)
-    admin.send(Server.schedule.reschedule(id, Seen.of(stage_of(admin, id)), march(3)))
+    admin.send(Server.schedule.reschedule(id, Seen.of(stage_of(admin, id)), march(4)))
     if is_canceled {
       admin.send(Server.schedule.cancel(id, Seen.of(stage_of(admin, id))))
     }
@@ -157,7 +157,7 @@ test "others can tell how many have proposed, but not who" with scenarios {
     )
 
     try_writes(outsiders, id)
-    if ending is :stalled { wait(72h) }
+    if ending is :stalled { wait(96h) }
     shown = bo.send(Server.rounds.one(id))
     expect (ending, shown.stage, shown.proposal_count) is (:open, :open(_), 1)
       | (:stalled, :stalled, 1)

@@ -37,7 +37,7 @@ pub fn Sample.new() -> Sample {
 const sample_awards: Division = [390_00, 300_00, 210_00]
 
 pub fn closing_call(id: Str) -> ExportCall<()> {
-  Server.schedule.close(id, Seen.of(:open(march(2))))
+  Server.schedule.close(id, Seen.of(:open(march(3))))
 }
 
 fn awards_in(member: TestClient, id: Str) -> Division? {
@@ -64,7 +64,7 @@ test "the board closes a round early, and its result never changes" {
       expect admin.send(call) fails e and e.message == "This round has already ended."
     }
 
-    wait(48h)
+    wait(72h)
     expect stage_of(ann, id) == closed
     expect joined("mal").send(Server.rounds.one(id)) fails e and e.kind is :not_found
   })
@@ -98,7 +98,7 @@ test "each of a dozen members counts once, and nobody from the rounds on either 
     }
 
     is_early = each(false, true)
-    if is_early { admin.send(closing_call(id)) } else { wait(34h) }
+    if is_early { admin.send(closing_call(id)) } else { wait(58h) }
     expect admin.send(Server.rounds.one(id)).proposal_count == 12
     expect stage_of(admin, id) is :closed(outcome)
       and outcome.awards == [525_00, 300_00, 75_00]
@@ -119,9 +119,9 @@ test "each of 5,000 proposals is counted" {
     saved.insert(("round", member), Private(member, Proposal { division, sent_at: march(1) }))
   }
 
-  outcome = outcome_of(saved, "round", spring_plan(), march(2))
+  outcome = outcome_of(saved, "round", spring_plan(), march(3))
   expect outcome.awards == [18, 899_64, 18] and outcome.averages == outcome.awards
-  expect outcome.closed_at == march(2)
+  expect outcome.closed_at == march(3)
 }
 
 test "the board can't drop a proposal by disabling its member" {
@@ -149,7 +149,7 @@ test "the board can't single out a proposal by adding extremes and closing early
 fn open_for_two_causes(admin: TestClient, members: [TestClient], dollars: [Amount]) -> Text {
   plan = Plan { ..spring_plan(), causes: spring_plan().causes[..2] }
   id = admin.send(Server.drafts.add(plan))
-  admin.send(Server.schedule.open(id, Seen.of(plan), march(2)))
+  admin.send(Server.schedule.open(id, Seen.of(plan), march(3)))
   for at, member in members { propose(member, id, [dollars[at], 900 - dollars[at]]) }
   id
 }
@@ -161,7 +161,7 @@ test "five proposals for six members are counted at the closing time, and not be
     members = ["ann", "bo", "cy", "di", "ed"].map(name => invited(name).0)
     id = open_for_two_causes(admin, members, [600, 500, 100, 300, 900])
     expect admin.send(closing_call(id)) fails e and e.message.contains("5 proposals for 6 members")
-    wait(34h)
+    wait(58h)
     expect stage_of(admin, id) is :closed(outcome)
       and outcome.awards == [500_00, 400_00]
       and outcome.averages == [480_00, 420_00]
@@ -196,7 +196,7 @@ test "Close now waits for anyone but an applicant or someone who is disabled" {
 test "a round closes by itself, even if the server was down at the time" {
   play(() => {
     Sample { id, ann, .. } = Sample()
-    wait(32h)
+    wait(56h)
     expect awards_in(ann, id) is none
     is_down = each(false, true)
     if is_down { kill() }
@@ -211,12 +211,12 @@ test "a round with four proposals isn't counted, and waits for the board to give
     Sample { id, admin, cy, .. } = Sample()
     withdraw_from(cy, id)
     expect admin.send(closing_call(id)) fails e and e.message.contains("at least 5 proposals")
-    wait(34h)
+    wait(58h)
     expect stage_of(admin, id) is :stalled
 
-    admin.send(Server.schedule.reschedule(id, Seen.of(:stalled), march(3)))
+    admin.send(Server.schedule.reschedule(id, Seen.of(:stalled), march(6)))
     propose(cy, id, [0, 0, 900])
-    wait(24h)
+    wait(72h)
     expect awards_in(admin, id) == sample_awards
   })
 }
@@ -363,7 +363,7 @@ test "a round with too few proposals says why it has no result" with test_tabs {
     expect office.has_text(css(".alert"), "This round has 0 proposals for 1 member, so")
     office.close()
 
-    wait(34h)
+    wait(58h)
     later = admin.open_tab("/rounds/{id}")
     expect later.has_text(
       css("main"),

@@ -43,7 +43,7 @@ test "a letter has only the round's title and a link, and nothing about its prop
     if is_stalled { withdraw_from(cy, id) }
     wait(1m)
     since = checkpoint()
-    wait(34h)
+    wait(58h)
     request = if is_stalled { "Give it more time, or cancel it" } else { "See where the fund goes" }
     expect mail_to("admin", since).map(letter => letter.lines().join("\n"))
       == ["Spring giving\n\n{request}:\nhttps://app.example/rounds/{id}"]
@@ -55,7 +55,7 @@ test "only the board hears that a round has stalled" {
     _ = (invited("ann"), open_round(signed_in("admin")))
     wait(1m)
     since = checkpoint()
-    wait(34h)
+    wait(58h)
     expect mail_to("admin", since) is [letter] and letter.contains("Give it more time")
     expect mail_to("ann", since).is_empty()
   })

@@ -140,7 +140,7 @@ test "a draft, a canceled round and one that's past its time take no proposals" 
       (admin.send(Server.drafts.add(spring_plan())), open_round(admin), open_round(admin))
     admin.send(Server.schedule.cancel(canceled, Seen.of(stage_of(admin, canceled))))
     propose(admin, past, [0, 900, 0])
-    wait(34h)
+    wait(58h)
 
     why = "This round isn't taking proposals now."
     for id in [draft, canceled, copy past] {
@@ -408,7 +408,7 @@ test "the largest round that's allowed can be drafted, opened and divided" with 
     plan = Plan { title: "Largest", fund: 1_000_000_000, causes: longest }
     id = admin.send(Server.drafts.add(plan))
     _ = admin.send(Server.drafts.update(id, Edit.of(plan, plan)))
-    admin.send(Server.schedule.open(id, Seen.of(plan), march(2)))
+    admin.send(Server.schedule.open(id, Seen.of(plan), march(3)))
 
     tab = admin.open_tab("/rounds/{id}")
     tab.type("Amount for Cause 39", "4,200.50")

@@ -96,8 +96,9 @@ test "the server agrees with a plain model of two rounds" (steps: Steps) with sc
   play(() => {
     members = [signed_in("admin")] + ["ann", "bo", "cy", "di", "ed"].map(name => invited(name).0)
     ids = [open_round(members[0]), open_round(members[0])]
-    var models = List.filled(2, Model { stage: :open(2), backed: List.filled(6, none) })
-    var day = 1
+    var models = List.filled(2, Model { stage: :open(3), backed: List.filled(6, none) })
+    var day = 2
+    wait(24h)
 
     // One round starts a proposal short of a result, and the other with just enough to close early.
     starts: List<(RoundNumber, Member, Cause)> = [

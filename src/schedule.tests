@@ -14,10 +14,10 @@ with scenarios
 // A scene starts just after 09:00 on March 1.
 pub fn march(day: Int) -> Moment { time.parse("2027-03-{day.zero_pad(2)}T18:00:00Z") else never }
 
-// Opens the spring plan until March 2, and returns the round's id.
+// Opens the spring plan until March 3, and returns the round's id.
 pub fn open_round(board: TestClient) -> Text {
   id = board.send(Server.drafts.add(spring_plan()))
-  board.send(Server.schedule.open(id, Seen.of(spring_plan()), march(2)))
+  board.send(Server.schedule.open(id, Seen.of(spring_plan()), march(3)))
   id
 }
 
@@ -28,9 +28,9 @@ test "only the board opens, reschedules or cancels a round" {
     (admin, (ann, _)) = (signed_in("admin"), invited("ann"))
     (draft, id) = (admin.send(Server.drafts.add(spring_plan())), open_round(admin))
     seen = Seen.of(stage_of(ann, id))
-    expect ann.send(Server.schedule.open(draft, Seen.of(spring_plan()), march(2))) fails e
+    expect ann.send(Server.schedule.open(draft, Seen.of(spring_plan()), march(3))) fails e
       and e.kind is :forbidden
-    expect ann.send(Server.schedule.reschedule(id, seen, march(3))) fails e and e.kind is :forbidden
+    expect ann.send(Server.schedule.reschedule(id, seen, march(4))) fails e and e.kind is :forbidden
     expect ann.send(Server.schedule.cancel(id, seen)) fails e and e.kind is :forbidden
   })
 }
@@ -42,7 +42,7 @@ test "a round that's open can't be edited, deleted or opened again" {
     expect admin.send(Server.drafts.update(id, Edit.of(plan, Plan { ..plan, fund: 5 }))) fails e
       and e.message == why
     expect admin.send(Server.drafts.delete(id, Seen.of(plan))) fails e and e.message == why
-    expect admin.send(Server.schedule.open(id, Seen.of(plan), march(3))) fails e
+    expect admin.send(Server.schedule.open(id, Seen.of(plan), march(4))) fails e
       and e.message == why
   })
 }
@@ -52,13 +52,13 @@ test "nothing is decided from a screen that's out of date" {
     admin = signed_in("admin")
     draft = admin.send(Server.drafts.add(spring_plan()))
     set_fund(admin, draft, 9000)
-    expect admin.send(Server.schedule.open(draft, Seen.of(spring_plan()), march(2))) fails e
+    expect admin.send(Server.schedule.open(draft, Seen.of(spring_plan()), march(3))) fails e
       and e.code == "changed_elsewhere"
 
     id = open_round(admin)
     seen = Seen.of(stage_of(admin, id))
     admin.send(Server.schedule.reschedule(id, seen, march(9)))
-    expect admin.send(Server.schedule.reschedule(id, seen, march(3))) fails e
+    expect admin.send(Server.schedule.reschedule(id, seen, march(4))) fails e
       and e.code == "changed_elsewhere"
     expect admin.send(Server.schedule.cancel(id, seen)) fails e and e.code == "changed_elsewhere"
   })
