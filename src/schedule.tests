@@ -1,7 +1,7 @@
 import calls { Edit }
 import test_tabs { css }
 import time
-import server/scenarios { TestClient, becomes_true, wait }
+import server/scenarios { TestClient, becomes_true, checkpoint, wait }
 import ./account { signed_in }
 import ./drafts { set_fund }
 import ./main { play }
@@ -22,6 +22,12 @@ pub fn open_round(board: TestClient) -> Text {
 }
 
 pub fn stage_of(member: TestClient, id: Str) -> Stage { member.send(Server.rounds.one(id)).stage }
+
+pub fn from_now(time: Duration) -> Moment { Moment.from_ms(checkpoint().at) + time }
+
+pub fn move_closing(board: TestClient, id: Str, closes_at: Moment) {
+  board.send(Server.schedule.reschedule(id, Seen.of(stage_of(board, id)), closes_at))
+}
 
 test "only the board opens, reschedules or cancels a round" {
   play(() => {
@@ -71,6 +77,48 @@ test "a canceled round stays canceled" {
     admin.send(Server.schedule.cancel(id, Seen.of(stage_of(admin, id))))
     reopening = Server.schedule.reschedule(id, Seen.of(stage_of(admin, id)), march(9))
     expect admin.send(reopening) fails e and e.message == "This round has already ended."
+  })
+}
+
+test "a round isn't opened with less than 48 hours to go" {
+  play(() => {
+    admin = signed_in("admin")
+    (id, seen) = (admin.send(Server.drafts.add(spring_plan())), Seen.of(spring_plan()))
+    expect admin.send(Server.schedule.open(id, seen, from_now(47h + 59m))) fails e
+      and e.message.contains("at least 48 hours")
+    expect stage_of(admin, id) is :draft
+
+    closes_at = from_now(48h)
+    admin.send(Server.schedule.open(id, seen, closes_at))
+    expect stage_of(admin, id) == :open(closes_at)
+  })
+}
+
+test "a closing time moves earlier only with 48 hours' notice, and later with none" {
+  play(() => {
+    admin = signed_in("admin")
+    id = open_round(admin)
+    move_closing(admin, id, from_now(240h))
+    expect move_closing(admin, id, from_now(24h)) fails e
+      and e.message.contains("at least 48 hours")
+    move_closing(admin, id, from_now(72h))
+
+    wait(71h)
+    expect move_closing(admin, id, from_now(30m)) fails e
+      and e.message.contains("at least 48 hours")
+    move_closing(admin, id, from_now(2h))
+  })
+}
+
+test "a round that ran out of time is given at least 48 hours more" {
+  play(() => {
+    admin = signed_in("admin")
+    id = open_round(admin)
+    wait(58h)
+    expect move_closing(admin, id, from_now(47h)) fails e
+      and e.message.contains("at least 48 hours")
+    expect stage_of(admin, id) is :stalled
+    move_closing(admin, id, from_now(49h))
   })
 }
 
