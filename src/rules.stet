@@ -70,6 +70,14 @@ pub fn results_have_enough_proposals(before: State, after: State) -> Bool {
   })
 }
 
+// Members have 48 hours, or else at least the time that they were still counting on.
+pub fn closing_times_give_notice(before: State, after: State, tx: Tx) -> Bool {
+  after.rounds.all_changes(before.rounds, (_, old_round, new_round) => {
+    some(:open(closes_at)) = new_round?.stage else return true
+    closes_at >= tx.now + 48h or (old_round?.stage is some(:open(was)) and tx.now < was <= closes_at)
+  })
+}
+
 // Keep this count of the members apart from `schedule.count_members`, which it checks.
 pub fn early_closings_have_turnout(before: State, after: State, tx: Tx) -> Bool {
   after.rounds.all_changes(before.rounds, (id, old_round, new_round) => {

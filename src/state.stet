@@ -108,6 +108,12 @@ pub State is saved_state.Stored {
     )
     proved require kept_enough
 
+    kept_notice = tx.keeps_rule(
+      "a first or earlier closing time is at least 48 hours away",
+      rules.closing_times_give_notice(before, after, tx),
+    )
+    proved require kept_notice
+
     kept_turnout = tx.keeps_rule(
       "a round closes early only with as many proposals as members",
       rules.early_closings_have_turnout(before, after, tx),

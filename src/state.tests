@@ -67,8 +67,8 @@ test "only the board can set someone else's name" {
 
 test "only the board or its closing time changes a round" {
   id = each("new", "draft", "open")
-  expect is_allowed(:board, db => db.rounds.put(id, round_at(:open(now + 2h))))
-  expect not is_allowed(:member, db => db.rounds.put(id, round_at(:open(now + 2h))))
+  expect is_allowed(:board, db => db.rounds.put(id, round_at(:open(now + 48h))))
+  expect not is_allowed(:member, db => db.rounds.put(id, round_at(:open(now + 48h))))
   expect not is_allowed(:member, db => db.rounds.remove("draft"))
   expect is_allowed(:applicant, db => db.rounds.put("due", round_at(:stalled)))
   expect not is_allowed(:applicant, db => db.rounds.put("open", round_at(:stalled)))
@@ -76,7 +76,7 @@ test "only the board or its closing time changes a round" {
 }
 
 test "an opened round keeps its fund and causes" {
-  richer = Round { plan: Plan { ..spring_plan(), fund: 901 }, stage: :open(now + 1h) }
+  richer = Round { plan: Plan { ..spring_plan(), fund: 901 }, stage: :open(now + 48h) }
   expect is_allowed(:admin, db => db.rounds.put("draft", richer))
   expect not is_allowed(:admin, db => db.rounds.put("open", richer))
   expect not is_allowed(:admin, db => db.rounds.put("open", round_at(:draft)))
@@ -84,7 +84,7 @@ test "an opened round keeps its fund and causes" {
 }
 
 test "a round that has ended never changes" {
-  expect not is_allowed(:admin, db => db.rounds.put("canceled", round_at(:open(now + 1h))))
+  expect not is_allowed(:admin, db => db.rounds.put("canceled", round_at(:open(now + 48h))))
   expect not is_allowed(:admin, db => db.rounds.put("closed", round_at(:canceled)))
 }
 
@@ -133,6 +133,14 @@ test "a result totals the fund, and is the count of at least five proposals" {
   for wrong in [closed(awards: [1, 899_99, 0]), closed(averages: [1, 899_99, 0])] {
     expect broken_rule(:board, db => db.rounds.put("open", wrong))
       == "a result is the count of its round's proposals"
+  }
+}
+
+test "a first or earlier closing time is at least 48 hours away" {
+  expect is_allowed(:board, db => db.rounds.put("open", round_at(:open(now + 61m))))
+  for (id, time) in [("open", 59m), ("draft", 48h - 1ms), ("due", 48h - 1ms)] {
+    expect broken_rule(:board, db => db.rounds.put(id, round_at(:open(now + time))))
+      == "a first or earlier closing time is at least 48 hours away"
   }
 }
 
