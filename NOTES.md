@@ -20,7 +20,7 @@ Rounds:
 6. Only the board changes a round, except that one closes by itself when its time comes.
 7. Once a round is opened, its fund and its causes never change, and it's never deleted.
 8. A round that's closed or canceled never changes again.
-9. A round closes ahead of its time only with at least as many proposals as members. That number includes the board, admins and unused invitations, even expired ones, but not applicants or disabled people. Only the two numbers are compared.
+9. A closing time is at least 48 hours away when a round is opened, when one that ran out of time is given more, and when the time is moved earlier. A round closes ahead of its time only with at least as many proposals as members. That number includes the board, admins and unused invitations, even expired ones, but not applicants or disabled people. Only the two numbers are compared.
 10. There's no result before closing, and no new one comes from fewer than five proposals.
 
 Awards:
@@ -33,7 +33,7 @@ Awards:
 ## Other rules that a user would notice
 - An odd cent goes to the cause that came nearest to it, and in a tie to the one that's listed first. The averages are rounded in the same way.
 - A round has 2 to 40 causes whose names differ by more than case, spacing or hidden marks, and a fund of 0.01 to a billion, in one of seven currencies. Several rounds may be open at once.
-- A closing time is in the future, and within a year. The board can move it either way, or close early.
+- A closing time is within a year. An open round's can always be moved later. A round that was open before rule 9 keeps its time.
 - If time runs out with fewer than five proposals, the round takes no more until the board gives it a new closing time. Those that it has still stand.
 - A result that was saved from three or four proposals stays, and still shows. The averages show however small the round.
 - A proposal counts after its member has left.

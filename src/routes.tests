@@ -13,8 +13,9 @@ import ./schedule { march, open_round, stage_of }
 type Member = Int where 0 <= it < 6
 type Cause = Int where 0 <= it < 3
 type RoundNumber = Int where 0 <= it < 2
+type DaysAhead = Int where 0 <= it <= 3
 
-type Request = propose(Member, Cause) | withdraw(Member) | close | extend | cancel
+type Request = propose(Member, Cause) | withdraw(Member) | close | move(DaysAhead) | cancel
 type Event = nothing_else | restart | next_day
 
 // After each request comes an event.
@@ -40,7 +41,11 @@ fn Model.apply(edit self, request: Request, day: Int) -> Bool {
     :propose(member, cause) if @stage is :open(_) => @backed[member] = cause
     :withdraw(member) if @stage is :open(_) => @backed[member] = none
     :close if is_under_way and @count() == @backed.size => @stage = :closed
-    :extend if is_under_way => @stage = :open(day + 2)
+
+    // It's morning, and rounds close in the evening, so two days ahead is enough notice.
+    :move(days) if is_under_way and days >= 2 => @stage = :open(day + days)
+    :move(days) if @stage is :open(last_day) and day + days >= last_day =>
+      @stage = :open(day + days)
     :cancel if is_under_way => @stage = :canceled
     else => return false
   }
@@ -73,7 +78,7 @@ fn is_accepted(members: [TestClient], id: Str, request: Request, day: Int) -> Bo
       members[member].post_call(proposing(members[member], id, all_for(cause)))
     :withdraw(member) => members[member].post_call(withdrawing(members[member], id))
     :close => board.post_call(Server.schedule.close(id, seen))
-    :extend => board.post_call(Server.schedule.reschedule(id, seen, march(day + 2)))
+    :move(days) => board.post_call(Server.schedule.reschedule(id, seen, march(day + days)))
     :cancel => board.post_call(Server.schedule.cancel(id, seen))
   }
 

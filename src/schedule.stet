@@ -2,7 +2,7 @@
 import calls { Seen }
 import server/backend { Staff, Tx }
 import server/members { Members }
-import ../share/deadline
+import ../share/deadline { shortest_notice }
 import ./access
 import ./closing
 import ./news
@@ -14,10 +14,18 @@ import ./state { database, State }
 // This catches a mistyped year.
 const longest_wait = 24h * 366
 
-fn check_closing_time(closes_at: Moment, now: Moment) {
-  if closes_at <= now {
-    fail calls.invalid("That time has already passed.", field: "closes_at")
+fn check_closing_time(closes_at: Moment, stage: Stage, now: Moment) {
+  // A round that's past its time has run out of it, even if the job that says so is late.
+  (earliest, rule) = match stage {
+    :open(current) if now < current => (min(current, now + shortest_notice), deadline.moving_rule)
+    else => (now + shortest_notice, deadline.first_time_rule)
   }
+
+  if closes_at <= now {
+    fail calls.invalid("That time has already passed. {rule}", field: "closes_at")
+  }
+
+  if closes_at < earliest { fail calls.invalid(rule, field: "closes_at") }
 
   if closes_at > now + longest_wait {
     fail calls.invalid("Choose a time within a year.", field: "closes_at")
@@ -30,8 +38,9 @@ spec fn is_under_way_as_seen(db: State, id: Text, seen: Seen<Stage>) -> Bool {
   stage_in(db, id) == seen.value and seen.value is :open(_) | :stalled
 }
 
-spec fn is_within_a_year(closes_at: Moment, now: Moment) -> Bool {
-  now < closes_at <= now + 24h * 366
+spec fn is_fair_time(closes_at: Moment, stage: Stage, now: Moment) -> Bool {
+  is_put_off = stage is :open(current) and now < current <= closes_at
+  (is_put_off or closes_at >= now + 48h) and now < closes_at <= now + 24h * 366
 }
 
 export mutation open(
@@ -44,7 +53,7 @@ export mutation open(
 ) {
   claim succeeds
     == ((old db).rounds.row(id) == Round { plan: seen.value, stage: :draft }
-      and is_within_a_year(closes_at, (old tx).now))
+      and is_fair_time(closes_at, :draft, (old tx).now))
   claim if succeeds {
     db.rounds.row(id) == Round { plan: seen.value, stage: :open(closes_at) }
   }
@@ -53,7 +62,7 @@ export mutation open(
 
   saved = access.draft(db, staff, id)
   seen.check_unchanged(saved.plan)
-  check_closing_time(closes_at, tx.now)
+  check_closing_time(closes_at, saved.stage, tx.now)
   db.rounds.put(id, Round { ..saved, stage: :open(closes_at) })
   news.announce(edit tx, id, :opened)
 }
@@ -67,13 +76,14 @@ export mutation reschedule(
   closes_at: Moment,
 ) {
   claim succeeds
-    == (is_under_way_as_seen(old db, id, seen) and is_within_a_year(closes_at, (old tx).now))
+    == (is_under_way_as_seen(old db, id, seen)
+      and is_fair_time(closes_at, seen.value, (old tx).now))
   claim if succeeds { stage_in(db, id) == Stage.open(closes_at) }
   claim state.changes_only_round(old db, db, id)
 
   saved = access.round_under_way(db, staff, id)
   seen.check_unchanged(saved.stage)
-  check_closing_time(closes_at, tx.now)
+  check_closing_time(closes_at, saved.stage, tx.now)
   db.rounds.put(id, Round { ..saved, stage: :open(closes_at) })
 }
 

@@ -1,4 +1,5 @@
 import calls { Edit }
+import sim
 import test_tabs { css }
 import time
 import server/scenarios { TestClient, becomes_true, checkpoint, wait }
@@ -81,6 +82,7 @@ test "a canceled round stays canceled" {
 }
 
 test "a round isn't opened with less than 48 hours to go" {
+  sim.set_max_delay(0ms)  // so that no time passes between choosing a time and checking it
   play(() => {
     admin = signed_in("admin")
     (id, seen) = (admin.send(Server.drafts.add(spring_plan())), Seen.of(spring_plan()))
@@ -122,6 +124,12 @@ test "a round that ran out of time is given at least 48 hours more" {
   })
 }
 
+test "a round that's past its time takes 48 hours more, even before the job has stalled it" {
+  (now, stage) = (march(3), Stage.open(march(3)))
+  expect check_closing_time(now + 48h - 1ms, stage, now) fails _
+  check_closing_time(now + 48h, stage, now)
+}
+
 // ## Through the page
 
 test "a member follows along as the board opens a round, moves its closing and cancels it"
@@ -130,9 +138,14 @@ test "a member follows along as the board opens a round, moves its closing and c
     (admin, home) = (signed_in("admin"), invited("ann").0.open_tab("/"))
     office = admin.open_tab("/rounds/{admin.send(Server.drafts.add(spring_plan()))}")
     office.click("Open to members")
+    rule = "The closing time must be at least 48 hours away."
+    expect office.is_visible(rule)
     office.type("Closing time", "2027-02-28T18:00")
     office.click("Open the round")
-    expect office.is_visible("That time has already passed.")
+    expect office.is_visible("That time has already passed. {rule}")
+    office.type("Closing time", "2027-03-02T18:00")
+    office.click("Open the round")
+    expect office.texts(css(".field-error")) == [rule]
     office.type("Closing time", "2072-03-05T18:00")
     office.click("Open the round")
     expect office.is_visible("Choose a time within a year.") and home.is_visible("No rounds yet")
@@ -145,6 +158,12 @@ test "a member follows along as the board opens a round, moves its closing and c
 
     office.click("Change closing time")
     expect office.value("Closing time") == "2027-03-05T18:00"
+    moving_rule =
+      "The closing time can be moved later, but an earlier one must be at least 48 hours away."
+    expect office.is_visible(moving_rule)
+    office.type("Closing time", "2027-03-02T18:00")
+    office.click("Save")
+    expect office.texts(css(".field-error")) == [moving_rule]
     office.type("Closing time", "2027-03-09T18:00")
     office.click("Save")
     expect becomes_true(5s, () => home.has_text(css(".stats"), "Mar 9, 2027"))

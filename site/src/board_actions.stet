@@ -119,6 +119,7 @@ view RunningActions(round: ShownRound, closes_at: Moment? = none) {
 }
 
 view ClosingField(current: Moment? = none) {
+  <p>{if current is none { deadline.first_time_rule } else { deadline.moving_rule }}</p>
   <div>
     <label>
       "Closing time" <input name="closes_at" type="datetime-local" value={current} required/>
