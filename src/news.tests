@@ -5,7 +5,8 @@ import ./closing { Sample, closing_call }
 import ./main { play }
 import ./people { disabling, invited }
 import ./proposals { withdraw_from }
-import ./schedule { open_round, stage_of }
+import ./rounds
+import ./schedule { march, move_closing, open_round, stage_of }
 
 with scenarios
 
@@ -13,14 +14,20 @@ fn mail_to(name: Str, since: Checkpoint) -> List<Text> {
   since.outgoing_calls("MAIL {name}@example.com").map(call => call.body)
 }
 
-test "members hear that a round is open, and applicants and those who have left don't" {
+test "members hear when a round is to close, and applicants and those who have left don't" {
   play(() => {
     (admin, _, (_, leaver), _) = (signed_in("admin"), invited("ann"), invited("bo"), joined("mal"))
     admin.send(disabling(admin, leaver))
     since = checkpoint()
     id = open_round(admin)
     wait(1m)
-    expect mail_to("ann", since) is [letter] and letter.contains("https://app.example/rounds/{id}")
+    move_closing(admin, id, march(9) + 5m)
+    wait(1m)
+    link = "https://app.example/rounds/{id}"
+    expect mail_to("ann", since).map(letter => letter.lines().join("\n")) == [
+      "Spring giving\n\nIt closes on March 3, 2027 at 18:00 UTC.\n\nSay how you would divide the fund:\n{link}",
+      "Spring giving\n\nIt closes on March 9, 2027 at 18:05 UTC.\n\nSend or change your proposal before then:\n{link}",
+    ]
     expect mail_to("bo", since).is_empty() and mail_to("mal", since).is_empty()
   })
 }
@@ -47,6 +54,23 @@ test "a letter has only the round's title and a link, and nothing about its prop
     request = if is_stalled { "Give it more time, or cancel it" } else { "See where the fund goes" }
     expect mail_to("admin", since).map(letter => letter.lines().join("\n"))
       == ["Spring giving\n\n{request}:\nhttps://app.example/rounds/{id}"]
+  })
+}
+
+test "each of four members hears when their stalled round is given more time, and their proposals stand" {
+  play(() => {
+    Sample { id, admin, cy, cy_id, .. } = Sample()
+    withdraw_from(cy, id)
+    admin.send(disabling(admin, cy_id))
+    wait(58h)
+    since = checkpoint()
+    move_closing(admin, id, march(5) + 2h)
+    wait(1m)
+    for name in ["admin", "ann", "bo", "di"] {
+      expect mail_to(name, since) is [letter] and letter.contains("March 5, 2027 at 20:00 UTC")
+    }
+
+    expect admin.send(Server.rounds.one(id)).proposal_count == 4
   })
 }
 
