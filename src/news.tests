@@ -102,3 +102,36 @@ test "a letter outlasts a relay that's down, unless its round is canceled meanwh
     expect mail_to("admin", since).size == if is_canceled { 0 } else { 1 }
   })
 }
+
+// There are few days, so that a round is often moved to where it is, or to where it was before.
+type Day = Int where 3 <= it <= 5
+data Move { day: Day, is_relay_down: Bool }
+type Moves = List<Move> where it.size <= 5
+
+test "a member gets a letter for each change of time, and none gives a time that's been replaced" (
+  is_down_at_first: Bool,
+  moves: Moves,
+) {
+  play(() => {
+    admin = signed_in("admin")
+    start = checkpoint()
+    set_peer("smtp", if is_down_at_first { :down } else { :ok }, optional: true)
+    id = open_round(admin)
+    var day: Day = 3, changes = 0, since = start
+    for move in moves {
+      wait(20m)
+      expect mail_to("admin", since)
+        .all(letter => letter.contains("March {day}, 2027 at 18:00 UTC"))
+      since = checkpoint()
+      move_closing(admin, id, march(move.day))
+      set_peer("smtp", if move.is_relay_down { :down } else { :ok }, optional: true)
+      if move.day != day { changes += 1 }
+      day = move.day
+    }
+
+    set_peer("smtp", :ok, optional: true)
+    wait(1h)
+    expect mail_to("admin", since).all(letter => letter.contains("March {day}, 2027 at 18:00 UTC"))
+    expect mail_to("admin", start).size == 1 + changes
+  })
+}
