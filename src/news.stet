@@ -2,6 +2,7 @@
 import error
 import json { Json }
 import smtp
+import zone
 import server/backend { Tx }
 import server/jobs
 import server/mail
@@ -11,10 +12,11 @@ import ./roles { Role }
 import ./round { Stage }
 import ./state { database }
 
-pub table News | audience: Role | subject: Str                    | request: Str {
-  opened       | :member        | "A giving round is open"        | "Say how you would divide the fund"
-  closed       | :member        | "The awards are in"             | "See where the fund goes"
-  stalled      | :board         | "A round has too few proposals" | "Give it more time, or cancel it"
+pub table News | audience: Role | subject: Str                     | request: Str {
+  opened       | :member        | "A giving round is open"         | "Say how you would divide the fund"
+  rescheduled  | :member        | "A round has a new closing time" | "Send or change your proposal before then"
+  closed       | :member        | "The awards are in"              | "See where the fund goes"
+  stalled      | :board         | "A round has too few proposals"  | "Give it more time, or cancel it"
 }
 
 News is Json
@@ -48,13 +50,14 @@ pub fn send_letters() {
 }
 
 table is_still_true(news: News, stage: Stage) -> Bool {
-  :opened  | :open(_)   => true
-  :closed  | :closed(_) => true
-  :stalled | :stalled   => true
-  _        | _          => false
+  :opened or :rescheduled | :open(_)   => true
+  :closed                 | :closed(_) => true
+  :stalled                | :stalled   => true
+  _                       | _          => false
 }
 
-// A letter may wait for days if the relay is down, so this looks again at whether it's wanted.
+// A letter may wait for days if the relay is down, so this looks again at whether it's wanted, and
+// at when the round closes.
 fn send(mailer: Mailer, site_url: Href, job: jobs.Job<Letter>) {
   Letter { news, round_id, member_id } = job.value
   member = database.members().get(member_id) else return
@@ -64,12 +67,17 @@ fn send(mailer: Mailer, site_url: Href, job: jobs.Job<Letter>) {
   address =
     smtp.Address.parse_international(member.name) else fail jobs.give_up(error.other("bad address"))
   link: Href = "{site_url}/rounds/{round_id}"
+  closes_at = if about.stage is :open(time) { time } else { none }
+  notice =
+    closes_at.map(time => zone.format("It closes on %B %-d, %Y at %H:%M UTC.\n\n", time)) else ""
   message = smtp.Mail {
     sender: smtp.Mailbox { name: "Giving Split", address: mailer.sender },
     to: [smtp.Mailbox { name: "", address }],
     subject: news.subject,
-    text: "{about.plan.title}\n\n{news.request}:\n{link}\n",
+    text: "{about.plan.title}\n\n{notice}{news.request}:\n{link}\n",
   }
 
-  jobs.require_sent(mail.try_send_smtp(mailer.relay, job.idempotency_key, message))
+  // A mailbox may hide a second letter with the same key, even if it gives another time.
+  key = job.idempotency_key + (closes_at.map(time => "-{time.ms()}") else "")
+  jobs.require_sent(mail.try_send_smtp(mailer.relay, key, message))
 }

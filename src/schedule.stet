@@ -85,6 +85,7 @@ export mutation reschedule(
   seen.check_unchanged(saved.stage)
   check_closing_time(closes_at, saved.stage, tx.now)
   db.rounds.put(id, Round { ..saved, stage: :open(closes_at) })
+  if saved.stage != :open(closes_at) { news.announce(edit tx, id, :rescheduled) }
 }
 
 // Someone who has been invited counts, since they may yet want a say.
