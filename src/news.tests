@@ -103,6 +103,25 @@ test "a letter outlasts a relay that's down, unless its round is canceled meanwh
   })
 }
 
+test "a letter that's on its way to the relay when the time changes doesn't give the old one" {
+  // These are the four commands that come before the letter itself, which can't be called back.
+  held_up = "slow(smtp_request, {each(1..=4)})"
+  play(() => {
+    admin = signed_in("admin")
+    id = open_round(admin)
+    wait(1m)
+    since = simulate(replay: held_up, () => {
+      move_closing(admin, id, march(5))
+      move_closing(admin, id, march(9))
+      checkpoint()
+    })
+
+    wait(1h)
+    letters = mail_to("admin", since)
+    expect not letters.is_empty() and letters.all(letter => letter.contains("March 9"))
+  })
+}
+
 // There are few days, so that a round is often moved to where it is, or to where it was before.
 type Day = Int where 3 <= it <= 5
 data Move { day: Day, is_relay_down: Bool }
