@@ -79,5 +79,9 @@ fn send(mailer: Mailer, site_url: Href, job: jobs.Job<Letter>) {
 
   // A mailbox may hide a second letter with the same key, even if it gives another time.
   key = job.idempotency_key + (closes_at.map(time => "-{time.ms()}") else "")
-  jobs.require_sent(mail.try_send_smtp(mailer.relay, key, message))
+
+  // If the round changes while the relay is taking the letter, it's dropped and tried again.
+  jobs.require_sent(mail.try_send_smtp_if(mailer.relay, key, message, () => {
+    database.state().rounds.get(round_id)?.stage == about.stage
+  }))
 }
