@@ -88,6 +88,46 @@ test "an admin can disable another, even the first, but not themselves" with sce
   })
 }
 
+fn giving_role(admin: TestClient, id: Str, role: Role) -> ExportCall<()> {
+  Server.people.set_role(id, seen_by(admin, id), role)
+}
+
+fn names_listed(staff: TestClient) -> List<Text> {
+  staff.send(Server.people.list()).map(person => person.name)
+}
+
+test "an admin who is disabled or demoted can't come back by an invitation" with scenarios {
+  is_demoted = each(false, true)
+  play(() => {
+    (admin, (zed, zed_id)) = (signed_in("admin"), invited("zed", :admin))
+    a_link = send_invitation(zed, "a", :admin)
+    _ = send_invitation(zed, "b")
+    accept(send_invitation(zed, "c"))
+    b_link = send_invitation(admin, "b")
+
+    admin.send(
+      if is_demoted { giving_role(admin, zed_id, :board) } else { disabling(admin, zed_id) }
+    )
+    expect accept(a_link) fails _
+    expect names_listed(admin) == ["Admin", "zed", "b", "c"]
+
+    admin.send(
+      if is_demoted {
+        giving_role(admin, zed_id, :admin)
+      } else {
+        Server.people.set_disabled(zed_id, seen_by(admin, zed_id), false)
+      }
+    )
+    expect accept(a_link) fails _
+    expect names_listed(admin) == ["Admin", "zed", "b", "c"]
+
+    accept(b_link)
+    for name in ["b", "c"] {
+      expect signed_in(name).send(Server.account.me())?.role == :member
+    }
+  })
+}
+
 test "an applicant waits until the board lets them in or turns them down"
     with scenarios, test_tabs {
   play(() => {
