@@ -15,7 +15,7 @@ pub fn send_invitation(staff: TestClient, name: Str, role: Role = :member) -> Te
   mailed_code(name, since)
 }
 
-fn accept(code: Str) {
+pub fn accept(code: Str) {
   anonymous().send(Server.reset.set_password(code, "a-password"))
 }
 
@@ -39,6 +39,14 @@ fn seen_by(staff: TestClient, id: Str) -> Seen<Person> {
 // The call that this person's list would make now.
 pub fn disabling(staff: TestClient, id: Str) -> ExportCall<()> {
   Server.people.set_disabled(id, seen_by(staff, id), true)
+}
+
+pub fn enabling(staff: TestClient, id: Str) -> ExportCall<()> {
+  Server.people.set_disabled(id, seen_by(staff, id), false)
+}
+
+pub fn giving_role(admin: TestClient, id: Str, role: Role) -> ExportCall<()> {
+  Server.people.set_role(id, seen_by(admin, id), role)
 }
 
 test "an admin invites someone to the board, demotes them, and disables them"
@@ -88,10 +96,6 @@ test "an admin can disable another, even the first, but not themselves" with sce
   })
 }
 
-fn giving_role(admin: TestClient, id: Str, role: Role) -> ExportCall<()> {
-  Server.people.set_role(id, seen_by(admin, id), role)
-}
-
 fn names_listed(staff: TestClient) -> List<Text> {
   staff.send(Server.people.list()).map(person => person.name)
 }
@@ -115,7 +119,7 @@ test "an admin who is disabled or demoted can't come back by an invitation" with
       if is_demoted {
         giving_role(admin, zed_id, :admin)
       } else {
-        Server.people.set_disabled(zed_id, seen_by(admin, zed_id), false)
+        enabling(admin, zed_id)
       }
     )
     expect accept(a_link) fails _
