@@ -30,6 +30,10 @@ Awards:
 13. A cause that everyone gave nothing gets nothing.
 14. If everyone submits the same division, that is the result.
 
+Invitations:
+
+15. Nobody gets in by an invitation whose sender has since been disabled or given a lower role. Each unused one is withdrawn then, and enabling or promoting the sender brings none back. One that was sent again belongs to its latest sender. Those from before senders were recorded belong to nobody, and stay.
+
 ## Other rules that a user would notice
 - An odd cent goes to the cause that came nearest to it, and in a tie to the one that's listed first. The averages are rounded in the same way.
 - A round has 2 to 40 causes whose names differ by more than case, spacing or hidden marks, and a fund of 0.01 to a billion, in one of seven currencies. Several rounds may be open at once.

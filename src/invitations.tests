@@ -1,4 +1,4 @@
-// Plays generated steps on the server and on a plain model of who has invited whom.
+import tasks
 import server/scenarios { TestClient, kill, start }
 import ./account { signed_in }
 import ./main { play }
@@ -6,6 +6,23 @@ import ./people { accept, disabling, enabling, giving_role, id_of, invited, send
 import ./roles { Role }
 
 with scenarios
+
+test "an invitation that's sent just as its sender is removed doesn't outlast them" {
+  is_demoted = each(false, true)
+  play(() => {
+    (admin, (zed, id)) = (signed_in("admin"), invited("zed", :admin))
+    removal = if is_demoted { giving_role(admin, id, :board) } else { disabling(admin, id) }
+    racers = [(copy admin, removal), (zed, Server.people.invite("ann", "ann@example.com", :admin))]
+    accepted = simulate(only: [], () => {
+      tasks.map(racers, ((client, call)) => client.post_call(call).status() == 200)
+    })
+
+    is_listed = admin.send(Server.people.list()).any(person => person.name == "ann")
+    expect accepted.has(true) and is_listed == not accepted[0]
+  })
+}
+
+// ## Generated steps, on the server and on a plain model of who has invited whom
 
 table Sender {
   zed

@@ -11,6 +11,7 @@ import server/password_reset
 import ./account
 import ./account { UserName }
 import ./account_mail
+import ./invitations
 import ./roles
 import ./roles { Role }
 import ./state { database, State }
@@ -70,13 +71,13 @@ Invitation is backend.Change {
     member = password_reset.invite(edit tx, @email, members.as_staff(staff), database)
     members.set_role(edit tx, member.id, @role.rank(), members.as_staff(staff), database)
     db.names.put(member.id, @name)
+    db.invited_by.put(member.id, tx.user_id)
   }
 }
 
 // Removes someone who hasn't accepted, which ends their link and frees their address.
 export mutation withdraw(staff: Staff, edit db: State, edit tx: Tx, id: Text) {
-  members.withdraw_invitation(edit tx, id, members.as_staff(staff), database)
-  db.names.remove(id)
+  invitations.withdraw(staff, edit db, edit tx, id)
 }
 
 // Keeps a press on an out-of-date list from overriding what someone else has decided.
@@ -104,6 +105,7 @@ export mutation set_role(
   roles.check_at_least(staff.role, :admin)
   check_as_seen(staff, db, tx, id, seen)
   members.set_role(edit tx, id, role.rank(), members.as_staff(staff), database)
+  if role.rank() < seen.value.role.rank() { invitations.withdraw_all(staff, edit db, edit tx, id) }
 }
 
 // For someone who has left. They're signed out and can't sign in, and their rows stay.
@@ -118,6 +120,7 @@ export mutation set_disabled(
   check_as_seen(staff, db, tx, id, seen)
   if is_disabled {
     members.disable(edit tx, id, members.as_staff(staff), database)
+    invitations.withdraw_all(staff, edit db, edit tx, id)
   } else {
     members.enable(edit tx, id, members.as_staff(staff), database)
   }

@@ -116,11 +116,7 @@ test "an admin who is disabled or demoted can't come back by an invitation" with
     expect names_listed(admin) == ["Admin", "zed", "b", "c"]
 
     admin.send(
-      if is_demoted {
-        giving_role(admin, zed_id, :admin)
-      } else {
-        enabling(admin, zed_id)
-      }
+      if is_demoted { giving_role(admin, zed_id, :admin) } else { enabling(admin, zed_id) }
     )
     expect accept(a_link) fails _
     expect names_listed(admin) == ["Admin", "zed", "b", "c"]

@@ -12,6 +12,12 @@ pub fn names_are_own(before: State, after: State, tx: Tx) -> Bool {
     or after.names.all_changes(before.names, (id, _, _) => id == tx.user_id)
 }
 
+pub fn invitations_are_own(before: State, after: State, tx: Tx) -> Bool {
+  after.invited_by.all_changes(before.invited_by, (_, _, sender) => {
+    tx.role >= Role.board.rank() and (sender is none or sender == tx.user_id)
+  })
+}
+
 pub fn board_runs_rounds(before: State, after: State, tx: Tx) -> Bool {
   after.rounds.all_changes(before.rounds, (_, old_round, new_round) => {
     is_due = old_round?.stage is some(:open(closes_at)) and closes_at <= tx.now

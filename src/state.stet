@@ -4,6 +4,7 @@ import server/members
 import server/private_rows { Private }
 import server/saved_state
 import server/store
+import ./invitations { SenderIndexes }
 import ./roles { Role }
 import ./round { Proposal, Round, RoundIndexes }
 import ./rules
@@ -24,6 +25,10 @@ pub type State {
   // How many proposals each member has sent in each round, including those that they've replaced or
   // withdrawn. It has the same keys as the proposals, and is as secret.
   pub times_sent: store.Table<(Text, Text), Int> = store.Table(),
+
+  // By user id, the id of whoever last invited them. It has no row for an invitation that was sent
+  // before senders were recorded.
+  pub invited_by: store.Table<Text, Text, store.InMemory, SenderIndexes> = store.Table(),
 }
 
 pub State is store.Tables
@@ -56,13 +61,19 @@ pub State is saved_state.Stored {
   // nothing is saved. `proved require` has `stet prove` show that no change ever breaks it.
   fn rules(before: State, after: State, edit tx: saved_state.Tx) {
     // A new table won't compile until it's listed here, which is a reminder to give it a rule.
-    State { names: _, rounds: _, proposals: _, times_sent: _ } = after
+    State { names: _, rounds: _, proposals: _, times_sent: _, invited_by: _ } = after
 
     kept_names = tx.keeps_rule(
       "only the board can set someone else's name",
       rules.names_are_own(before, after, tx),
     )
     proved require kept_names
+
+    kept_senders = tx.keeps_rule(
+      "an invitation belongs to the board member who sent it",
+      rules.invitations_are_own(before, after, tx),
+    )
+    proved require kept_senders
 
     kept_board = tx.keeps_rule(
       "only the board or its closing time changes a round",

@@ -65,6 +65,12 @@ test "only the board can set someone else's name" {
   expect is_allowed(:board, db => db.names.put("bo", "Bo"))
 }
 
+test "an invitation belongs to the board member who sent it" {
+  expect is_allowed(:board, db => db.invited_by.put("new", "ann"))
+  expect not is_allowed(:member, db => db.invited_by.put("new", "ann"))
+  expect not is_allowed(:admin, db => db.invited_by.put("new", "bo"))
+}
+
 test "only the board or its closing time changes a round" {
   id = each("new", "draft", "open")
   expect is_allowed(:board, db => db.rounds.put(id, round_at(:open(now + 48h))))
