@@ -5,7 +5,9 @@ import ./poll { fewest_proposals }
 pub const shortest_notice = 48h
 
 pub const first_time_rule = "The closing time must be at least 48 hours away."
-pub const moving_rule = "The closing time can be moved later, but an earlier one must be at least 48 hours away."
+
+pub const moving_rule =
+  "The closing time can be moved later, but an earlier one must be at least 48 hours away."
 
 // Says why a round can't be closed ahead of its time, or is none if it can.
 pub fn why_not_close(proposal_count: Int, member_count: Int) -> Text? {

@@ -80,7 +80,8 @@ pub fn results_have_enough_proposals(before: State, after: State) -> Bool {
 pub fn closing_times_give_notice(before: State, after: State, tx: Tx) -> Bool {
   after.rounds.all_changes(before.rounds, (_, old_round, new_round) => {
     some(:open(closes_at)) = new_round?.stage else return true
-    closes_at >= tx.now + 48h or (old_round?.stage is some(:open(was)) and tx.now < was <= closes_at)
+    closes_at >= tx.now + 48h
+      or (old_round?.stage is some(:open(was)) and tx.now < was <= closes_at)
   })
 }
 

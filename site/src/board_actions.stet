@@ -93,7 +93,9 @@ view RunningActions(round: ShownRound, closes_at: Moment? = none) {
   }
 
   if round.stage is :open(_) {
-    <button disabled={@turnout.why_not_close is not none} on.click={await close()}>"Close now"</button>
+    <button disabled={@turnout.why_not_close is not none} on.click={await close()}>
+      "Close now"
+    </button>
   }
   <button on.click={@is_rescheduling = true}>"Change closing time"</button>
   <MoreMenu id={round.id}>
@@ -119,7 +121,9 @@ view RunningActions(round: ShownRound, closes_at: Moment? = none) {
 }
 
 view ClosingField(current: Moment? = none) {
-  <p>{if current is none { deadline.first_time_rule } else { deadline.moving_rule }}</p>
+  <p>
+    {if current is none { deadline.first_time_rule } else { deadline.moving_rule }}
+  </p>
   <div>
     <label>
       "Closing time" <input name="closes_at" type="datetime-local" value={current} required/>
