@@ -1,5 +1,6 @@
 import tasks
-import server/scenarios { TestClient, kill, start }
+import test_tabs
+import server/scenarios { TestClient, kill, start, wait }
 import ./account { signed_in }
 import ./main { play }
 import ./people { accept, disabling, enabling, giving_role, id_of, invited, send_invitation }
@@ -17,8 +18,54 @@ test "an invitation that's sent just as its sender is removed doesn't outlast th
       tasks.map(racers, ((client, call)) => client.post_call(call).status() == 200)
     })
 
-    is_listed = admin.send(Server.people.list()).any(person => person.name == "ann")
-    expect accepted.has(true) and is_listed == not accepted[0]
+    expect accepted[0] and not admin.send(Server.people.list()).any(person => person.name == "ann")
+  })
+}
+
+test "whoever disables or demotes someone is first told how many invitations will go"
+    with test_tabs {
+  (choice, verb) = each(("Disable", "Disable"), ("Board", "Demote"))
+  play(() => {
+    (admin, (zed, _)) = (signed_in("admin"), invited("zed", :admin))
+    office = admin.open_tab("/people")
+    _ = (send_invitation(zed, "a", :admin), send_invitation(zed, "b"))
+    accept(send_invitation(zed, "c"))
+    _ = send_invitation(admin, "b")
+    wait(5s)
+    listed = admin.send(Server.people.list())
+    for label in ["Change zed@example.com", choice] { office.click(label) }
+    expect office.is_visible(
+      "1 unused invitation that they sent will be withdrawn, as will any that they send meanwhile."
+    )
+    office.click("Cancel")
+    expect admin.send(Server.people.list()) == listed
+
+    for label in ["Change zed@example.com", choice, "{verb} and withdraw"] { office.click(label) }
+    expect not office.is_visible("a@example.com") and office.is_visible("b@example.com")
+  })
+}
+
+test "a promotion asks nothing and withdraws nothing" with test_tabs {
+  play(() => {
+    link = send_invitation(invited("zed", :board).0, "ann")
+    office = signed_in("admin").open_tab("/people")
+    for label in ["Change zed@example.com", "Admin"] { office.click(label) }
+    expect signed_in("zed").send(Server.account.me())?.role == :admin
+    accept(link)
+  })
+}
+
+test "nobody can put off their removal by sending another invitation" with test_tabs {
+  play(() => {
+    (admin, (zed, _)) = (signed_in("admin"), invited("zed", :admin))
+    _ = send_invitation(zed, "ann")
+    office = admin.open_tab("/people")
+    for label in ["Change zed@example.com", "Disable"] { office.click(label) }
+    _ = send_invitation(zed, "bo")
+    wait(5s)
+    office.click("Disable and withdraw")
+    expect admin.send(Server.people.list()).map(person => (person.name, person.is_disabled))
+      == [("Admin", false), ("zed", true)]
   })
 }
 
@@ -105,6 +152,11 @@ fn Model.expect_agreement(self, admin: TestClient) {
     expect (listed?.is_invited, status) is (none, :stranger)
       | (some(true), :invited(_, _))
       | (some(false), :joined)
+  }
+
+  for sender in Sender.all {
+    expect admin.send(Server.people.unused_invitations(id_of(admin, sender.name)))
+      == @guests.count(guest => guest is :invited(by, _) and by == sender)
   }
 }
 

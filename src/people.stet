@@ -80,6 +80,12 @@ export mutation withdraw(staff: Staff, edit db: State, edit tx: Tx, id: Text) {
   invitations.withdraw(staff, edit db, edit tx, id)
 }
 
+// How many invitations would be withdrawn if this person were disabled or demoted. It's no part of
+// Person, or they could put off their own removal by sending more.
+export query unused_invitations(_: Staff, id: Text) -> Int {
+  invitations.unused(database.state(), database.members(), id).size
+}
+
 // Keeps a press on an out-of-date list from overriding what someone else has decided.
 fn check_as_seen(staff: Staff, db: State, tx: Tx, id: Str, seen: Seen<Person>) {
   member = tx.members.get(id) else fail calls.not_found()

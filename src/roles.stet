@@ -22,6 +22,11 @@ pub table Role.rank(self) -> Int {
 // The rules go by rank, and a new account's is 0.
 claim 0 == Role.applicant.rank() and 0 < Role.member.rank() < Role.board.rank() < Role.admin.rank()
 
+// The page has no ranks, and goes by the order that the roles are listed in.
+claim every a: Role {
+  every b: Role { (Int(a) < Int(b)) == (a.rank() < b.rank()) }
+}
+
 pub fn with_rank(rank: Int) -> Role {
   Role.all.filter(role => role.rank() <= rank).max_by(role => role.rank()) else :applicant
 }

@@ -101,22 +101,42 @@ fn roles_to_give(is_admin: Bool) -> List<Role> {
   if is_admin { [:member, :board, :admin] } else { [:member] }
 }
 
+// This asks only if invitations would go, since the rest of the change can be undone.
+fn is_confirmed(verb: Str, person: Person) -> Bool {
+  count = await Server.people.unused_invitations(person.id)
+  if count == 0 { return true }
+  invitations = count.with_noun("unused invitation", "unused invitations")
+  await dialog.confirm(
+    "{verb} {person.name}?",
+    detail: "{invitations} that they sent will be withdrawn, as will any that they send meanwhile.",
+    accept: "{verb} and withdraw",
+    is_destructive: true,
+  )
+}
+
 view PersonMenu(person: Person, is_admin: Bool) {
   live decision = calls.deciding_on(person)
+
+  fn set_role(role: Role) {
+    if Int(role) >= Int(person.role) or await is_confirmed("Demote", person) {
+      await Server.people.set_role(person.id, @decision.seen, role)
+    }
+  }
+
+  fn set_disabled(is_disabled: Bool) {
+    if not is_disabled or await is_confirmed("Disable", person) {
+      await Server.people.set_disabled(person.id, @decision.seen, is_disabled)
+    }
+  }
 
   <menus.Menu class="ghost icon small" aria-label="Change {person.email}">
     view label() { <Icon name={icons.ellipsis}/> }
     for role in roles_to_give(is_admin) if is_admin key role {
-      <menus.RadioItem
-        checked={role == person.role}
-        on.click={await Server.people.set_role(person.id, @decision.seen, role)}
-      >
+      <menus.RadioItem checked={role == person.role} on.click={await set_role(role)}>
         {role.label}
       </menus.RadioItem>
     }
-    <menus.MenuItem
-      on.click={await Server.people.set_disabled(person.id, @decision.seen, not person.is_disabled)}
-    >
+    <menus.MenuItem on.click={await set_disabled(not person.is_disabled)}>
       if person.is_disabled { "Enable" } else { "Disable" }
     </menus.MenuItem>
     if person.is_invited {
