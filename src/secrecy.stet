@@ -145,7 +145,6 @@ pub type BoardWrite =
   | update(Edit<Plan>)
   | delete(Seen<Plan>)
   | duplicate
-  | reschedule(Seen<Stage>, Moment)
   | cancel(Seen<Stage>)
 
 fn BoardWrite.run(self, staff: Staff, edit db: State, edit tx: Tx, id: Text) -> Answer {
@@ -154,8 +153,6 @@ fn BoardWrite.run(self, staff: Staff, edit db: State, edit tx: Tx, id: Text) -> 
     :update(change) => :saved(drafts.update(staff, edit db, id, change))
     :delete(seen) => :done(drafts.delete(staff, edit db, id, seen))
     :duplicate => :new_id(drafts.duplicate(staff, edit db, edit tx, id))
-    :reschedule(seen, closes_at) =>
-      :done(schedule.reschedule(staff, edit db, edit tx, id, seen, closes_at))
     :cancel(seen) => :done(schedule.cancel(staff, edit db, id, seen))
   }
 }
@@ -175,7 +172,7 @@ pub fn managing_keeps_secrets(
   })
 }
 
-// As a case of BoardWrite, this is too much for the prover.
+// These two send mail, which makes them too much for the prover as cases of BoardWrite.
 pub fn opening_keeps_secrets(
   db: State,
   tx: Tx,
@@ -190,6 +187,24 @@ pub fn opening_keeps_secrets(
   is_unnoticed(db, swap, world => {
     effects_of(world, tx, (state, own_tx) => {
       schedule.open(staff, edit state, edit own_tx, id, seen, closes_at)
+    })
+  })
+}
+
+pub fn rescheduling_keeps_secrets(
+  db: State,
+  tx: Tx,
+  swap: Swap,
+  staff: Staff,
+  id: Text,
+  seen: Seen<Stage>,
+  closes_at: Moment,
+) -> ProofOnly<Bool> fails nothing {
+  claim result
+
+  is_unnoticed(db, swap, world => {
+    effects_of(world, tx, (state, own_tx) => {
+      schedule.reschedule(staff, edit state, edit own_tx, id, seen, closes_at)
     })
   })
 }
