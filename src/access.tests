@@ -6,7 +6,7 @@ import ../share/entries
 import ./account { joined, signed_in }
 import ./closing { Sample, closing_call }
 import ./main { play }
-import ./people { disabling, invited }
+import ./people { disabling, giving_role, invited }
 import ./plan { spring_plan }
 import ./proposals { OwnProposal, propose, proposing, withdraw_from }
 import ./round { Stage }
@@ -145,6 +145,7 @@ test "others can tell how many have proposed, but not who" with scenarios {
       // A leaver's proposal makes up the number, so that the board can close it without Ann or Cy.
       (_, leaver) = invited("ed")
       propose_as(["admin", "bo", "di", "ed"], id)
+      admin.send(giving_role(admin, leaver, :board))
       admin.send(disabling(admin, leaver))
     }
 

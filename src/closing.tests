@@ -1,6 +1,7 @@
 import calls { ExportCall, Seen }
 import tasks
 import test_tabs { BrowserTab, css }
+import server/saved_state
 import server/scenarios { TestClient, becomes_true, kill, start, wait }
 import server/store
 import ../share/money { Amount }
@@ -219,6 +220,29 @@ test "a round with four proposals isn't counted, and waits for the board to give
     wait(72h)
     expect awards_in(admin, id) == sample_awards
   })
+}
+
+// No route can save these rows now, so they're written out.
+test "a result from when three were enough stays, and a round that was open then takes five" {
+  (plan, closes_at) = (spring_plan(), march(1))
+  outcome = Outcome { closed_at: closes_at - 24h, awards: sample_awards, averages: sample_awards }
+  var before = State {}
+  for (id, stage, count) in [
+    ("closed", round.Stage.closed(outcome), 3),
+    ("open", :open(closes_at), 4),
+  ] {
+    before.rounds.insert(id, Round { plan, stage })
+    for name in ["ann", "bo", "cy", "di"][..count] {
+      proposal = Proposal { division: sample_awards, sent_at: closes_at - 48h }
+      before.proposals.insert((id, name), Private(name, proposal))
+    }
+  }
+
+  var after = copy before, tx = saved_state.fake_tx("", closes_at)
+  close_on_time(edit after, edit tx, "open")
+  saved_state.run_rules(before, after, edit tx)
+  expect tx.broken_rule is none
+  expect after.rounds.all().values().map(round => round.stage) == [:closed(outcome), :stalled]
 }
 
 test "a proposal that races with the closing is counted exactly if it was accepted" {
