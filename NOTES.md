@@ -37,10 +37,10 @@ Invitations:
 ## Other rules that a user would notice
 - An odd cent goes to the cause that came nearest to it, and in a tie to the one that's listed first. The averages are rounded in the same way.
 - A round has 2 to 40 causes whose names differ by more than case, spacing or hidden marks, and a fund of 0.01 to a billion, in one of seven currencies. Several rounds may be open at once.
-- A closing time is within a year. An open round's can always be moved later. A round that was open before rule 9 keeps its time.
+- A closing time is within a year. An open round's can always be moved later. A round that was opened with less notice, by an earlier release, keeps its time.
 - If time runs out with fewer than five proposals, the round takes no more until the board gives it a new closing time. Those that it has still stand.
 - A result that was saved from three or four proposals stays, and still shows. The averages show however small the round.
-- A proposal counts after its member has left.
+- A proposal counts after its member has left, toward closing early as well as in the result.
 - To mend a mistake in an open round, the board cancels it and copies it to a new draft. Proposals aren't copied.
 - A blank amount counts as nothing. An entry that isn't an amount has to be mended before the proposal can be scaled or sent.
 - Amounts that haven't been sent aren't kept on the device, so the page asks before they're left, though a phone may not at a reload. The board's unsaved form for a round is kept there until it's saved or canceled, or they sign out.

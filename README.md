@@ -7,7 +7,7 @@ It's written in Stet. Its tests and `stet run --watch` need Node 22.15 or later.
 
     ADMIN_EMAIL=you@example.com ADMIN_PASSWORD=choose-one stet run --watch
 
-Open http://127.0.0.1:8081, sign in, and draft a round. Invite members under People, or let in those who have asked to join. With no mail settings, each email is printed instead. A round needs five proposals to have a result. Admins give roles, and can demote or disable each other.
+Open http://127.0.0.1:8081, sign in, and draft a round. Invite members under People, or let in those who have asked to join. With no mail settings, each email is printed instead. A round needs five proposals to have a result, and at least 48 hours when it's opened. Admins give roles, and can demote or disable each other.
 
     stet prove --thorough && stet test --thorough --scripts    # what a change has to pass
     stet accept                                                # after a saved type changes
@@ -27,8 +27,8 @@ Nobody is shown another member's proposal, but no minimum keeps each one private
 - **The method, for any set of proposals** (share/). Each award is the median of its cause's proposals and the phantoms, just before or just after one and the same step of the ladder. That step is at most a cent, and the causes take it in the order that they're listed. The awards total the fund. No cause gets more than someone proposed for it, so one that everyone gave nothing gets nothing. If all the proposals are the same, that is the result. The averages total the fund too, and each is less than a cent from the exact one.
 - **Your latest proposal is the one that's kept** (src/proposals.stet). Sending saves the amounts that were sent in place of your earlier ones, and withdrawing removes them. Neither touches another proposal, and a refusal changes nothing. For any round that you can see, the server tells you whether you have a proposal, and gives back the saved amounts. A member's proposal is accepted just if it divides the whole fund, comes in time, and passes two checks for an out-of-date screen. One is proved: it names how many they've sent so far, and each proposal that's saved adds one to that. The other, that the screen had their saved amounts, is only tested. A withdrawal removes only the proposal that it names.
 - **The count** (src/closing.stet). A saved result has the awards and the averages for its round's fund and proposals. Each of those counts once, and no other does.
-- **Every change to the saved data** (src/state.stet). Only a member can send a proposal, they have at most one in a round, and only they change it. It divides the whole fund, and changes only while its round is open and before its closing time. Only the board changes a round, except that one can close or stall once its time has come. An opened round keeps its fund and causes, and one that has ended never changes. A round is closed only with five or more proposals, and only with that count as its result. These rules are also checked at run time, before each change is saved.
-- **Rounds** (src/rounds.stet, src/drafts.stet, src/schedule.stet). In the list and by its id, an applicant is sent no round, a member every one but the drafts, and the board all of them, each with its saved plan, stage and number of proposals. The board's fair requests to open, move, close or cancel one are carried out, and a closing time is in the future and within a year. When the closing job runs for a round that's due, it closes it, or stalls it if there are fewer than five proposals. A draft is saved as it was sent or copied. Neither that job nor a request to draft, open, move, close or cancel a round changes any other round.
+- **Every change to the saved data** (src/state.stet). Only a member can send a proposal, they have at most one in a round, and only they change it. It divides the whole fund, and changes only while its round is open and before its closing time. Only the board changes a round, except that one can close or stall once its time has come. An opened round keeps its fund and causes, and one that has ended never changes. A first or earlier closing time is at least 48 hours away, and so is a new one after time has run out. A round is closed only with five or more proposals, and only with that count as its result. Ahead of its time, it also needs as many as there are members, counting the invited but not applicants or the disabled. Only the board can record an invitation's sender, and only as themselves. These rules are also checked at run time, before each change is saved.
+- **Rounds** (src/rounds.stet, src/drafts.stet, src/schedule.stet). In the list and by its id, an applicant is sent no round, a member every one but the drafts, and the board all of them, each with its saved plan, stage and number of proposals. The board's fair requests to open, move, close or cancel one are carried out, which includes moving an open round's time later, and a closing time is within a year. That Close now doesn't count too many members is only tested. When the closing job runs for a round that's due, it closes it, or stalls it if there are fewer than five proposals. A draft is saved as it was sent or copied. Neither that job nor a request to draft, open, move, close or cancel a round changes any other round.
 - **Privacy** (src/secrecy.stet). Suppose that someone else's proposal had other amounts, or had come from another member who hasn't proposed. That makes no difference to your answer or refusal from any query about rounds, drafts, your proposal or your account, or from any write to a proposal, a draft or a round. Nor does it change what those writes save about rounds and names, except for the result at closing. The compiler also checks that only three functions can look inside a proposal: the one that gives you your own, the one that closes a round, and the rules.
 
 Where the proofs stop:
@@ -40,7 +40,10 @@ Where the proofs stop:
 - That the awards are within a cent of the published method's in real numbers, that an odd cent of an award or an average goes to the cause that came nearest to it, that a tie between averages goes to the first, and that bluffing doesn't bring the awards closer to what a member wants. These run on drawn polls, with funds of up to a billion and up to 40 causes.
 - That the other routes, such as those for people and signing in, don't give away what was proposed or by whom, or a result before closing. These tests find a new route by themselves. Also that a result doesn't say whose proposal was whose, that a letter says nothing of the proposals, and that only the board sees email addresses.
 - That only the board can use the drafting routes, that a round's causes have different names, who may let people in, disable them or give roles, and that none of those is done from an out-of-date list.
-- That the closing job runs on time, and that proposals and results survive races, crashes and restarts. src/routes.tests compares the whole server with a plain model. The races are tried in only 8 to 14 orders each.
+- That someone's unused invitations are withdrawn when they're disabled or demoted, that no others are, and that whoever does it is told how many. src/invitations.tests compares this with a plain model.
+- That members are emailed each closing time, and never one that has been replaced. A letter that the relay already has can't be called back. The 48 hours run from the board's change, so a relay that's down shortens the notice by email.
+- That a result from three proposals stays, and that a round which was already open takes five.
+- That the closing job runs on time, and that proposals and results survive races, crashes and restarts. src/routes.tests compares the whole server with a plain model. The races are tried in only a few orders each.
 - The emails, the accounts, and everything that the page shows or sends.
 
 Proposals are hidden from the app's users, and not from whoever can read the server's disk. The server's log has no amounts, but it shows which account proposed in which round, and when.
