@@ -3,8 +3,9 @@ import server/scenarios { TestClient }
 import ./account { joined, sign_in_by_form, signed_in }
 import ./main { play }
 import ./people { invited }
-import ./plan { spring_plan }
+import ./plan { plan_with, spring_plan }
 import ./rounds
+import ./schedule { open_round, stage_of }
 
 with scenarios
 
@@ -104,6 +105,52 @@ test "the board drafts a round, rearranges its causes, and deletes it" with test
 
     for label in ["Harvest fund", "More", "Delete the draft", "Delete"] { tab.click(label) }
     expect tab.is_visible("No rounds yet")
+  })
+}
+
+test "the board gives a draft limits and a smallest grant, and takes them off" with test_tabs {
+  play(() => {
+    admin = signed_in("admin")
+    id = admin.send(Server.drafts.add(plan_with([none, none, none])))
+    tab = admin.open_tab("/rounds/{id}")
+    expect not tab.screen().contains("Limit") and not tab.is_visible("Smallest grant")
+
+    tab.click("Edit")
+    for mistake in ["0", "1,000,000,000.01"] {
+      tab.type("Smallest grant (optional)", mistake)
+      tab.type("Limit of cause 1", mistake)
+      tab.click("Save draft")
+      expect tab.count(css(".field-error", text: "Enter an amount from 0.01 to a billion.")) == 2
+    }
+
+    tab.type("Smallest grant (optional)", "0.01")
+    tab.type("Limit of cause 1", "200.50")
+    tab.type("Limit of cause 3", "1,000,000,000")
+    tab.click("Save draft")
+    expect admin.send(Server.drafts.plan_of(id)) == plan_with([200.50, none, 1_000_000_000], 0.01)
+    expect tab.texts(css(".limit")) == ["Limit: $200.50", "Limit: $1,000,000,000.00"]
+
+    tab.click("Edit")
+    tab.type("Smallest grant (optional)", "")
+    tab.type("Limit of cause 3", "")
+    tab.click("Save draft")
+    expect admin.send(Server.drafts.plan_of(id)) == plan_with([200.50, none, none])
+  })
+}
+
+test "members see the limits and the smallest grant, and a copy has them too" with test_tabs {
+  play(() => {
+    (admin, plan) = (signed_in("admin"), plan_with([400, 400, 400], 300))
+    id = open_round(admin, plan: plan)
+    if each(false, true) {
+      admin.send(Server.schedule.cancel(id, Seen.of(stage_of(admin, id))))
+    }
+
+    tab = invited("ann").0.open_tab("/rounds/{id}")
+    expect tab.texts(css(".stats dt"))[1] == "Smallest grant"
+    expect tab.texts(css(".stats dd"))[1] == "$300.00"
+    expect tab.texts(css(".limit")) == ["Limit: $400.00", "Limit: $400.00", "Limit: $400.00"]
+    expect admin.send(Server.drafts.plan_of(admin.send(Server.drafts.duplicate(id)))) == plan
   })
 }
 

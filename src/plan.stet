@@ -1,7 +1,7 @@
 // What the board puts to the members. A form shows the message that follows each `where`.
 import calls
 import unicode
-import ../share/money { Currency, Fund }
+import ../share/money { Currency, Fund, Grant }
 
 pub type Name = Text
   where not it.is_blank() and it.char_count() <= 80, "Enter a name of up to 80 characters."
@@ -9,7 +9,12 @@ pub type Name = Text
 pub type Description = Text where it.char_count() <= 600, "Keep this to 600 characters."
 
 // The id only lets two people's edits to a draft be matched. Amounts go by a cause's position.
-pub data Cause { key id: Int, name: Name, description: Description = "" }
+pub data Cause {
+  key id: Int,
+  name: Name,
+  description: Description = "",
+  limit: Grant? = none,  // the most that it can use
+}
 
 pub type Causes = List<Cause> where 2 <= it.size <= 40, "List from 2 to 40 causes."
 
@@ -19,6 +24,7 @@ pub data Plan {
   fund: Fund,
   currency: Currency = :usd,
   causes: Causes,
+  smallest_grant: Grant? = none,
 }
 
 // A page shows any run of spaces as one, and doesn't show marks such as a soft hyphen.

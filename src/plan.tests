@@ -13,6 +13,13 @@ pub fn spring_plan() -> Plan {
   }
 }
 
+// A plan for $1,000, with a cause for each of these limits. The causes are named A, B, C and D.
+pub fn plan_with(limits: [Grant?], smallest_grant: Grant? = none) -> Plan {
+  names: [Str] = ["A", "B", "C", "D"]
+  causes = List.filled_by(limits.size, id => Cause { id, name: names[id], limit: limits[id] })
+  Plan { title: "Autumn giving", fund: 1000, causes, smallest_grant }
+}
+
 fn are_both_allowed(first: Str, second: Str) -> Bool {
   plan = Plan {
     ..spring_plan(),

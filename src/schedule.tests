@@ -15,10 +15,10 @@ with scenarios
 // A scene starts just after 09:00 on March 1.
 pub fn march(day: Int) -> Moment { time.parse("2027-03-{day.zero_pad(2)}T18:00:00Z") else never }
 
-// Opens the spring plan until March 3, and returns the round's id.
-pub fn open_round(board: TestClient) -> Text {
-  id = board.send(Server.drafts.add(spring_plan()))
-  board.send(Server.schedule.open(id, Seen.of(spring_plan()), march(3)))
+// Opens a plan until March 3, and returns the round's id.
+pub fn open_round(board: TestClient, plan: Plan = spring_plan()) -> Text {
+  id = board.send(Server.drafts.add(plan))
+  board.send(Server.schedule.open(id, Seen.of(plan), march(3)))
   id
 }
 

@@ -87,6 +87,14 @@ test "an opened round keeps its fund and causes" {
   expect not is_allowed(:admin, db => db.rounds.put("open", richer))
   expect not is_allowed(:admin, db => db.rounds.put("open", round_at(:draft)))
   expect not is_allowed(:admin, db => db.rounds.remove("open"))
+
+  var limited = round_at(:open(now + 48h)), with_smallest = round_at(:open(now + 48h))
+  limited.plan.causes[0].limit = 100
+  with_smallest.plan.smallest_grant = 100
+  for changed in [limited, with_smallest] {
+    expect is_allowed(:admin, db => db.rounds.put("draft", changed))
+    expect not is_allowed(:admin, db => db.rounds.put("open", changed))
+  }
 }
 
 test "a round that has ended never changes" {

@@ -1,10 +1,11 @@
 form { max-width: 54rem }
-.basics { display: grid; grid-template-columns: 2fr 1fr 1fr; gap: 1rem; align-items: start }
-.cause-fields { display: grid; grid-template-columns: 1fr 2fr auto; gap: 0.5rem; flex: 1; align-items: start }
+.basics { display: grid; grid-template-columns: 3fr 2fr 2fr 2.4fr; gap: 1rem; align-items: start }
+.cause-fields { display: grid; grid-template-columns: 1fr 2fr 9rem auto; gap: 0.5rem; flex: 1; align-items: start }
 .cause-fields :is(input, textarea) { width: 100%; min-height: 2.25rem }
 
 @media (max-width: 40rem) {
   .basics { grid-template-columns: 1fr }
   .cause-fields { grid-template-columns: 1fr auto }
   .about { grid-area: 2 / 1 / 3 / 3 }
+  .limit { grid-area: 3 / 1 / 4 / 3 }
 }

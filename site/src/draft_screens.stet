@@ -84,6 +84,7 @@ view PlanFields(edit plan: Draft<Plan>) {
         for currency in Currency.all { <option value={currency.name}>{currency.label}</option> }
       </select>
     </label>
+    <Field label="Smallest grant (optional)" value={edit @plan.smallest_grant} inputmode="decimal"/>
   </div>
   <label>
     "Message to members (optional)"
@@ -100,7 +101,9 @@ fn id_of(cause: Draft<Cause>) -> Int { cause.id.value() else panic("a cause is a
 view CauseList(edit plan: Draft<Plan>) {
   <hgroup>
     <h2>"Causes"</h2>
-    <p>"Members see them in this order. If two tie for an odd cent, the earlier one gets it."</p>
+    <p>
+      "Members see them in this order, and a tie favors the earlier one. A limit is the most that a cause can use."
+    </p>
   </hgroup>
   <Sortable
     items={@plan.causes.map(cause => (id_of(cause), Text(cause.name.text())))}
@@ -146,6 +149,14 @@ view CauseFields(number: Int, edit cause: Draft<Cause>, on.remove) {
         rows="1"
         value={edit @cause.description}
       ></textarea>
+    </div>
+    <div class="limit">
+      <input
+        aria-label="Limit of cause {number}"
+        placeholder="Limit (optional)"
+        inputmode="decimal"
+        value={edit @cause.limit}
+      />
     </div>
     <button
       type="button"

@@ -108,7 +108,7 @@ view EntryRow(plan: Plan, cause: Cause, edit entry: Draft<Amount?>, left: Int) {
   }
 
   <div class="entry">
-    <CauseText cause={cause}/>
+    <CauseText plan={plan} cause={cause}/>
     <input
       type="range"
       aria-label="Percent for {cause.name}"

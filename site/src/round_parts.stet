@@ -1,6 +1,7 @@
 // Pieces that several screens show of a round.
-import ../../src/plan { Cause }
+import ../../src/plan { Cause, Plan }
 import ../../src/round { Stage }
+import ./formats
 
 pub view StageBadge(stage: Stage) {
   match stage {
@@ -12,9 +13,12 @@ pub view StageBadge(stage: Stage) {
   }
 }
 
-pub view CauseText(cause: Cause) {
+pub view CauseText(plan: Plan, cause: Cause) {
   <div class="cause">
     <strong>{cause.name}</strong>
     if not cause.description.is_blank() { <p class="muted">{cause.description}</p> }
+    if cause.limit is some(limit) {
+      <p class="muted limit">"Limit: {formats.money(limit.units, plan)}"</p>
+    }
   </div>
 }

@@ -42,6 +42,9 @@ view RoundScreen(id: Text) at "/rounds/{id}" in Shell {
 view Figures(round: ShownRound) {
   <dl class="stats">
     <div><dt>"Fund"</dt><dd>{formats.fund(round.plan)}</dd></div>
+    if round.plan.smallest_grant is some(smallest) {
+      <div><dt>"Smallest grant"</dt><dd>{formats.money(smallest.units, round.plan)}</dd></div>
+    }
     if round.stage is not :draft {
       <div>
         <dt>"Proposals"</dt>
@@ -86,7 +89,7 @@ view CauseList(plan: Plan, sent: OwnProposal?) {
   <ul class="list">
     for at, cause in plan.causes {
       <li>
-        <CauseText cause={cause}/>
+        <CauseText plan={plan} cause={cause}/>
         if sent is some(proposal) {
           <span class="muted">"You proposed {formats.money(proposal.division[at], plan)}"</span>
         }
