@@ -2,6 +2,7 @@
 import calls
 import unicode
 import ../share/money { Currency, Fund, Grant }
+import ../share/terms { Terms }
 
 pub type Name = Text
   where not it.is_blank() and it.char_count() <= 80, "Enter a name of up to 80 characters."
@@ -25,6 +26,12 @@ pub data Plan {
   currency: Currency = :usd,
   causes: Causes,
   smallest_grant: Grant? = none,
+}
+
+pub fn Plan.terms(self) -> Terms { Terms(@fund, @smallest_grant, @causes.map(cause => cause.limit)) }
+
+pub fn Plan.why_not_open(self) -> Text? {
+  @terms().why_not_open(@causes.map(cause => Text(cause.name)))
 }
 
 // A page shows any run of spaces as one, and doesn't show marks such as a soft hyphen.

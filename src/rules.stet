@@ -33,6 +33,13 @@ pub fn opened_plans_stay(before: State, after: State) -> Bool {
   })
 }
 
+pub fn opened_plans_can_be_met(before: State, after: State) -> Bool {
+  after.rounds.all_changes(before.rounds, (_, old_round, new_round) => {
+    some(Round { plan, stage: :open(_) }) = new_round else return true
+    old_round?.stage is some(:open(_) | :stalled) or plan.why_not_open() is none
+  })
+}
+
 pub fn endings_are_final(before: State, after: State) -> Bool {
   after.rounds.all_old_rows(before.rounds, round => round.stage is not :closed(_) | :canceled)
 }

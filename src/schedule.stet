@@ -53,6 +53,7 @@ export mutation open(
 ) {
   claim succeeds
     == ((old db).rounds.row(id) == Round { plan: seen.value, stage: :draft }
+      and seen.value.why_not_open() is none
       and is_fair_time(closes_at, :draft, (old tx).now))
   claim if succeeds {
     db.rounds.row(id) == Round { plan: seen.value, stage: :open(closes_at) }
@@ -62,6 +63,7 @@ export mutation open(
 
   saved = access.draft(db, staff, id)
   seen.check_unchanged(saved.plan)
+  if saved.plan.why_not_open() is some(why) { fail calls.invalid(why) }
   check_closing_time(closes_at, saved.stage, tx.now)
   db.rounds.put(id, Round { ..saved, stage: :open(closes_at) })
   news.announce(edit tx, id, :opened)

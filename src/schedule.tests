@@ -7,7 +7,7 @@ import ./account { signed_in }
 import ./drafts { set_fund }
 import ./main { play }
 import ./people { invited }
-import ./plan { spring_plan }
+import ./plan { plan_with, spring_plan }
 import ./rounds
 
 with scenarios
@@ -41,6 +41,25 @@ test "only the board opens, reschedules or cancels a round" {
     expect ann.send(Server.schedule.cancel(id, seen)) fails e and e.kind is :forbidden
   })
 }
+
+test "a draft whose limits and smallest grant can't be met is saved, but not opened" {
+  play(() => {
+    admin = signed_in("admin")
+    for (plan, why) in [
+      (plan_with([400, 500]), "The limits add up to less than the fund."),
+      (plan_with([none, 100], 200), "The limit for B is under the smallest grant."),
+      (plan_with([none, none], 1000.01), "The smallest grant is more than the fund."),
+      (plan_with([400, 400, 400], 350), only_two_causes),
+    ] {
+      id = admin.send(Server.drafts.add(plan))
+      expect admin.send(Server.schedule.open(id, Seen.of(plan), march(3))) fails e
+        and e.message == why
+      expect admin.send(Server.drafts.plan_of(id)) == plan
+    }
+  })
+}
+
+const only_two_causes = "With this smallest grant, a proposal can back only 2 causes, and the limits then leave part of the fund over."
 
 test "a round that's open can't be edited, deleted or opened again" {
   play(() => {
@@ -170,5 +189,25 @@ test "a member follows along as the board opens a round, moves its closing and c
 
     for label in ["More", "Cancel the round", "Cancel it"] { office.click(label) }
     expect becomes_true(5s, () => home.is_visible("Canceled"))
+  })
+}
+
+test "the board is told why a draft can't be opened, and opens it once that's mended"
+    with test_tabs {
+  play(() => {
+    admin = signed_in("admin")
+    id = admin.send(Server.drafts.add(plan_with([400, 400, 400], 350)))
+    tab = admin.open_tab("/rounds/{id}")
+    tab.click("Open to members")
+    tab.type("Closing time", "2027-03-09T18:00")
+    tab.click("Open the round")
+    expect tab.has_text(css("dialog"), only_two_causes) and stage_of(admin, id) is :draft
+
+    for label in ["Not yet", "Edit"] { tab.click(label) }
+    tab.type("Smallest grant (optional)", "300")
+    for label in ["Save draft", "Open to members"] { tab.click(label) }
+    tab.type("Closing time", "2027-03-09T18:00")
+    tab.click("Open the round")
+    expect stage_of(admin, id) is :open(_)
   })
 }

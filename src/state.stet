@@ -87,6 +87,12 @@ pub State is saved_state.Stored {
     )
     proved require kept_plans
 
+    kept_possible = tx.keeps_rule(
+      "a round opens only if a proposal can keep to its limits and smallest grant",
+      rules.opened_plans_can_be_met(before, after),
+    )
+    proved require kept_possible
+
     kept_endings =
       tx.keeps_rule("a round that has ended never changes", rules.endings_are_final(before, after))
     proved require kept_endings

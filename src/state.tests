@@ -97,6 +97,13 @@ test "an opened round keeps its fund and causes" {
   }
 }
 
+test "a round opens only if a proposal can keep to its limits and smallest grant" {
+  plan = Plan { ..spring_plan(), smallest_grant: 900.01 }
+  expect is_allowed(:board, db => db.rounds.put("draft", Round { plan }))
+  expect broken_rule(:board, db => db.rounds.put("draft", Round { plan, stage: :open(now + 48h) }))
+    == "a round opens only if a proposal can keep to its limits and smallest grant"
+}
+
 test "a round that has ended never changes" {
   expect not is_allowed(:admin, db => db.rounds.put("canceled", round_at(:open(now + 48h))))
   expect not is_allowed(:admin, db => db.rounds.put("closed", round_at(:canceled)))

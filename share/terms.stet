@@ -1,0 +1,33 @@
+// What a round allows its causes to be given, in cents.
+import ./money { Cents, Fund, Grant }
+
+// No amount is more than a billion, or between nothing and a cent. So those stand in for a limit
+// and a smallest grant that were left blank.
+pub data Terms { fund: Cents, smallest_grant: Cents, limits: List<Cents> }
+
+pub fn Terms.new(fund: Fund, smallest_grant: Grant?, limits: [Grant?]) -> Terms {
+  Terms {
+    fund: fund.units,
+    smallest_grant: smallest_grant?.units else 1,
+    limits: limits.map(limit => Cents(limit?.units else 1_000_000_000_00)),
+  }
+}
+
+// Says why a round can't be opened on these terms, or is none if it can.
+pub fn Terms.why_not_open(self, names: [Text]) -> Text? {
+  if @limits.find_where(limit => limit < @smallest_grant) is some(cause) {
+    return "The limit for {names[cause]} is under the smallest grant."
+  }
+
+  if @smallest_grant > @fund { return "The smallest grant is more than the fund." }
+  if @limits.sum() < @fund { return "The limits add up to less than the fund." }
+
+  // A proposal does best to back as many causes as it can afford, and those that can take the most.
+  affordable = min(@fund / @smallest_grant, @limits.size)
+  if @limits.sorted().reversed()[..affordable].sum() < @fund {
+    causes = affordable.with_noun("cause", "causes")
+    return "With this smallest grant, a proposal can back only {causes}, and the limits then leave part of the fund over."
+  }
+
+  none
+}
