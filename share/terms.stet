@@ -13,6 +13,15 @@ pub fn Terms.new(fund: Fund, smallest_grant: Grant?, limits: [Grant?]) -> Terms 
   }
 }
 
+pub type Misfit = over_limit | under_smallest_grant
+
+// What's wrong with proposing this amount for a cause, if anything.
+pub fn Terms.misfit(self, cause: Size, cents: Cents) -> Misfit? {
+  if cents > @limits[cause] { return :over_limit }
+  if 0 < cents < @smallest_grant { return :under_smallest_grant }
+  none
+}
+
 // Says why a round can't be opened on these terms, or is none if it can.
 pub fn Terms.why_not_open(self, names: [Text]) -> Text? {
   if @limits.find_where(limit => limit < @smallest_grant) is some(cause) {

@@ -1,7 +1,8 @@
 // What the board puts to the members. A form shows the message that follows each `where`.
 import calls
 import unicode
-import ../share/money { Currency, Fund, Grant }
+import ../share/money { Currency, Fund, Grant, Money }
+import ../share/poll { Division }
 import ../share/terms { Terms }
 
 pub type Name = Text
@@ -32,6 +33,20 @@ pub fn Plan.terms(self) -> Terms { Terms(@fund, @smallest_grant, @causes.map(cau
 
 pub fn Plan.why_not_open(self) -> Text? {
   @terms().why_not_open(@causes.map(cause => Text(cause.name)))
+}
+
+pub fn Plan.check_amounts(self, division: Division) {
+  (allowed, code) = (@terms(), @currency.code)
+  for at, cause in @causes {
+    misfit = allowed.misfit(at, division[at]) else continue
+    why = match misfit {
+      :over_limit => "is over its limit of {Money.units(allowed.limits[at])} {code}"
+      :under_smallest_grant =>
+        "is under the smallest grant of {Money.units(allowed.smallest_grant)} {code}"
+    }
+
+    fail calls.invalid("Your amount for {cause.name} {why}.")
+  }
 }
 
 // A page shows any run of spaces as one, and doesn't show marks such as a soft hyphen.

@@ -6,6 +6,7 @@ import ../share/entries { Entries }
 import ../share/money { Cents }
 import ../share/poll { Division }
 import ./access
+import ./plan { Plan }
 import ./roles { Role }
 import ./round { Proposal, Round, division_in }
 import ./rounds
@@ -46,6 +47,15 @@ spec fn count_in(db: State, id: Text, user_id: Text) -> Int {
 // Keep this apart from `entries.to_division`, which it checks.
 spec fn cents_in(typed: Entries) -> Division { typed.map(entry => Cents(entry?.units else 0)) }
 
+// Keep this apart from `Plan.check_amounts`, which it checks.
+spec fn keeps_to(plan: Plan, division: [Cents]) -> Bool {
+  every at in 0..plan.causes.size {
+    cents = poll.given(division, at)
+    cents == 0
+      or (plan.smallest_grant?.units else 0) <= cents <= (plan.causes[at].limit?.units else cents)
+  }
+}
+
 spec fn current_entries(db: State, user: User, id: Text) -> Entries {
   entries.of(
     access.own_proposal(db, user, id)?.division,
@@ -73,14 +83,16 @@ export mutation send(
   spec key = (id, (old tx).user_id)
   spec current = current_entries(old db, user, id)
 
-  // It's accepted just if a member divides the whole fund, in time, on a screen that's up to date.
+  // It's accepted just if a member divides the whole fund into amounts that the plan allows, in
+  // time, on a screen that's up to date.
   claim succeeds
     == (may_propose(old db, old tx, id)
       and seen_count.value == count_in(old db, id, user.id)
       and change.over(current) returns typed
       and (old db).rounds.row(id) is some(Round { plan, .. })
       and typed.size == plan.causes.size
-      and cents_in(typed).sum() == plan.fund.units)
+      and cents_in(typed).sum() == plan.fund.units
+      and keeps_to(plan, cents_in(typed)))
 
   // What's saved and sent back is what they typed, and no other proposal changes.
   claim if succeeds {
@@ -101,6 +113,7 @@ export mutation send(
     fail calls.invalid("Your amounts have to add up to the whole fund, no more and no less.")
   }
 
+  plan.check_amounts(division)
   db.proposals.put((id, tx.user_id), Private(tx.user_id, Proposal { division, sent_at: tx.now }))
   db.times_sent.put((id, tx.user_id), count + 1)
   entries.of(division, plan.causes.size)

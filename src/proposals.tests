@@ -7,7 +7,7 @@ import ./account { joined, signed_in }
 import ./drafts
 import ./main { play }
 import ./people { invited }
-import ./plan { Cause, Plan, spring_plan }
+import ./plan { Cause, Plan, plan_with, spring_plan }
 import ./rounds
 import ./schedule { march, open_round, stage_of }
 
@@ -70,6 +70,20 @@ test "a proposal that doesn't divide the whole fund is refused, and the one befo
     }
 
     expect sent_by(ann, id) == [900_00, 0, 0]
+  })
+}
+
+test "an amount over its limit or under the smallest grant is refused, and the one before stands" {
+  play(() => {
+    admin = signed_in("admin")
+    id = open_round(admin, plan: plan_with([200, none, none], 100))
+    propose(admin, id, [0, 1000, 0])
+    propose(admin, id, [200, 700, 100])
+    expect propose(admin, id, [200.01, 699.99, 100]) fails e
+      and e.message == "Your amount for A is over its limit of 200.00 USD."
+    expect propose(admin, id, [200, 700.01, 99.99]) fails e
+      and e.message == "Your amount for C is under the smallest grant of 100.00 USD."
+    expect sent_by(admin, id) == [200_00, 700_00, 100_00]
   })
 }
 

@@ -1,8 +1,10 @@
 // The tests behind `State.rules`. Each compares the saved data before a change with the data after.
 import server/private_rows
 import server/saved_state { Tx }
+import ../share/money { Cents }
 import ../share/poll
 import ./closing
+import ./plan { Plan }
 import ./roles { Role }
 import ./round { Round }
 import ./state { State }
@@ -75,6 +77,30 @@ pub fn proposals_are_whole(before: State, after: State) -> Bool {
       and stored.read(private_rows.read_as(stored.owner)) is some(proposal)
       and poll.divides(proposal.division, round.plan.fund.units, round.plan.causes.size)
   })
+}
+
+pub fn proposals_keep_to_the_plan(before: State, after: State) -> Bool {
+  after.proposals.all_changes(before.proposals, ((id, _), _, changed) => {
+    stored = changed else return true
+    after.rounds.get(id) is some(round)
+      and stored.read(private_rows.read_as(stored.owner)) is some(proposal)
+      and is_within_limits(round.plan, proposal.division)
+      and not proposal.division.any(cents => is_too_small(round.plan, cents))
+  })
+}
+
+// Keep these two apart from share/terms.stet, which they check.
+fn is_within_limits(plan: Plan, amounts: [Cents]) -> Bool {
+  for at, cause in plan.causes {
+    cents = amounts.get(at) else return false
+    if cause.limit is some(limit) and cents > limit.units { return false }
+  }
+
+  true
+}
+
+fn is_too_small(plan: Plan, cents: Cents) -> Bool {
+  plan.smallest_grant is some(smallest) and 0 < cents < smallest.units
 }
 
 pub fn results_have_enough_proposals(before: State, after: State) -> Bool {

@@ -119,6 +119,12 @@ pub State is saved_state.Stored {
       tx.keeps_rule("a proposal divides the whole fund", rules.proposals_are_whole(before, after))
     proved require kept_whole
 
+    kept_amounts = tx.keeps_rule(
+      "each amount is nothing, or from the smallest grant up to its cause's limit",
+      rules.proposals_keep_to_the_plan(before, after),
+    )
+    proved require kept_amounts
+
     kept_enough = tx.keeps_rule(
       "a result comes from at least five proposals",
       rules.results_have_enough_proposals(before, after),

@@ -30,6 +30,12 @@ fn sample_state() -> State {
   sample.rounds.insert("canceled", round_at(:canceled))
   sample.rounds.insert("due", round_at(:open(now)))
   sample.rounds.insert("closed", closed())
+
+  var limited = round_at(:open(now + 1h))
+  limited.plan.causes[0].limit = 200
+  limited.plan.smallest_grant = 100
+  sample.rounds.insert("limited", limited)
+
   sample.proposals.insert(("open", "cy"), proposal("cy", [0, 900_00, 0]))
   for id in ["open", "canceled", "due"] {
     for name in ["ann", "bo", "di", "ed"] {
@@ -139,6 +145,15 @@ test "a proposal divides the whole fund" {
   mistakes: List<Division> = [[899_99, 0, 0], [900_00, 0, 1], [900_00, 0]]
   for division in mistakes {
     expect not is_allowed(:member, db => save(edit db, ("open", "ann"), proposal("ann", division)))
+  }
+}
+
+test "each amount is nothing, or from the smallest grant up to its cause's limit" {
+  allowed: List<Division> = [[200_00, 600_00, 100_00], [0, 900_00, 0]]
+  mistakes: List<Division> = [[200_01, 599_99, 100_00], [200_00, 600_01, 99_99]]
+  for division in allowed + mistakes {
+    expect is_allowed(:member, db => save(edit db, ("limited", "ann"), proposal("ann", division)))
+      == allowed.has(division)
   }
 }
 
