@@ -263,6 +263,78 @@ test "the sliders stop at the fund, and scaling keeps the proportions" with test
   })
 }
 
+// Opens the admin's page for a round in which A's limit is $200, and the smallest grant is $100.
+fn limited_form() -> BrowserTab {
+  admin = signed_in("admin")
+  admin.open_tab("/rounds/{open_round(admin, plan: plan_with([200, none, none], 100))}")
+}
+
+const letters: List<Text> = ["A", "B", "C"]
+
+fn fill_in(tab: BrowserTab, amounts: [Str]) {
+  for at, amount in amounts { tab.type("Amount for {letters[at]}", amount) }
+}
+
+fn filled_in(tab: BrowserTab) -> List<Text> { letters.map(name => tab.value("Amount for {name}")) }
+
+fn scale(tab: BrowserTab, amounts: [Str]) -> List<Text> {
+  fill_in(tab, amounts)
+  tab.click("Scale to fit")
+  filled_in(tab)
+}
+
+fn marked_in(tab: BrowserTab) -> List<Text> {
+  letters.filter(name => tab.attribute("Amount for {name}", "aria-invalid") == "true")
+}
+
+test "an amount over its limit or under the smallest grant is marked, and can't be sent"
+    with test_tabs {
+  play(() => {
+    tab = limited_form()
+    expect tab.is_visible("Give each cause nothing, or at least $100.00.")
+    fill_in(tab, ["200.01", "699.99", "100"])
+    expect marked_in(tab) == ["A"] and tab.texts(css(".field-error")) == ["Give at most $200.00."]
+    expect tab.is_visible("Check the amount for A") and tab.is_disabled("Send my proposal")
+
+    fill_in(tab, ["200", "700.01", "99.99"])
+    expect marked_in(tab) == ["C"] and tab.is_disabled("Send my proposal")
+    expect tab.texts(css(".field-error")) == ["Give nothing, or at least $100.00."]
+
+    // The form's own mark for a mistyped entry comes and goes without losing ours.
+    tab.type("Amount for C", "lots")
+    tab.click("Send my proposal")
+    expect marked_in(tab) == ["C"] and tab.count(css(".field-error")) == 1
+    tab.type("Amount for C", "5")
+    tab.press_in("Amount for C", "tab")
+    expect marked_in(tab) == ["C"] and tab.count(css(".field-error")) == 1
+
+    fill_in(tab, ["200", "700", "100"])
+    expect marked_in(tab).is_empty() and tab.count(css(".field-error")) == 0
+    tab.click("Send my proposal")
+    expect tab.is_visible("This is the proposal that counts")
+  })
+}
+
+test "the sliders, Split evenly and Scale to fit stop a cause at its limit" with test_tabs {
+  play(() => {
+    tab = limited_form()
+    for percent in ["50", "90"] {
+      tab.type("Percent for A", percent)
+      expect filled_in(tab) == ["200.00", "", ""] and tab.value("Percent for A") == "20"
+    }
+
+    tab.click("Split evenly")
+    expect filled_in(tab) == ["200.00", "400.00", "400.00"] and tab.is_disabled("Scale to fit")
+
+    expect scale(tab, ["100", "100", "0"]) == ["200.00", "800.00", "0.00"]
+    expect scale(tab, ["400", "450", "150"]) == ["200.00", "600.00", "200.00"]
+    expect scale(tab, ["100", "0", "0"]) == ["200.00", "0.00", "0.00"]
+    expect tab.is_visible("$800.00 left to give")
+    expect scale(tab, ["0", "19", "1"]) == ["0.00", "950.00", "50.00"]
+    expect marked_in(tab) == ["C"] and tab.is_disabled("Send my proposal")
+  })
+}
+
 test "someone with only a keyboard can find out what Scale to fit does" with test_tabs {
   play(() => {
     admin = signed_in("admin")

@@ -1,6 +1,5 @@
 // Where a member divides the fund.
 import calls
-import decimal
 import editing { Draft }
 import form_state
 import icons { Icon }
@@ -11,7 +10,9 @@ import widgets/toasts
 import ../../share/entries
 import ../../share/money { Amount, Cents }
 import ../../share/poll { Division }
-import ../../src/plan { Cause, Plan }
+import ../../share/shares { Shares }
+import ../../share/terms { Terms }
+import ../../src/plan { Plan }
 import ../../src/proposals { OwnProposal }
 import ./formats
 import ./round_parts { CauseText }
@@ -21,13 +22,18 @@ pub view ProposalForm(id: Text, plan: Plan, sent: OwnProposal?, times_sent: Int)
   live typed: Division = @draft.map(cents_in)
   live left = plan.fund.units - @typed.sum()
   live is_sent = sent?.division == @typed
+  live allowed = terms_of(plan)
+  live misfits = List.filled_by(@typed.size, at => @allowed.misfit(at, @typed[at]))
+  live first_misfit = @misfits.find_where(it => it is not none).map(at => plan.causes[at].name)
+  live needs_scaling = @left != 0 or @misfits.any(it => it is some(:over_limit))
 
   // The first cause whose entry isn't an amount. While there is one, there's no total to go by.
   live mistyped = @draft.find_where(is_mistyped).map(at => plan.causes[at].name)
 
-  fn divide_by(weights: [Int]) {
-    shares = decimal.split_by_weights(plan.fund.units, weights) else return
-    for at, share in shares { @draft[at].set(entries.amount(Cents(share))) }
+  fn divide_by(weights: Division) {
+    for at, share in Shares(@allowed, weights).to_the_cent() {
+      @draft[at].set(entries.amount(share))
+    }
   }
 
   task ask_first {
@@ -56,6 +62,9 @@ pub view ProposalForm(id: Text, plan: Plan, sent: OwnProposal?, times_sent: Int)
       <hgroup>
         <h2>"How would you divide it?"</h2>
         <p>"Nobody else is shown your proposal, though an award may equal an amount in it."</p>
+        if plan.smallest_grant is some(smallest) {
+          <p>"Give each cause nothing, or at least {formats.money(smallest.units, plan)}."</p>
+        }
       </hgroup>
       <div class="row end">
         <button type="button" on.click={divide_by(List.filled(plan.causes.size, 1))}>
@@ -64,8 +73,8 @@ pub view ProposalForm(id: Text, plan: Plan, sent: OwnProposal?, times_sent: Int)
         <button
           type="button"
           data-tip="Keep your proportions, and make them add up to the fund"
-          disabled={@mistyped is not none or @left == 0 or @typed.sum() == 0}
-          on.click={divide_by(@typed.map(cents => Int(cents)))}
+          disabled={@mistyped is not none or not @needs_scaling or @typed.sum() == 0}
+          on.click={divide_by(@typed)}
         >
           "Scale to fit"
         </button>
@@ -75,20 +84,24 @@ pub view ProposalForm(id: Text, plan: Plan, sent: OwnProposal?, times_sent: Int)
       </div>
     </div>
     <div>
-      for at, cause in plan.causes {
+      for at in 0..plan.causes.size {
         // allow(old-index): An open round's causes never move.
-        <EntryRow plan={plan} cause={cause} entry={edit @draft[at]} left={@left}/>
+        <EntryRow plan={plan} entry={edit @draft[at]} left={@left} allowed={@allowed} at={at}/>
       }
     </div>
     <div class="tally">
-      <Balance plan={plan} left={@left} is_sent={@is_sent} mistyped={@mistyped}/>
+      <Balance plan={plan} left={@left} is_sent={@is_sent} mistyped={@mistyped} misfit={@first_misfit}/>
 
       // If an entry is mistyped, a press sends nothing, and has its field say what's wrong.
-      <button class="primary" disabled={@mistyped is none and (@left != 0 or @is_sent)}>
+      <button class="primary" disabled={@mistyped is none and (@left != 0 or @first_misfit is not none or @is_sent)}>
         if sent is none { "Send my proposal" } else { "Replace my proposal" }
       </button>
     </div>
   </form>
+}
+
+fn terms_of(plan: Plan) -> Terms {
+  Terms(plan.fund, plan.smallest_grant, plan.causes.map(cause => cause.limit))
 }
 
 fn cents_in(entry: Draft<Amount?>) -> Cents { Cents(entry.value()?.units else 0) }
@@ -97,21 +110,27 @@ fn is_mistyped(entry: Draft<Amount?>) -> Bool {
   entry.value() is none and not entry.text().is_blank()
 }
 
-view EntryRow(plan: Plan, cause: Cause, edit entry: Draft<Amount?>, left: Int) {
+view EntryRow(plan: Plan, edit entry: Draft<Amount?>, left: Int, allowed: Terms, at: Size) {
+  live cause = plan.causes[at]
   live cents = cents_in(@entry)
   live percent = min((@cents * 100 + plan.fund.units / 2) / plan.fund.units, 100)
+  live problem = allowed.misfit(at, @cents).map(misfit => match misfit {
+    :over_limit => "Give at most {formats.money(allowed.limits[at], plan)}."
+    :under_smallest_grant => "Give nothing, or at least {formats.money(allowed.smallest_grant, plan)}."
+  })
 
-  // The slider stops where the fund runs out, so the last one lands on the exact remainder.
+  // The slider stops at the limit, and also where the fund runs out, so the last one lands on the
+  // exact remainder.
   fn slide_to(new_percent: Int) {
-    wanted = plan.fund.units * new_percent / 100
+    wanted = min(plan.fund.units * new_percent / 100, allowed.limits[at])
     @entry.set(entries.amount(Cents(min(wanted, @cents + max(left, 0)))))
   }
 
   <div class="entry">
-    <CauseText plan={plan} cause={cause}/>
+    <CauseText plan={plan} cause={@cause}/>
     <input
       type="range"
-      aria-label="Percent for {cause.name}"
+      aria-label="Percent for {@cause.name}"
       min="0"
       max="100"
       value={@percent}
@@ -122,22 +141,27 @@ view EntryRow(plan: Plan, cause: Cause, edit entry: Draft<Amount?>, left: Int) {
       <label class="input">
         <span class="muted">{plan.currency.code}</span>
         <input
-          aria-label="Amount for {cause.name}"
+          aria-label="Amount for {@cause.name}"
           inputmode="decimal"
           placeholder="0.00"
           autocomplete="off"
+          aria-invalid={if @problem is not none { "true" }}
+          aria-describedby={if @problem is not none { "misfit-{at}" }}
           value={edit @entry}
         />
       </label>
+      if @problem is some(problem) { <small id="misfit-{at}" class="field-error">{problem}</small> }
     </div>
   </div>
 }
 
-view Balance(plan: Plan, left: Int, is_sent: Bool, mistyped: Text?) {
+view Balance(plan: Plan, left: Int, is_sent: Bool, mistyped: Text?, misfit: Text?) {
+  live is_wrong = mistyped is not none or left < 0 or (left == 0 and misfit is not none)
+
   <div class="balance">
     <p
       role="status"
-      class={if mistyped is not none or left < 0 { "danger" } else if left == 0 { "success" }}
+      class={if @is_wrong { "danger" } else if left == 0 { "success" }}
     >
       if mistyped is some(name) {
         "Check the amount for {name}"
@@ -145,6 +169,8 @@ view Balance(plan: Plan, left: Int, is_sent: Bool, mistyped: Text?) {
         "{formats.money(left, plan)} left to give"
       } else if left < 0 {
         "{formats.money(-left, plan)} too much"
+      } else if misfit is some(name) {
+        "Check the amount for {name}"
       } else if is_sent {
         "This is the proposal that counts"
       } else {
