@@ -3,7 +3,7 @@
 // To n real proposals for a cause we add n + 1 imaginary ones, the same for every cause, and take
 // the median. The phantoms are the rungs of a ladder, a nth of the fund apart, and a rung that's
 // below zero counts as nothing. With the ladder all the way down every median is zero, and with it
-// all the way up they total at least the fund. The awards are the medians at the point in between
+// all the way up they total at least the fund. The final medians are those at the point in between
 // where they total it exactly.
 part proofs/phantoms
 
@@ -149,8 +149,8 @@ fn take_part_of_step(lower: [Cents], upper: [Cents], fund: Cents) -> Division {
   awarded
 }
 
-pub fn awards(poll: Poll) -> Division {
-  // The awards total the fund, to the cent.
+pub fn final_medians(poll: Poll) -> Division {
+  // The medians total the fund, to the cent.
   claim result.size == poll.cause_count and result.sum() == poll.fund
 
   // Each is its cause's median, just before or just after one and the same step of the ladder. A

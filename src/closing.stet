@@ -44,12 +44,16 @@ fn poll_of(saved: Proposals, id: Str, plan: Plan) -> Poll {
 pub fn outcome_of(saved: Proposals, id: Str, plan: Plan, now: Moment) -> Outcome {
   claim any counted: Poll {
     is_poll_of(counted, saved, id, plan)
-      and result.awards == phantoms.awards(counted)
+      and result.awards == phantoms.final_medians(counted)
       and result.averages == averages.averages(counted)
   }
 
   counted = poll_of(saved, id, plan)
-  Outcome { closed_at: now, awards: phantoms.awards(counted), averages: averages.averages(counted) }
+  Outcome {
+    closed_at: now,
+    awards: phantoms.final_medians(counted),
+    averages: averages.averages(counted),
+  }
 }
 
 pub fn close(edit db: State, edit tx: Tx, id: Str, round: Round) {

@@ -29,7 +29,9 @@ pub data Plan {
   smallest_grant: Grant? = none,
 }
 
-pub fn Plan.terms(self) -> Terms { Terms(@fund, @smallest_grant, @causes.map(cause => cause.limit)) }
+pub fn Plan.terms(self) -> Terms {
+  Terms(@fund, @smallest_grant, @causes.map(cause => cause.limit))
+}
 
 pub fn Plan.why_not_open(self) -> Text? {
   @terms().why_not_open(@causes.map(cause => Text(cause.name)))

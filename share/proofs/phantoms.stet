@@ -1,4 +1,4 @@
-// Why the ladder always finds awards that total the fund.
+// Why the ladder always finds medians that total the fund.
 part of phantoms
 
 // ## Counting

@@ -72,7 +72,7 @@ view Playground() {
   live height = @held_dollars.map(held => Height(held * @steps_per_dollar))
     else phantoms.last_step(@counted).height
   live medians = if @held_dollars is none {
-    phantoms.awards(@counted)
+    phantoms.final_medians(@counted)
   } else {
     phantoms.medians(@counted, @height)
   }
@@ -127,7 +127,7 @@ view Total(cents: Int) {
 
 view Comparison(counted: Poll) {
   <dl class="stats">
-    <div><dt>"The choir's award"</dt><dd>{dollars(phantoms.awards(counted)[2])}</dd></div>
+    <div><dt>"The choir's award"</dt><dd>{dollars(phantoms.final_medians(counted)[2])}</dd></div>
     <div><dt>"By plain averaging"</dt><dd>{dollars(averages.averages(counted)[2])}</dd></div>
   </dl>
 }

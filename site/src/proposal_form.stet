@@ -90,10 +90,19 @@ pub view ProposalForm(id: Text, plan: Plan, sent: OwnProposal?, times_sent: Int)
       }
     </div>
     <div class="tally">
-      <Balance plan={plan} left={@left} is_sent={@is_sent} mistyped={@mistyped} misfit={@first_misfit}/>
+      <Balance
+        plan={plan}
+        left={@left}
+        is_sent={@is_sent}
+        mistyped={@mistyped}
+        misfit={@first_misfit}
+      />
 
       // If an entry is mistyped, a press sends nothing, and has its field say what's wrong.
-      <button class="primary" disabled={@mistyped is none and (@left != 0 or @first_misfit is not none or @is_sent)}>
+      <button
+        class="primary"
+        disabled={@mistyped is none and (@left != 0 or @first_misfit is not none or @is_sent)}
+      >
         if sent is none { "Send my proposal" } else { "Replace my proposal" }
       </button>
     </div>
@@ -116,7 +125,8 @@ view EntryRow(plan: Plan, edit entry: Draft<Amount?>, left: Int, allowed: Terms,
   live percent = min((@cents * 100 + plan.fund.units / 2) / plan.fund.units, 100)
   live problem = allowed.misfit(at, @cents).map(misfit => match misfit {
     :over_limit => "Give at most {formats.money(allowed.limits[at], plan)}."
-    :under_smallest_grant => "Give nothing, or at least {formats.money(allowed.smallest_grant, plan)}."
+    :under_smallest_grant =>
+      "Give nothing, or at least {formats.money(allowed.smallest_grant, plan)}."
   })
 
   // The slider stops at the limit, and also where the fund runs out, so the last one lands on the
@@ -150,7 +160,9 @@ view EntryRow(plan: Plan, edit entry: Draft<Amount?>, left: Int, allowed: Terms,
           value={edit @entry}
         />
       </label>
-      if @problem is some(problem) { <small id="misfit-{at}" class="field-error">{problem}</small> }
+      if @problem is some(problem) {
+        <small id="misfit-{at}" class="field-error">{problem}</small>
+      }
     </div>
   </div>
 }
@@ -159,10 +171,7 @@ view Balance(plan: Plan, left: Int, is_sent: Bool, mistyped: Text?, misfit: Text
   live is_wrong = mistyped is not none or left < 0 or (left == 0 and misfit is not none)
 
   <div class="balance">
-    <p
-      role="status"
-      class={if @is_wrong { "danger" } else if left == 0 { "success" }}
-    >
+    <p role="status" class={if @is_wrong { "danger" } else if left == 0 { "success" }}>
       if mistyped is some(name) {
         "Check the amount for {name}"
       } else if left > 0 {
