@@ -36,6 +36,29 @@ fn Shares.stop_at_limits(edit self) {
   }
 }
 
+// Whether the cause has a share, and that's less than this before it's rounded.
+pub fn Shares.is_under(self, cause: Size, cents: Cents) -> Bool {
+  if @filling[cause] == 0 { return 0 < @stopped[cause] < cents }
+  i128(@left()) * @filling[cause] < i128(@filling.sum()) * cents
+}
+
+// The most that the other causes that have a share could take between them.
+pub fn Shares.room_without(self, cause: Size) -> Int {
+  room = List.filled_by(@filling.size, other => {
+    has_share = @filling[other] > 0 or @stopped[other] > 0
+    if has_share and other != cause { Int(@terms.limits[other]) } else { 0 }
+  })
+
+  room.sum()
+}
+
+// The rest only gain by this, so those that have stopped would stop again if all were done afresh.
+pub fn Shares.drop(edit self, cause: Size) {
+  @stopped[cause] = 0
+  @filling[cause] = 0
+  @stop_at_limits()
+}
+
 // The odd cents go to the causes that came nearest to them. This is less than the fund if every
 // cause that has any weight has stopped.
 pub fn Shares.to_the_cent(self) -> Division {
