@@ -2,6 +2,7 @@
 import server/backend { Tx }
 import server/private_rows { Private }
 import ../share/averages
+import ../share/grants
 import ../share/phantoms
 import ../share/poll { Poll, fewest_proposals }
 import ./news
@@ -44,16 +45,15 @@ fn poll_of(saved: Proposals, id: Str, plan: Plan) -> Poll {
 pub fn outcome_of(saved: Proposals, id: Str, plan: Plan, now: Moment) -> Outcome {
   claim any counted: Poll {
     is_poll_of(counted, saved, id, plan)
-      and result.awards == phantoms.final_medians(counted)
+      and result.medians == phantoms.final_medians(counted)
+      and result.awards == grants.awards(plan.terms(), phantoms.final_medians(counted))
       and result.averages == averages.averages(counted)
   }
 
   counted = poll_of(saved, id, plan)
-  Outcome {
-    closed_at: now,
-    awards: phantoms.final_medians(counted),
-    averages: averages.averages(counted),
-  }
+  medians = phantoms.final_medians(counted)
+  awards = grants.awards(plan.terms(), medians)
+  Outcome { closed_at: now, awards, averages: averages.averages(counted), medians }
 }
 
 pub fn close(edit db: State, edit tx: Tx, id: Str, round: Round) {

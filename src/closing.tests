@@ -10,7 +10,7 @@ import ./account { joined, signed_in }
 import ./main { play }
 import ./people { disabling, id_of, invited, send_invitation }
 import ./drafts
-import ./plan { spring_plan }
+import ./plan { plan_with, spring_plan }
 import ./proposals { all_for, propose, proposing, withdraw_from, withdrawing }
 import ./roles { Role }
 import ./rounds
@@ -244,6 +244,110 @@ test "a result from when three were enough stays, and a round that was open then
   expect tx.broken_rule is none
   expect after.rounds.all().values().map(round => round.stage) == [:closed(outcome), :stalled]
 }
+
+// ## Limits and a smallest grant
+
+// Has five members send these proposals, closes the round, and returns its id.
+fn closed_with(admin: TestClient, plan: Plan, proposals: List<List<Amount>>) -> Text {
+  members = [copy admin] + ["ann", "bo", "cy", "di"].map(name => invited(name).0)
+  id = open_round(admin, plan: plan)
+  for at, member in members { propose(member, id, proposals[at]) }
+  admin.send(closing_call(id))
+  id
+}
+
+fn outcome_with(plan: Plan, proposals: List<List<Amount>>) -> Outcome {
+  admin = signed_in("admin")
+  :closed(outcome) = stage_of(admin, closed_with(admin, plan, proposals)) else never
+  outcome
+}
+
+const no_limits: List<money.Grant?> = [none, none, none, none]
+
+const one_backs_d: List<List<Amount>> = [
+  [500, 300, 200, 0],
+  [500, 300, 200, 0],
+  [500, 500, 0, 0],
+  [400, 300, 0, 300],
+  [400, 600, 0, 0],
+]
+
+const split_over_c_and_d: List<List<Amount>> = [
+  [400, 300, 300, 0],
+  [400, 300, 300, 0],
+  [400, 300, 300, 0],
+  [400, 300, 0, 300],
+  [400, 300, 0, 300],
+]
+
+test "a cause under the smallest grant is dropped, and the averages stay plain" {
+  smallest_grant = each<money.Grant?>(200, none)
+  play(() => {
+    outcome = outcome_with(plan_with(no_limits, smallest_grant), one_backs_d)
+    expect outcome.medians == [450_00, 300_00, 200_00, 50_00]
+    expect outcome.averages == [460_00, 400_00, 80_00, 60_00]
+    if smallest_grant is none {
+      expect outcome.awards == [450_00, 300_00, 200_00, 50_00]
+    } else {
+      expect outcome.awards == [473_68, 315_79, 210_53, 0]
+    }
+  })
+}
+
+test "a cause that a drop lifts to exactly the smallest grant stays" {
+  play(() => {
+    outcome = outcome_with(plan_with([none, none, none], 250), [
+      [600, 400, 0],
+      [600, 400, 0],
+      [600, 0, 400],
+      [600, 0, 400],
+      [1000, 0, 0],
+    ])
+    expect outcome.medians == [600_00, 200_00, 200_00] and outcome.awards == [750_00, 250_00, 0]
+  })
+}
+
+test "a cause stays under the smallest grant if the others' limits are too low" {
+  play(() => {
+    outcome = outcome_with(plan_with([400, 400, none, none], 300), split_over_c_and_d)
+    expect outcome.medians == [400_00, 300_00, 250_00, 50_00]
+    expect outcome.awards == [400_00, 327_27, 272_73, 0]
+  })
+}
+
+test "a division that everyone sends is the result, even at a limit and the smallest grant" {
+  play(() => {
+    outcome = outcome_with(plan_with([200, none, none], 100), List.filled(5, [200, 700, 100]))
+    expect outcome.awards == [200_00, 700_00, 100_00]
+  })
+}
+
+// These rows have only the fields that an earlier release saved.
+test "rounds from before there were limits keep their results, and close by their medians" {
+  causes = List.filled_by(4, id => plan.Cause { id, name: "Cause {id}" })
+  (old_plan, closes_at) = (Plan { title: "Earlier", fund: 1000, causes }, march(1))
+  medians: Division = [450_00, 300_00, 200_00, 50_00]
+  earlier = Outcome { closed_at: closes_at - 24h, awards: medians, averages: medians }
+  var before = State {}
+  before.rounds.insert("closed", Round { plan: old_plan, stage: :closed(earlier) })
+  before.rounds.insert("open", Round { plan: old_plan, stage: :open(closes_at) })
+  for at, amounts in one_backs_d {
+    proposal = Proposal {
+      division: amounts.map(it => money.Cents(it.units)),
+      sent_at: closes_at - 48h,
+    }
+
+    before.proposals.insert(("open", "m{at}"), Private("m{at}", proposal))
+  }
+
+  var after = copy before, tx = saved_state.fake_tx("", closes_at)
+  close_on_time(edit after, edit tx, "open")
+  saved_state.run_rules(before, after, edit tx)
+  expect tx.broken_rule is none and after.rounds.get("closed") == before.rounds.get("closed")
+  expect after.rounds.get("open")?.stage is some(:closed(outcome)) and outcome.awards == medians
+}
+
+// ## Races and crashes
 
 test "a proposal that races with the closing is counted exactly if it was accepted" {
   play(() => {

@@ -4,7 +4,12 @@ import server/store
 import ../share/poll { Division }
 import ./plan { Plan }
 
-pub data Outcome { closed_at: Moment, awards: Division, averages: Division }
+pub data Outcome {
+  closed_at: Moment,
+  awards: Division,
+  averages: Division,
+  medians: Division? = none,  // An earlier release saved none, and its awards are the medians.
+}
 
 // A round is stalled if its time ran out with too few proposals to count.
 pub type Stage = draft | open(closes_at: Moment) | stalled | closed(Outcome) | canceled

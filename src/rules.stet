@@ -136,6 +136,13 @@ pub fn results_total_the_fund(before: State, after: State) -> Bool {
   })
 }
 
+pub fn awards_are_within_limits(before: State, after: State) -> Bool {
+  after.rounds.all_changes(before.rounds, (_, _, changed) => {
+    some(Round { plan, stage: :closed(outcome) }) = changed else return true
+    is_within_limits(plan, outcome.awards)
+  })
+}
+
 pub fn results_are_counted(before: State, after: State, tx: Tx) -> Bool {
   after.rounds.all_changes(before.rounds, (id, _, changed) => {
     some(Round { plan, stage: :closed(outcome) }) = changed else return true

@@ -149,6 +149,12 @@ pub State is saved_state.Stored {
     )
     proved require kept_totals
 
+    kept_limits = tx.keeps_rule(
+      "no award is above its cause's limit",
+      rules.awards_are_within_limits(before, after),
+    )
+    proved require kept_limits
+
     // The claim on `closing.outcome_of` says what the count is.
     kept_count = tx.keeps_rule(
       "a result is the count of its round's proposals",

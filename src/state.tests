@@ -18,7 +18,7 @@ fn save(edit db: State, key: (Text, Text), stored: Private<Proposal>) {
 }
 
 fn closed(awards: Division = [0, 900_00, 0], averages: Division = [0, 900_00, 0]) -> Round {
-  round_at(:closed(Outcome { closed_at: now, awards, averages }))
+  round_at(:closed(Outcome { closed_at: now, awards, averages, medians: [0, 900_00, 0] }))
 }
 
 // Each round's id says what stage it's at. Four members have proposed in three, and a fifth in
@@ -169,6 +169,16 @@ test "a result totals the fund, and is the count of at least five proposals" {
   for wrong in [closed(awards: [1, 899_99, 0]), closed(averages: [1, 899_99, 0])] {
     expect broken_rule(:board, db => db.rounds.put("open", wrong))
       == "a result is the count of its round's proposals"
+  }
+}
+
+test "no award is above its cause's limit" {
+  before = sample_state()
+  for cents in [200_00, 200_01] {
+    var after = copy before
+    stage = closed(awards: [cents, 900_00 - cents, 0]).stage
+    _ = after.rounds.update("limited", round => { round.stage = stage })
+    expect rules.awards_are_within_limits(before, after) == (cents == 200_00)
   }
 }
 
