@@ -11,7 +11,7 @@
 
 h1, h2, .lead, .cause { overflow-wrap: anywhere }
 .lead { max-width: 44rem; font-size: 1.05rem; white-space: pre-line }
-.stack > p, .balance > p { margin: 0 }
+.stack > p, .balance > p, p.limit { margin: 0 }
 .me { display: flex; align-items: center; gap: 0.5rem; color: inherit; text-decoration: none }
 
 .sign-in { width: 100%; max-width: 24rem; margin-inline: auto }

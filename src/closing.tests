@@ -446,11 +446,95 @@ test "the largest award comes first, and the download has nobody's proposal" wit
     tab.click("Download")
     expect tab.downloads()[0].body.starts_with("\u{feff}")
     expect tab.downloads()[0].text().replace(`"`, "").lines() == [
-      "Cause,Award,Plain average,Currency",
-      "River trust,420.00,480.00,USD",
-      "Food bank,240.00,246.67,USD",
-      "Library,240.00,173.33,USD",
+      "Cause,Award,Plain average,Currency,Limit,Median,Note",
+      "River trust,420.00,480.00,USD,,420.00,",
+      "Food bank,240.00,246.67,USD,,240.00,",
+      "Library,240.00,173.33,USD,,240.00,",
     ]
+  })
+}
+
+fn result_page(plan: Plan, proposals: List<List<Amount>>) -> BrowserTab {
+  admin = signed_in("admin")
+  admin.open_tab("/rounds/{closed_with(admin, plan, proposals)}")
+}
+
+fn column_in(tab: BrowserTab, heading: Str) -> List<Text>? {
+  at = try tab.texts(css("thead th")).find_where(text => text == heading)
+  tab.texts(css("tbody td:nth-child({at + 1})"))
+}
+
+// The chart and the table both have these notes, from their first row down.
+fn has_notes(tab: BrowserTab, notes: [Str]) -> Bool {
+  for (place, cause) in [("figure", ".cause"), ("tbody", "td:first-child")] {
+    causes = tab.texts(css("{place} {cause}"))
+    if tab.count(css("{place} .note")) != notes.count(note => note != "") { return false }
+    for at, note in notes {
+      if not causes[at].ends_with(note) { return false }
+    }
+  }
+
+  true
+}
+
+test "a result marks a drop, a limit and a cause that had to be kept, in the download too"
+    with test_tabs {
+  play(() => {
+    tab = result_page(plan_with([400, 400, none, none], 300), split_over_c_and_d)
+    kept = "Kept under the smallest grant, because the others couldn't take the fund"
+    expect has_notes(tab, ["Awarded its limit", "", kept, "Dropped as too small"])
+    expect tab.is_visible("$50.00 was passed on from 1 cause.")
+    expect tab.texts(css("figure .limit")) == ["Limit: $400.00", "Limit: $400.00"]
+    expect tab.texts(css("tbody .limit")) == ["Limit: $400.00", "Limit: $400.00"]
+    expect column_in(tab, "Median") == ["$400.00", "$300.00", "$250.00", "$50.00"]
+    expect column_in(tab, "Award") == ["$400.00", "$327.27", "$272.73", "$0.00"]
+
+    tab.click("Download")
+    expect tab.downloads()[0].text().lines()[1..] == [
+      "A,400.00,400.00,USD,400.00,400.00,Awarded its limit",
+      "B,327.27,300.00,USD,400.00,300.00,",
+      "C,272.73,180.00,USD,,250.00,\"{kept}\"",
+      "D,0.00,120.00,USD,,50.00,Dropped as too small",
+    ]
+  })
+}
+
+test "what was passed on is the total of the dropped medians, and a tie can be checked"
+    with test_tabs {
+  play(() => {
+    // Each member backs one cause. D goes, then B, and that lifts A to a third of the fund.
+    tab = result_page(plan_with(no_limits, 300), [
+      [1000, 0, 0, 0],
+      [0, 1000, 0, 0],
+      [0, 0, 1000, 0],
+      [0, 0, 1000, 0],
+      [0, 0, 0, 1000],
+    ])
+    expect tab.is_visible("$400.00 was passed on from 2 causes.")
+    expect column_in(tab, "Listed") == ["3", "1", "2", "4"]
+    expect column_in(tab, "Median") == ["$400.00", "$200.00", "$200.00", "$200.00"]
+    expect column_in(tab, "Award") == ["$666.67", "$333.33", "$0.00", "$0.00"]
+    expect has_notes(tab, ["", "", "Dropped as too small", "Dropped as too small"])
+  })
+}
+
+test "a cause with too little backing is marked as that, and not as dropped" with test_tabs {
+  play(() => {
+    even: List<Amount> = [300, 300, 300, 0]
+    plan = Plan { ..plan_with(no_limits), fund: 900 }
+    tab = result_page(plan, [even, even, even, even, [200, 200, 200, 300]])
+    expect column_in(tab, "Award") == ["$300.00", "$300.00", "$300.00", "$0.00"]
+    expect column_in(tab, "Plain average") == ["$280.00", "$280.00", "$280.00", "$60.00"]
+    expect has_notes(tab, ["", "", "", "Too little backing, so its median was nothing"])
+    expect column_in(tab, "Median") is none and not tab.screen().contains("passed on")
+  })
+}
+
+test "no mark goes to exactly the smallest grant, or to a cause that nobody backed" with test_tabs {
+  play(() => {
+    tab = result_page(plan_with([none, 100.01, none], 100), List.filled(5, [900, 100, 0]))
+    expect column_in(tab, "Award") == ["$900.00", "$100.00", "$0.00"]
+    expect has_notes(tab, ["", "", ""])
   })
 }
 

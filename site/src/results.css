@@ -23,6 +23,8 @@ li {
 .average { background: var(--average) }
 .own { background: var(--input); height: 3px }
 
+.note { margin: 0; font-size: 0.9rem; font-weight: normal; font-style: italic }
+
 .legend { --gap: 1rem; font-size: 0.9rem }
 .legend span { display: flex; align-items: center; gap: 0.4rem }
 .legend i { width: 1rem; border-radius: 2px }

@@ -5,6 +5,7 @@ import extra/data_table
 import ../../src/plan { Plan }
 import ./awards { AwardRow }
 import ./formats
+import ./round_parts { Limit }
 
 pub view Results(plan: Plan, rows: List<AwardRow>) {
   <Chart plan={plan} rows={rows}/>
@@ -14,6 +15,7 @@ pub view Results(plan: Plan, rows: List<AwardRow>) {
       <Icon name={icons.download}/>"Download"
     </button>
   </header>
+  <PassedOn plan={plan} rows={rows}/>
   <AwardTable plan={plan} rows={rows}/>
   <p><a href="/how-it-works">"See how the awards are worked out"</a></p>
 }
@@ -48,7 +50,12 @@ view Chart(plan: Plan, rows: List<AwardRow>) {
 
 view ChartRow(plan: Plan, row: AwardRow, longest: Int) {
   <li>
-    <div class="cause"><strong>{row.cause}</strong><p class="muted">{row.about}</p></div>
+    <div class="cause">
+      <strong>{row.cause}</strong>
+      <p class="muted">{row.about}</p>
+      <Limit plan={plan} cents={row.limit}/>
+      <Note plan={plan} row={row}/>
+    </div>
     <div class="bars">
       <Bar kind="award" label="Award" plan={plan} cents={row.award} longest={longest}/>
       <Bar kind="average" label="Plain average" plan={plan} cents={row.average} longest={longest}/>
@@ -57,6 +64,10 @@ view ChartRow(plan: Plan, row: AwardRow, longest: Int) {
       }
     </div>
   </li>
+}
+
+view Note(plan: Plan, row: AwardRow) {
+  if row.note(plan) is some(note) { <p class="note">{note}</p> }
 }
 
 view Bar(kind: Literal, label: Str, plan: Plan, cents: Int, longest: Int) {
@@ -72,11 +83,37 @@ view Bar(kind: Literal, label: Str, plan: Plan, cents: Int, longest: Int) {
   </div>
 }
 
+view PassedOn(plan: Plan, rows: List<AwardRow>) {
+  live dropped = rows.filter(row => row.was_dropped())
+
+  if @dropped.is_empty() { return }
+  <p>
+    <strong>
+      "{formats.money(@dropped.sum(row => row.median), plan)} was passed on from {@dropped.size.with_noun("cause", "causes")}."
+    </strong>
+    " Causes were looked at from the smallest median up, and in a tie the one listed last came first. Those that stayed share the fund in proportion to their medians, up to any limit."
+  </p>
+}
+
 view AwardTable(plan: Plan, rows: List<AwardRow>) {
+  live has_drops = rows.any(row => row.was_dropped())
   live columns = [
-    data_table.column("cause", "Cause", width: 340, cell_class: "wrap"),
+    data_table.column(
+      "cause",
+      "Cause",
+      width: if @has_drops { 260 } else { 340 },
+      cell_class: "wrap",
+    ),
+    data_table.column("listed", "Listed", hidden: not @has_drops, width: 85),
+    data_table.column("median", "Median", hidden: not @has_drops),
     data_table.column("award", "Award"),
-    data_table.column("share", "Share", numeric: true, has_data: false),
+    data_table.column(
+      "share",
+      "Share",
+      width: if @has_drops { 85 } else { none },
+      numeric: true,
+      has_data: false,
+    ),
     data_table.column("average", "Plain average"),
     data_table.column("difference", "Difference"),
     data_table.column("own", "Your proposal", hidden: rows.all(row => row.own is none)),
@@ -84,13 +121,21 @@ view AwardTable(plan: Plan, rows: List<AwardRow>) {
   live table = data_table.table(rows, row => row.cause, @columns, is_paged: false)
 
   <data_table.Table table={@table} label="Awards">
-    view cell(row, field) { {cell_text(plan, row, field)} }
+    view cell(row, field) {
+      {cell_text(plan, row, field)}
+      if field == "cause" {
+        <Limit plan={plan} cents={row.limit}/>
+        <Note plan={plan} row={row}/>
+      }
+    }
   </data_table.Table>
   <p class="muted">"The awards total {formats.money(rows.sum(row => row.award), plan)}."</p>
 }
 
 fn cell_text(plan: Plan, row: AwardRow, field: Str) -> Text {
   match field {
+    "listed" => "{row.listed}"
+    "median" => formats.money(row.median, plan)
     "award" => formats.money(row.award, plan)
     "share" => formats.share(row.award, plan)
     "average" => formats.money(row.average, plan)

@@ -17,8 +17,12 @@ pub view CauseText(plan: Plan, cause: Cause) {
   <div class="cause">
     <strong>{cause.name}</strong>
     if not cause.description.is_blank() { <p class="muted">{cause.description}</p> }
-    if cause.limit is some(limit) {
-      <p class="muted limit">"Limit: {formats.money(limit.units, plan)}"</p>
-    }
+    <Limit plan={plan} cents={cause.limit?.units}/>
   </div>
+}
+
+pub view Limit(plan: Plan, cents: Int?) {
+  if cents is some(limit) {
+    <p class="muted limit">"Limit: {formats.money(limit, plan)}"</p>
+  }
 }
