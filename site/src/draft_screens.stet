@@ -151,12 +151,15 @@ view CauseFields(number: Int, edit cause: Draft<Cause>, on.remove) {
       ></textarea>
     </div>
     <div class="limit">
-      <input
-        aria-label="Limit of cause {number}"
-        placeholder="Limit (optional)"
-        inputmode="decimal"
-        value={edit @cause.limit}
-      />
+      <label class="input">
+        <span class="muted">"Limit"</span>
+        <input
+          aria-label="Limit of cause {number}"
+          placeholder="None"
+          inputmode="decimal"
+          value={edit @cause.limit}
+        />
+      </label>
     </div>
     <button
       type="button"

@@ -13,6 +13,9 @@ form { max-width: none }
 .entry input { width: 100%; min-width: 0; text-align: end; font-variant-numeric: tabular-nums }
 .share { text-align: end }
 
+/* This has a line of its own, so that a slider doesn't jump as it's dragged past the smallest grant. */
+.misfit { grid-column: 1 / -1; margin: 0; text-align: end }
+
 /* The balance stays in sight however many causes there are, and a field scrolls clear of it. */
 input { scroll-margin-bottom: 9rem }
 .tally {

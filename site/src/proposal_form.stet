@@ -160,10 +160,10 @@ view EntryRow(plan: Plan, edit entry: Draft<Amount?>, left: Int, allowed: Terms,
           value={edit @entry}
         />
       </label>
-      if @problem is some(problem) {
-        <small id="misfit-{at}" class="field-error">{problem}</small>
-      }
     </div>
+    if @problem is some(problem) {
+      <small id="misfit-{at}" class="field-error misfit">{problem}</small>
+    }
   </div>
 }
 
