@@ -44,6 +44,17 @@ test "a visitor tries the method, and finds that exaggerating gains nothing"
   })
 }
 
+test "a visitor reads a worked example of a drop, a limit and a cause that's kept"
+    with scenarios, test_tabs {
+  play(() => {
+    steps = open_tab("/how-it-works").texts(css(".worked li"))
+    expect steps.first()
+      == "The medians are $400 for the food bank, $300 for the shelter, $250 for the choir and $50 for the orchard. All four are in."
+    expect steps.last()
+      == "The awards are $400 for the food bank, $327.27 for the shelter, $272.73 for the choir and $0 for the orchard."
+  })
+}
+
 // ## Work that hasn't been saved
 // Add a case for each new form that takes more than a moment to fill in.
 
