@@ -2,6 +2,7 @@ import decimal
 import random { Rng }
 import ./money { Grant }
 import ./poll { AnyCauseCount, AnyFund, CauseCount, SmallFund }
+import ./terms { GrantCents }
 
 // The fund is $1,000, and the medians are in dollars.
 fn awards_for(medians: [Int], smallest_grant: Grant?, limits: [Grant?] = []) -> Division {
@@ -87,7 +88,7 @@ fn drawn_round(fund: Cents, cause_count: Int, edit rng: Rng) -> (Terms, Division
   slack = 1 + fund / cause_count / (1 + rng.below(4))
   limits = medians.map(median => {
     near = max(median, smallest_grant) + rng.below(slack)
-    Cents(if rng.below(cause_count + 1) == 0 { fund } else { min(near, fund) })
+    GrantCents(if rng.below(cause_count + 1) == 0 { fund } else { min(near, fund) })
   })
 
   (Terms { fund, smallest_grant, limits }, medians)

@@ -1,15 +1,17 @@
 // What a round allows its causes to be given, in cents.
 import ./money { Cents, Fund, Grant }
 
+pub type GrantCents = Int where 1 <= it <= 100_000_000_000
+
 // No amount is more than a billion, or between nothing and a cent. So those stand in for a limit
 // and a smallest grant that were left blank.
-pub data Terms { fund: Cents, smallest_grant: Cents, limits: List<Cents> }
+pub data Terms { fund: Cents, smallest_grant: GrantCents, limits: List<GrantCents> }
 
 pub fn Terms.new(fund: Fund, smallest_grant: Grant?, limits: [Grant?]) -> Terms {
   Terms {
     fund: fund.units,
     smallest_grant: smallest_grant?.units else 1,
-    limits: limits.map(limit => Cents(limit?.units else 1_000_000_000_00)),
+    limits: limits.map(limit => GrantCents(limit?.units else 1_000_000_000_00)),
   }
 }
 
@@ -20,6 +22,17 @@ pub fn Terms.misfit(self, cause: Size, cents: Cents) -> Misfit? {
   if cents > @limits[cause] { return :over_limit }
   if 0 < cents < @smallest_grant { return :under_smallest_grant }
   none
+}
+
+pub fn Terms.is_within_limits(self, amounts: [Cents]) -> Bool {
+  require amounts.size == @limits.size
+  claim result == every cause in 0..amounts.size { amounts[cause] <= @limits[cause] }
+
+  for cause, cents in amounts {
+    if cents > @limits[cause] { return false }
+  }
+
+  true
 }
 
 // Says why a round can't be opened on these terms, or is none if it can.

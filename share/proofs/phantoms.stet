@@ -172,7 +172,7 @@ proof fn top_reaches_fund(poll: Poll, top: [Cents]) {
 
 // ## Whole divisions
 
-proof fn same_if_never_more(a: [Cents], b: [Cents]) {
+pub proof fn same_if_never_more(a: [Cents], b: [Cents]) {
   require a.size == b.size and every i in 0..a.size { a[i] <= b[i] }
   claim a.sum() <= b.sum()
   claim if a.sum() == b.sum() { a == b }
