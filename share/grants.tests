@@ -38,6 +38,22 @@ test "a cause that had to be kept can be lifted to the smallest grant by a later
   expect awards_for([500, 260, 240], 300, limits: [600, 300]) == [600_00, 0, 400_00]
 }
 
+// README.md gives this example.
+test "passing money on can lift an award above every proposal, and reward a bluff" {
+  terms = Terms(1000, 200, [none, none, none, none])
+  others: List<Division> = [
+    [500_00, 300_00, 200_00, 0],
+    [500_00, 300_00, 200_00, 0],
+    [400_00, 300_00, 0, 300_00],
+    [400_00, 600_00, 0, 0],
+  ]
+  (honest, bluff): (Division, Division) = ([500_00, 500_00, 0, 0], [0, 0, 0, 1000_00])
+  expect awards(terms, phantoms.final_medians(poll.poll_of(others + [honest])))
+    == [473_68, 315_79, 210_53, 0]
+  expect awards(terms, phantoms.final_medians(poll.poll_of(others + [bluff])))
+    == [571_43, 428_57, 0, 0]
+}
+
 // ## A plain model, in the ticket's words. Keep it apart from the code that it checks.
 
 // Each share is a fraction of cents, and they all have this denominator.

@@ -1,11 +1,12 @@
 // Plays generated steps on the whole server and on a plain model of two rounds, and compares them.
 import calls { Seen }
 import server/scenarios { TestClient, kill, start, wait }
-import ../share/money { Cents }
+import ../share/money { Cents, Grant }
 import ../share/poll { Division }
 import ./account { signed_in }
 import ./main { play }
 import ./people { invited }
+import ./plan { Plan, spring_plan }
 import ./proposals { all_for, proposing, sent_by, withdrawing }
 import ./round { Stage }
 import ./schedule { march, open_round, stage_of }
@@ -25,11 +26,23 @@ type Steps = List<Step> where it.size <= 12
 type ModelStage = open(last_day: Int) | stalled | closed | canceled
 
 // Each member backs one cause with the whole fund, so the causes share it by their backers.
-data Model { stage: ModelStage, backed: List<Cause?> }
+data Model { stage: ModelStage, backed: List<Cause?>, smallest_grant: Grant? }
 
 fn shares_of(backed: [Cause?]) -> Division {
   backers = backed.count(choice => choice is not none)
   List.filled_by(3, cause => Cents(900_00 * backed.count(choice => choice == cause) / backers))
+}
+
+// To drop a cause is to leave out its backers. These rounds have no limits.
+fn Model.awards(self) -> Division {
+  medians = shares_of(@backed)
+  smallest = @smallest_grant else return medians
+  var still_in = copy @backed
+  for cause in [2, 1, 0].sorted_by(it => medians[it]) {
+    if shares_of(still_in)[cause] < smallest.units { still_in.retain(choice => choice != cause) }
+  }
+
+  shares_of(still_in)
 }
 
 fn Model.count(self) -> Int { @backed.count(choice => choice is not none) }
@@ -65,8 +78,9 @@ fn Model.is_at(self, stage: Stage) -> Bool {
     :stalled => stage is :stalled
     :canceled => stage is :canceled
     :closed => stage is :closed(outcome)
-      and outcome.awards == shares_of(@backed)
-      and outcome.averages == outcome.awards
+      and outcome.medians == shares_of(@backed)
+      and outcome.averages == shares_of(@backed)
+      and outcome.awards == @awards()
   }
 }
 
@@ -100,8 +114,14 @@ test "the server agrees with a plain model of two rounds" (steps: Steps) with sc
   set_time_limit(5m)
   play(() => {
     members = [signed_in("admin")] + ["ann", "bo", "cy", "di", "ed"].map(name => invited(name).0)
-    ids = [open_round(members[0]), open_round(members[0])]
-    var models = List.filled(2, Model { stage: :open(3), backed: List.filled(6, none) })
+    plans = [spring_plan(), Plan { ..spring_plan(), smallest_grant: 225 }]
+    ids = plans.map(plan => open_round(members[0], plan: plan))
+    var models = plans.map(plan => Model {
+      stage: :open(3),
+      backed: List.filled(6, none),
+      smallest_grant: plan.smallest_grant,
+    })
+
     var day = 2
     wait(24h)
 
