@@ -37,8 +37,9 @@ pub fn opened_plans_stay(before: State, after: State) -> Bool {
 
 pub fn opened_plans_can_be_met(before: State, after: State) -> Bool {
   after.rounds.all_changes(before.rounds, (_, old_round, new_round) => {
-    some(Round { plan, stage: :open(_) }) = new_round else return true
-    old_round?.stage is some(:open(_) | :stalled) or plan.why_not_open() is none
+    now = new_round else return true
+    was_opened = old_round is some(was) and was.stage is not :draft
+    was_opened or now.stage is :draft or now.plan.why_not_open() is none
   })
 }
 

@@ -106,7 +106,8 @@ test "an opened round keeps its fund and causes" {
 test "a round opens only if a proposal can keep to its limits and smallest grant" {
   plan = Plan { ..spring_plan(), smallest_grant: 900.01 }
   expect is_allowed(:board, db => db.rounds.put("draft", Round { plan }))
-  expect broken_rule(:board, db => db.rounds.put("draft", Round { plan, stage: :open(now + 48h) }))
+  stage = each(Stage.open(now + 48h), :stalled)
+  expect broken_rule(:board, db => db.rounds.put("draft", Round { plan, stage }))
     == "a round opens only if a proposal can keep to its limits and smallest grant"
 }
 
