@@ -7,7 +7,7 @@ import ./account { joined, signed_in }
 import ./closing { Sample, closing_call }
 import ./main { play }
 import ./people { disabling, giving_role, invited }
-import ./plan { spring_plan }
+import ./plan { plan_with, spring_plan }
 import ./proposals { OwnProposal, propose, proposing, withdraw_from }
 import ./round { Stage }
 import ./schedule { march, open_round, stage_of }
@@ -206,6 +206,7 @@ fn set_up_users(name: Str) -> Customer {
   ((clerk, _), (leaver, leaver_id)) =
     (invited("clerk-{name}", :board), invited("left-{name}", :board))
   propose(user, open_round(clerk), [900, 0, 0])
+  propose(user, open_round(clerk, plan: plan_with([200, none, none], 100)), [200, 700, 100])
   Customer {
     people: [user],
     staff: [copy admin, copy clerk],  // They may see every user's data.
