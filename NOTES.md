@@ -1,5 +1,10 @@
 # Notes
 
+## Open questions
+The ticket for Whole amounts says that no award in such a round has cents. In two places that clashes with a rule below that it doesn't name, and the rule was kept.
+- **Should a division that everyone submits be rounded?** If they all send 333.34/333.33/333.33, it can't both be the result (rule 17, and SPEC.md) and be whole. Today it's the result, with its cents. That's the only way for such a round to award cents, so it also gives away that everyone sent that division. To avoid both, either let rule 17 give way to the rounding, or take only whole amounts in these rounds' proposals.
+- **Should a round with cents in its fund, a limit or its smallest grant be able to use Whole amounts?** Whole awards can't total $1,000.50 (rule 15), and rounding could pass a limit of $400.50 or fall under a smallest grant of $200.50 (rule 13). Today such a draft can't be opened until the board drops the cents or unchecks the box (rule 7).
+
 ## Rules that always hold
 Who may see and do what:
 - A **visitor** can read how the method works, and ask to join.
@@ -18,7 +23,7 @@ Proposals:
 Rounds:
 
 6. Only the board changes a round, except that one closes by itself when its time comes.
-7. A round is opened only if no limit is under its smallest grant, and some proposal could keep to rule 4. From then on its fund, causes, limits and smallest grant never change, and it's never deleted.
+7. A round is opened only if no limit is under its smallest grant, and some proposal could keep to rule 4. With *Whole amounts*, there must also be no cents in its fund, in a limit that's under the fund, or in a smallest grant that's over a dollar. From then on its fund, causes, limits, smallest grant and Whole amounts never change, and it's never deleted.
 8. A round that's closed or canceled never changes again.
 9. A closing time is at least 48 hours away when a round is opened, when one that ran out of time is given more, and when the time is moved earlier. A round closes ahead of its time only with at least as many proposals as members. That number includes the board, admins and unused invitations, even expired ones, but not applicants or disabled people. Only the two numbers are compared.
 10. There's no result before closing, and no new one comes from fewer than five proposals.
@@ -26,9 +31,9 @@ Rounds:
 Awards:
 
 11. The *medians* are the moving-phantom medians of the proposals that stood at closing, to the cent. The phantoms are the *ladder* of Freeman and Schmidt-Kraepelin: for n proposals there are n + 1, a nth of the fund apart, which rise at one speed and count as nothing while they're below zero.
-12. The causes with a median above nothing are *in*, and share the fund in proportion to their medians. One that would pass its limit stops there, and the others share the excess in the same way. Each is looked at once, from the smallest median up, and in a tie the one that's listed last comes first. It's *dropped* if its exact share is under the smallest grant, unless the others that are still in couldn't take the whole fund within their limits. The shares are worked out again after each drop, and the last ones are the awards.
+12. The causes with a median above nothing are *in*, and share the fund in proportion to their medians. One that would pass its limit stops there, and the others share the excess in the same way. Each is looked at once, from the smallest median up, and in a tie the one that's listed last comes first. It's *dropped* if its exact share is under the smallest grant, unless the others that are still in couldn't take the whole fund within their limits. The shares are worked out again after each drop, and the last ones are the awards, before any rounding by rule 19.
 13. No award is above its cause's limit. None is between nothing and the smallest grant, unless the other funded causes couldn't take the whole fund.
-14. When nothing is dropped, the awards are the medians.
+14. When nothing is dropped, the awards are the medians, before any rounding by rule 19.
 15. The awards total the fund, to the cent. So do the averages beside them, which are plain.
 16. A cause that everyone gave nothing gets nothing.
 17. If everyone submits the same division, that is the result.
@@ -37,10 +42,16 @@ Invitations:
 
 18. Nobody gets in by an invitation whose sender has since been disabled or given a lower role. Each unused one is withdrawn then, and enabling or promoting the sender brings none back. One that was sent again belongs to its latest sender. Those from before senders were recorded belong to nobody, and stay.
 
+Whole amounts, where a dollar stands for one unit of the round's currency:
+
+19. In a round with Whole amounts, the awards are worked out to the cent and then rounded, so that none has cents. Each is rounded down, and one dollar each goes to the causes that came nearest to another, in a tie to the one that's listed first. Rules 13 and 15 to 17 hold of the rounded awards, so a division that everyone submits isn't rounded.
+20. Rounding moves no award by as much as a dollar, and no other round's awards are rounded to dollars.
+
 ## Other rules that a user would notice
 - An odd cent goes to the cause that came nearest to it, and in a tie to the one that's listed first. The medians, the awards and the averages are all rounded in that way.
 - A round has 2 to 40 causes whose names differ by more than case, spacing or hidden marks, and a fund of 0.01 to a billion, in one of seven currencies. Several rounds may be open at once.
 - A limit or a smallest grant is blank, for none, or from 0.01 to a billion. Everyone who sees the round sees them, and a copy has them too. A draft that can't be opened can still be saved, and opening it gives the reason. A round that an earlier release saved has none.
+- Whole amounts starts off, and is off in a round that an earlier release saved. Everyone who sees the round is told when it's on, and a copy has it too. Proposals, medians and averages are still to the cent.
 - A closing time is within a year. An open round's can always be moved later. A round that was opened with less notice, by an earlier release, keeps its time.
 - If time runs out with fewer than five proposals, the round takes no more until the board gives it a new closing time. Those that it has still stand.
 - A result that was saved from three or four proposals stays, and still shows. The averages show however small the round.
@@ -49,7 +60,9 @@ Invitations:
 - A blank amount counts as nothing. An entry that isn't an amount has to be mended before the proposal can be scaled or sent.
 - An amount that's over its limit or under the smallest grant is marked at its field, and the proposal can't be sent. The server's refusal names the first such cause.
 - A slider stops at its cause's limit. Split evenly and Scale to fit stop each cause there too, and share the excess among the others that they're filling. What those can't take is left to give, and an amount that comes out under the smallest grant is marked. Scale to fit also works on amounts that add up, if one is over its limit.
-- When a cause was dropped, the result gives the medians, the order in which the causes were listed, and how much was passed on, which is the total of the dropped causes' medians.
+- When the awards differ from the medians, the result gives the medians, and the order in which the causes were listed. When a cause was dropped, it says how much was passed on, which is the total of the dropped causes' medians.
+- The rounded amounts are the awards wherever those are shown, and the result says that they were rounded, even if none moved. Rounding isn't money passed on, so a cause whose award rounds down to nothing isn't marked as dropped.
+- A closed round's page gives the date on which it closed, with the time beneath, in the reader's time zone.
 - The chart, the table and the download mark a cause that was dropped, was awarded its limit, was kept under the smallest grant, or had too little backing. They go by the amounts that are shown, so a cause that was spared and then lifted to the smallest grant isn't marked as under it. Too little backing is a median of nothing with an average of at least a cent, and is marked in earlier results too. No mark says how many backed a cause.
 - The download's columns are Cause, Award, Plain average, Currency, Limit, Median and Note.
 - Amounts that haven't been sent aren't kept on the device, so the page asks before they're left, though a phone may not at a reload. The board's unsaved form for a round is kept there until it's saved or canceled, or they sign out.
