@@ -436,6 +436,16 @@ test "a member who is watching sees the awards beside the averages and their own
   })
 }
 
+test "a closed round's large figure is the date, with the time beneath" with test_tabs {
+  play(() => {
+    Sample { id, admin, .. } = Sample()
+    admin.send(closing_call(id))
+    wait(each(0h, 24h * 31))
+    tab = signed_in("ann").open_tab("/rounds/{id}")
+    expect tab.texts(css(".stats div:last-child > *")) == ["Closed", "Mar 1, 2027", "9:00 AM"]
+  })
+}
+
 test "the largest award comes first, and the download has nobody's proposal" with test_tabs {
   play(() => {
     Sample { id, admin, ann, .. } = Sample()

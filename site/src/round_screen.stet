@@ -64,8 +64,8 @@ view Figures(round: ShownRound) {
     if round.stage is :closed(outcome) {
       <div>
         <dt>"Closed"</dt>
-        <dd><RelativeTime at={outcome.closed_at} is_past={true}/></dd>
-        <dd>{locale.date_time(outcome.closed_at)}</dd>
+        <dd>{locale.moment_date(outcome.closed_at)}</dd>
+        <dd>{locale.moment_time(outcome.closed_at)}</dd>
       </div>
     }
   </dl>
