@@ -154,6 +154,41 @@ test "members see the limits and the smallest grant, and a copy has them too" wi
   })
 }
 
+test "Whole amounts starts off, is fixed once the round opens, and goes with a copy"
+    with test_tabs {
+  play(() => {
+    (admin, (ann, _)) = (signed_in("admin"), invited("ann"))
+    office = admin.open_tab("/")
+    fill_in_plan(office)
+    office.type("Sum set aside", "1000")
+    office.type("Currency", "eur")
+    expect not office.is_checked("Whole amounts")
+    office.click("Save draft")
+    expect not office.screen().contains("whole amounts")
+
+    for label in ["Edit", "Whole amounts", "Save draft", "Open to members"] { office.click(label) }
+    office.type("Closing time", "2027-03-09T18:00")
+    office.click("Open the round")
+    rounds.ShownRound { id, plan, .. } = ann.send(Server.rounds.list())[0]
+    tab = ann.open_tab("/rounds/{id}")
+    expect tab.is_visible("€1,000.00") and tab.is_visible("The awards will be in whole amounts.")
+    unchecking = Edit.of(plan, Plan { ..plan, whole_amounts: false })
+    expect admin.send(Server.drafts.update(id, unchecking)) fails e
+      and e.message == "This round has already been opened."
+    expect not office.is_visible("Edit")
+
+    for label in ["More", "Cancel the round", "Cancel it"] { office.click(label) }
+    expect office.is_visible("The awards would have been in whole amounts.")
+    office.click("Copy to a new round")
+    expect office.is_checked("Whole amounts")
+    for label in ["Whole amounts", "Save draft"] { office.click(label) }
+    expect office.is_visible("Draft") and not office.screen().contains("whole amounts")
+
+    office.visit("/rounds/new")
+    expect not office.is_checked("Whole amounts")
+  })
+}
+
 test "a mistake in a draft is explained, and what was typed stays" with test_tabs {
   play(() => {
     tab = signed_in("admin").open_tab("/")

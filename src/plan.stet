@@ -3,6 +3,7 @@ import calls
 import unicode
 import ../share/money { Currency, Fund, Grant, Money }
 import ../share/poll { Division }
+import ../share/rounding
 import ../share/terms { Terms }
 
 pub type Name = Text
@@ -27,6 +28,7 @@ pub data Plan {
   currency: Currency = :usd,
   causes: Causes,
   smallest_grant: Grant? = none,
+  whole_amounts: Bool = false,  // whether the awards are rounded to whole units of the currency
 }
 
 pub fn Plan.terms(self) -> Terms {
@@ -34,7 +36,9 @@ pub fn Plan.terms(self) -> Terms {
 }
 
 pub fn Plan.why_not_open(self) -> Text? {
-  @terms().why_not_open(@causes.map(cause => Text(cause.name)))
+  names = @causes.map(cause => Text(cause.name))
+  if @whole_amounts and rounding.why_not_whole(@terms(), names) is some(why) { return why }
+  @terms().why_not_open(names)
 }
 
 pub fn Plan.check_amounts(self, division: Division) {

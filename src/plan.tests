@@ -20,6 +20,8 @@ pub fn plan_with(limits: [Grant?], smallest_grant: Grant? = none) -> Plan {
   Plan { title: "Autumn giving", fund: 1000, causes, smallest_grant }
 }
 
+pub fn in_whole_amounts(plan: Plan) -> Plan { Plan { ..plan, whole_amounts: true } }
+
 fn are_both_allowed(first: Str, second: Str) -> Bool {
   plan = Plan {
     ..spring_plan(),

@@ -7,7 +7,7 @@ import ./account { signed_in }
 import ./drafts { set_fund }
 import ./main { play }
 import ./people { invited }
-import ./plan { plan_with, spring_plan }
+import ./plan { Plan, in_whole_amounts, plan_with, spring_plan }
 import ./rounds
 
 with scenarios
@@ -56,6 +56,24 @@ test "a draft whose limits and smallest grant can't be met is saved, but not ope
         and e.message == why
       expect admin.send(Server.drafts.plan_of(id)) == plan
     }
+  })
+}
+
+test "a draft with cents that whole awards couldn't keep to opens only with the box off" {
+  play(() => {
+    admin = signed_in("admin")
+    for (plan, part) in [
+      (Plan { ..plan_with([none, none]), fund: 1000.50 }, "the fund"),
+      (plan_with([none, none], 200.50), "the smallest grant"),
+      (plan_with([400, 600.50]), "the limit for B"),
+    ] {
+      expect open_round(admin, plan: in_whole_amounts(plan)) fails e
+        and e.message == "With Whole amounts, {part} can't have cents."
+      expect stage_of(admin, open_round(admin, plan: plan)) is :open(_)
+    }
+
+    expect open_round(admin, plan: in_whole_amounts(plan_with([400, 500]))) fails e
+      and e.message == "The limits add up to less than the fund."
   })
 }
 

@@ -1,7 +1,7 @@
 // These tests break each rule in `State.rules` on purpose. The mutations never do, so nothing else
 // would notice if a rule were weakened or removed.
 import ../share/poll { Division }
-import ./plan { Plan, spring_plan }
+import ./plan { Plan, in_whole_amounts, spring_plan }
 import ./round { Outcome, Stage }
 
 const now = Moment.epoch() + 24h
@@ -97,14 +97,18 @@ test "an opened round keeps its fund and causes" {
   var limited = round_at(:open(now + 48h)), with_smallest = round_at(:open(now + 48h))
   limited.plan.causes[0].limit = 100
   with_smallest.plan.smallest_grant = 100
-  for changed in [limited, with_smallest] {
+  whole = Round { plan: in_whole_amounts(spring_plan()), stage: :open(now + 48h) }
+  for changed in [limited, with_smallest, whole] {
     expect is_allowed(:admin, db => db.rounds.put("draft", changed))
     expect not is_allowed(:admin, db => db.rounds.put("open", changed))
   }
 }
 
 test "a round opens only if a proposal can keep to its limits and smallest grant" {
-  plan = Plan { ..spring_plan(), smallest_grant: 900.01 }
+  plan = each(
+    Plan { ..spring_plan(), smallest_grant: 900.01 },
+    Plan { ..spring_plan(), smallest_grant: 100.01, whole_amounts: true },
+  )
   expect is_allowed(:board, db => db.rounds.put("draft", Round { plan }))
   stage = each(Stage.open(now + 48h), :stalled)
   expect broken_rule(:board, db => db.rounds.put("draft", Round { plan, stage }))

@@ -86,6 +86,15 @@ view PlanFields(edit plan: Draft<Plan>) {
     </label>
     <Field label="Smallest grant (optional)" value={edit @plan.smallest_grant} inputmode="decimal"/>
   </div>
+  <div>
+    <label>
+      <input type="checkbox" aria-describedby="whole-hint" checked={edit @plan.whole_amounts}/>
+      "Whole amounts"
+    </label>
+    <small id="whole-hint" class="muted">
+      "Rounds the awards so that they have no cents. Leave cents out of the sum, the smallest grant and the limits too."
+    </small>
+  </div>
   <label>
     "Message to members (optional)"
     <textarea

@@ -5,6 +5,7 @@ import ../../share/poll { fewest_proposals }
 import ../../src/account
 import ../../src/plan { Plan }
 import ../../src/proposals { OwnProposal }
+import ../../src/round { Stage }
 import ../../src/rounds { ShownRound }
 import ./awards
 import ./board_actions { BoardActions, TurnoutNotice }
@@ -27,6 +28,7 @@ view RoundScreen(id: Text) at "/rounds/{id}" in Shell {
   </header>
   if not @round.plan.message.is_blank() { <p class="lead">{@round.plan.message}</p> }
   <Figures round={@round}/>
+  if @round.plan.whole_amounts { <WholeAmounts stage={@round.stage}/> }
   <StageNotice round={@round}/>
   if @me?.is_on_board == true and @round.stage is :open(_) { <TurnoutNotice round={@round}/> }
   match @round.stage {
@@ -69,6 +71,16 @@ view Figures(round: ShownRound) {
       </div>
     }
   </dl>
+}
+
+view WholeAmounts(stage: Stage) {
+  <p class="rounding">
+    match stage {
+      :draft | :open(_) | :stalled => "The awards will be in whole amounts."
+      :canceled => "The awards would have been in whole amounts."
+      :closed(_) => "The awards were rounded to whole amounts."
+    }
+  </p>
 }
 
 view StageNotice(round: ShownRound) {
