@@ -1,14 +1,22 @@
 // Awards in whole amounts. A dollar here is one unit of the round's currency.
 import decimal
 import ./money { Cents }
-import ./poll { Division }
+import ./poll { Division, Poll }
 import ./terms { Terms }
 
 pub fn has_cents(amount: Cents) -> Bool { amount % 100 != 0 }
 
-// Says why rounding could break these terms, or is none if it can't. No award passes the fund or
-// is between nothing and a dollar, so cents don't matter in a limit or a smallest grant out there.
+// Whether whole awards are sure to keep to these terms. None is above the fund, or between nothing
+// and a dollar, so cents don't matter in a limit or a smallest grant that's out there.
+pub fn can_round(terms: Terms) -> Bool {
+  terms.fund % 100 == 0
+    and (terms.smallest_grant <= 100 or terms.smallest_grant % 100 == 0)
+    and terms.limits.all(limit => limit >= terms.fund or limit % 100 == 0)
+}
+
 pub fn why_not_whole(terms: Terms, names: [Text]) -> Text? {
+  claim (result is none) == can_round(terms)
+
   if has_cents(terms.fund) { return "With Whole amounts, the fund can't have cents." }
   if terms.smallest_grant > 100 and has_cents(terms.smallest_grant) {
     return "With Whole amounts, the smallest grant can't have cents."
@@ -19,7 +27,7 @@ pub fn why_not_whole(terms: Terms, names: [Text]) -> Text? {
 }
 
 // Each award is rounded down, and the odd dollars go to the causes that came nearest to them.
-pub fn to_dollars(awards: Division) -> Division {
+fn to_dollars(awards: Division) -> Division {
   require 0 < awards.sum() <= 1_000_000_000_00 and awards.sum() % 100 == 0
   claim result.size == awards.size and result.sum() == awards.sum()
 
@@ -32,4 +40,29 @@ pub fn to_dollars(awards: Division) -> Division {
   dollars =
     decimal.split_by_weights(weights.sum() / 100, weights) else panic("the fund isn't empty")
   dollars.map(amount => Cents(amount * 100))
+}
+
+// A division that everyone submits is the result, so that alone keeps its cents.
+pub fn whole_awards(counted: Poll, terms: Terms, awards: Division) -> Division {
+  require can_round(terms) and poll.divides(awards, terms.fund, terms.limits.size)
+  require terms.fund > 0 and terms.is_within_limits(awards)
+
+  spec is_unanimous = every proposal in counted.proposals { proposal == awards }
+  claim if is_unanimous {
+    result == awards
+  } else {
+    every award in result { award % 100 == 0 }
+  }
+
+  claim result.size == awards.size and result.sum() == terms.fund
+  claim every cause in 0..result.size { (result[cause] - awards[cause]).abs() < 100 }
+
+  // Rounding takes no award past its limit or under the smallest grant, and funds no new cause.
+  claim every cause in 0..result.size {
+    result[cause] <= terms.limits[cause]
+      and (awards[cause] > 0 or result[cause] == 0)
+      and if 0 < result[cause] < terms.smallest_grant { awards[cause] < terms.smallest_grant }
+  }
+
+  if counted.proposals.all(proposal => proposal == awards) { awards } else { to_dollars(awards) }
 }

@@ -5,6 +5,7 @@ import ../share/averages
 import ../share/grants
 import ../share/phantoms
 import ../share/poll { Poll, fewest_proposals }
+import ../share/rounding
 import ./news
 import ./plan { Plan }
 import ./round { Outcome, Proposal, Round, division_in }
@@ -46,14 +47,26 @@ pub fn outcome_of(saved: Proposals, id: Str, plan: Plan, now: Moment) -> Outcome
   claim any counted: Poll {
     is_poll_of(counted, saved, id, plan)
       and result.medians == phantoms.final_medians(counted)
-      and result.awards == grants.awards(plan.terms(), phantoms.final_medians(counted))
       and result.averages == averages.averages(counted)
+      and (result.unrounded else result.awards)
+        == grants.awards(plan.terms(), phantoms.final_medians(counted))
+      and if result.unrounded is some(to_the_cent) {
+        result.awards == rounding.whole_awards(counted, plan.terms(), to_the_cent)
+      }
   }
+
+  claim (result.unrounded is not none) == plan.whole_amounts
 
   counted = poll_of(saved, id, plan)
   medians = phantoms.final_medians(counted)
   awards = grants.awards(plan.terms(), medians)
-  Outcome { closed_at: now, awards, averages: averages.averages(counted), medians }
+  outcome = Outcome { closed_at: now, awards, averages: averages.averages(counted), medians }
+  if not plan.whole_amounts { return outcome }
+  Outcome {
+    ..outcome,
+    awards: rounding.whole_awards(counted, plan.terms(), awards),
+    unrounded: awards,
+  }
 }
 
 pub fn close(edit db: State, edit tx: Tx, id: Str, round: Round) {

@@ -10,7 +10,7 @@ import ./account { joined, signed_in }
 import ./main { play }
 import ./people { disabling, id_of, invited, send_invitation }
 import ./drafts
-import ./plan { plan_with, spring_plan }
+import ./plan { in_whole_amounts, plan_with, spring_plan }
 import ./proposals { all_for, propose, proposing, withdraw_from, withdrawing }
 import ./roles { Role }
 import ./rounds
@@ -322,12 +322,9 @@ test "a division that everyone sends is the result, even at a limit and the smal
   })
 }
 
-// These rows have only the fields that an earlier release saved.
-test "rounds from before there were limits keep their results, and close by their medians" {
-  causes = List.filled_by(4, id => plan.Cause { id, name: "Cause {id}" })
-  (old_plan, closes_at) = (Plan { title: "Earlier", fund: 1000, causes }, march(1))
-  medians: Division = [450_00, 300_00, 200_00, 50_00]
-  earlier = Outcome { closed_at: closes_at - 24h, awards: medians, averages: medians }
+// Closes a saved round on March 1, and checks that one with the earlier outcome stays as it was.
+fn closed_beside(old_plan: Plan, earlier: Outcome) -> Outcome {
+  closes_at = march(1)
   var before = State {}
   before.rounds.insert("closed", Round { plan: old_plan, stage: :closed(earlier) })
   before.rounds.insert("open", Round { plan: old_plan, stage: :open(closes_at) })
@@ -344,7 +341,60 @@ test "rounds from before there were limits keep their results, and close by thei
   close_on_time(edit after, edit tx, "open")
   saved_state.run_rules(before, after, edit tx)
   expect tx.broken_rule is none and after.rounds.get("closed") == before.rounds.get("closed")
-  expect after.rounds.get("open")?.stage is some(:closed(outcome)) and outcome.awards == medians
+  some(:closed(outcome)) = after.rounds.get("open")?.stage else never
+  outcome
+}
+
+// These rows have only the fields that an earlier release saved.
+test "rounds from before there were limits keep their results, and close by their medians" {
+  causes = List.filled_by(4, id => plan.Cause { id, name: "Cause {id}" })
+  medians: Division = [450_00, 300_00, 200_00, 50_00]
+  earlier = Outcome { closed_at: march(1) - 24h, awards: medians, averages: medians }
+  expect closed_beside(Plan { title: "Earlier", fund: 1000, causes }, earlier).awards == medians
+}
+
+// ## Whole amounts
+
+test "whole amounts round the awards, and leave the medians and the averages" {
+  (smallest_grant, to_the_cent, rounded) = each<(money.Grant?, Division, Division)>(
+    (200, [473_68, 315_79, 210_53, 0], [474_00, 316_00, 210_00, 0]),
+    (none, [450_00, 300_00, 200_00, 50_00], [450_00, 300_00, 200_00, 50_00]),
+  )
+  play(() => {
+    outcome = outcome_with(in_whole_amounts(plan_with(no_limits, smallest_grant)), one_backs_d)
+    expect outcome.awards == rounded and outcome.unrounded == to_the_cent
+    expect outcome.medians == [450_00, 300_00, 200_00, 50_00]
+    expect outcome.averages == [460_00, 400_00, 80_00, 60_00]
+  })
+}
+
+const even_thirds: List<Amount> = [333.34, 333.33, 333.33]
+
+test "a division that everyone sends keeps its cents, but not if one member differs by a cent" {
+  (last, expected) = each<(List<Amount>, Division)>(
+    (even_thirds, [333_34, 333_33, 333_33]),
+    ([333.33, 333.34, 333.33], [334_00, 333_00, 333_00]),
+  )
+  play(() => {
+    plan = in_whole_amounts(plan_with([none, none, none]))
+    outcome = outcome_with(plan, List.filled(4, even_thirds) + [last])
+    expect outcome.awards == expected
+    expect outcome.medians == [333_34, 333_33, 333_33] and outcome.medians == outcome.averages
+  })
+}
+
+// These rows have only the fields that an earlier release saved.
+test "rounds from before there were whole amounts keep their cents, and close with them" {
+  causes = List.filled_by(4, id => plan.Cause { id, name: "Cause {id}" })
+  old_plan = Plan { title: "Earlier", fund: 1000, causes, smallest_grant: 200 }
+  earlier = Outcome {
+    closed_at: march(1),
+    awards: [473_68, 315_79, 210_53, 0],
+    averages: [460_00, 400_00, 80_00, 60_00],
+    medians: [450_00, 300_00, 200_00, 50_00],
+  }
+
+  expect closed_beside(old_plan, earlier) == earlier
 }
 
 // ## Races and crashes

@@ -9,6 +9,7 @@ pub data Outcome {
   awards: Division,
   averages: Division,
   medians: Division? = none,  // An earlier release saved none, and its awards are the medians.
+  unrounded: Division? = none,  // In a round with whole amounts, the awards before they're rounded.
 }
 
 // A round is stalled if its time ran out with too few proposals to count.
