@@ -247,9 +247,10 @@ test "a result from when three were enough stays, and a round that was open then
 
 // ## Limits and a smallest grant
 
-// Has five members send these proposals, closes the round, and returns its id.
+// Has five or six members send these proposals, closes the round, and returns its id.
 fn closed_with(admin: TestClient, plan: Plan, proposals: List<List<Amount>>) -> Text {
-  members = [copy admin] + ["ann", "bo", "cy", "di"].map(name => invited(name).0)
+  others = ["ann", "bo", "cy", "di", "ed"][..proposals.size - 1]
+  members = [copy admin] + others.map(name => invited(name).0)
   id = open_round(admin, plan: plan)
   for at, member in members { propose(member, id, proposals[at]) }
   admin.send(closing_call(id))
@@ -595,6 +596,85 @@ test "no mark goes to exactly the smallest grant, or to a cause that nobody back
     tab = result_page(plan_with([none, 100.01, none], 100), List.filled(5, [900, 100, 0]))
     expect column_in(tab, "Award") == ["$900.00", "$100.00", "$0.00"]
     expect has_notes(tab, ["", "", ""])
+  })
+}
+
+const were_rounded = "The awards were rounded to whole amounts."
+
+test "whole awards are in the chart and the table, and only a drop passes money on" with test_tabs {
+  is_whole = each(true, false)
+  play(() => {
+    tab = result_page(Plan { ..plan_with(no_limits, 200), whole_amounts: is_whole }, one_backs_d)
+    shown: List<Text> = if is_whole {
+      ["$474.00", "$316.00", "$210.00", "$0.00"]
+    } else {
+      ["$473.68", "$315.79", "$210.53", "$0.00"]
+    }
+
+    expect tab.texts(css(".bar.award")) == shown and column_in(tab, "Award") == shown
+    expect column_in(tab, "Median") == ["$450.00", "$300.00", "$200.00", "$50.00"]
+    expect column_in(tab, "Plain average") == ["$460.00", "$400.00", "$80.00", "$60.00"]
+    expect has_notes(tab, ["", "", "", "Dropped as too small"])
+    expect tab.is_visible("$50.00 was passed on from 1 cause.")
+    expect tab.is_visible(were_rounded) == is_whole
+    tab.click("Rounds")
+    expect tab.texts(css(".preview strong")) == shown
+  })
+}
+
+test "the table has no medians if they're the whole awards" with test_tabs {
+  play(() => {
+    tab = result_page(in_whole_amounts(plan_with(no_limits)), one_backs_d)
+    expect column_in(tab, "Award") == ["$450.00", "$300.00", "$200.00", "$50.00"]
+    expect column_in(tab, "Median") is none
+  })
+}
+
+test "whole awards keep their marks, and the download keeps its columns" with test_tabs {
+  play(() => {
+    tab = result_page(in_whole_amounts(plan_with([400, 400, none, none], 300)), split_over_c_and_d)
+    kept = "Kept under the smallest grant, because the others couldn't take the fund"
+    expect column_in(tab, "Award") == ["$400.00", "$327.00", "$273.00", "$0.00"]
+    expect has_notes(tab, ["Awarded its limit", "", kept, "Dropped as too small"])
+    tab.click("Download")
+    expect tab.downloads()[0].text().lines() == [
+      "Cause,Award,Plain average,Currency,Limit,Median,Note",
+      "A,400.00,400.00,USD,400.00,400.00,Awarded its limit",
+      "B,327.00,300.00,USD,400.00,300.00,",
+      "C,273.00,180.00,USD,,250.00,\"{kept}\"",
+      "D,0.00,120.00,USD,,50.00,Dropped as too small",
+    ]
+  })
+}
+
+test "rounding alone brings the medians into the table, and passes nothing on" with test_tabs {
+  play(() => {
+    plan = Plan { ..plan_with([none, none]), fund: 1001, whole_amounts: true }
+    tab = result_page(plan, [[1001, 0], [1001, 0], [1001, 0], [0, 1001], [0, 1001], [0, 1001]])
+    expect column_in(tab, "Award") == ["$501.00", "$500.00"]
+    expect column_in(tab, "Median") == ["$500.50", "$500.50"]
+    expect column_in(tab, "Plain average") == ["$500.50", "$500.50"]
+    expect column_in(tab, "Listed") == ["1", "2"]
+    expect tab.is_visible(were_rounded) and not tab.screen().contains("passed on")
+  })
+}
+
+test "a cause whose award rounds down to nothing wasn't dropped" with test_tabs {
+  play(() => {
+    proposals = List<List<Amount>>.filled(4, [999.60, 0.40]) + [[1000, 0]]
+    tab = result_page(in_whole_amounts(plan_with([none, none], 0.25)), proposals)
+    expect column_in(tab, "Award") == ["$1,000.00", "$0.00"]
+    expect column_in(tab, "Median") == ["$999.60", "$0.40"]
+    expect has_notes(tab, ["", ""]) and not tab.screen().contains("passed on")
+  })
+}
+
+test "awards that kept their cents aren't said to have been rounded" with test_tabs {
+  play(() => {
+    tab = result_page(in_whole_amounts(plan_with([none, none, none])), List.filled(5, even_thirds))
+    expect column_in(tab, "Award") == ["$333.34", "$333.33", "$333.33"]
+    expect tab.is_visible("This round asked for whole amounts, but these awards weren't rounded.")
+    expect not tab.is_visible(were_rounded)
   })
 }
 

@@ -14,6 +14,7 @@ pub data AwardRow {
   limit: Int?,
   median: Int,
   award: Int,
+  unrounded: Int,  // The award to the cent, which may be something even if it rounds to nothing.
   average: Int,
   difference: Int,
   own: Int?,
@@ -24,6 +25,7 @@ pub AwardRow is fields.Fields
 // The largest award comes first.
 pub fn rows(plan: Plan, outcome: Outcome, sent: OwnProposal?) -> List<AwardRow> {
   medians = outcome.medians else outcome.awards
+  unrounded = outcome.unrounded else outcome.awards
   listed = List.filled_by(plan.causes.size, at => AwardRow {
     cause: plan.causes[at].name,
     about: plan.causes[at].description,
@@ -31,6 +33,7 @@ pub fn rows(plan: Plan, outcome: Outcome, sent: OwnProposal?) -> List<AwardRow> 
     limit: plan.causes[at].limit?.units,
     median: medians[at],
     award: outcome.awards[at],
+    unrounded: unrounded[at],
     average: outcome.averages[at],
     difference: outcome.awards[at] - outcome.averages[at],
     own: sent.map(proposal => Int(proposal.division[at])),
@@ -39,9 +42,10 @@ pub fn rows(plan: Plan, outcome: Outcome, sent: OwnProposal?) -> List<AwardRow> 
   listed.sorted_by(row => -row.award)
 }
 
-pub fn AwardRow.was_dropped(self) -> Bool { @median > 0 and @award == 0 }
+pub fn AwardRow.was_dropped(self) -> Bool { @median > 0 and @unrounded == 0 }
 
-// A note goes only by the amounts that are shown, so it can't tell how many backed a cause.
+// A note follows from the plan and the amounts that are shown, so it can't tell how many backed a
+// cause.
 pub fn AwardRow.note(self, plan: Plan) -> Text? {
   if @was_dropped() { return "Dropped as too small" }
   if @limit == @award { return "Awarded its limit" }

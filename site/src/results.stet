@@ -10,7 +10,7 @@ import ./round_parts { Limit }
 pub view Results(plan: Plan, rows: List<AwardRow>) {
   <Chart plan={plan} rows={rows}/>
   <header>
-    <h2>"To the cent"</h2>
+    <h2>{if plan.whole_amounts { "In figures" } else { "To the cent" }}</h2>
     <button on.click={Files.download(File([awards.spreadsheet(plan, rows)], "awards.csv"))}>
       <Icon name={icons.download}/>"Download"
     </button>
@@ -96,21 +96,21 @@ view PassedOn(plan: Plan, rows: List<AwardRow>) {
 }
 
 view AwardTable(plan: Plan, rows: List<AwardRow>) {
-  live has_drops = rows.any(row => row.was_dropped())
+  live shows_medians = rows.any(row => row.median != row.award)
   live columns = [
     data_table.column(
       "cause",
       "Cause",
-      width: if @has_drops { 260 } else { 340 },
+      width: if @shows_medians { 260 } else { 340 },
       cell_class: "wrap",
     ),
-    data_table.column("listed", "Listed", hidden: not @has_drops, width: 85),
-    data_table.column("median", "Median", hidden: not @has_drops),
+    data_table.column("listed", "Listed", hidden: not @shows_medians, width: 85),
+    data_table.column("median", "Median", hidden: not @shows_medians),
     data_table.column("award", "Award"),
     data_table.column(
       "share",
       "Share",
-      width: if @has_drops { 85 } else { none },
+      width: if @shows_medians { 85 } else { none },
       numeric: true,
       has_data: false,
     ),

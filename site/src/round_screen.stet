@@ -2,6 +2,7 @@
 import locale
 import widgets/relative_time { RelativeTime }
 import ../../share/poll { fewest_proposals }
+import ../../share/rounding
 import ../../src/account
 import ../../src/plan { Plan }
 import ../../src/proposals { OwnProposal }
@@ -74,10 +75,11 @@ view Figures(round: ShownRound) {
 }
 
 view WholeAmounts(stage: Stage) {
-  <p class="rounding">
+  <p>
     match stage {
       :draft | :open(_) | :stalled => "The awards will be in whole amounts."
       :canceled => "The awards would have been in whole amounts."
+      :closed(outcome) if outcome.awards.any(rounding.has_cents) => "This round asked for whole amounts, but these awards weren't rounded."
       :closed(_) => "The awards were rounded to whole amounts."
     }
   </p>
