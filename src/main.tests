@@ -55,6 +55,14 @@ test "a visitor reads a worked example of a drop, a limit and a cause that's kep
   })
 }
 
+test "a visitor reads how whole amounts are rounded" with scenarios, test_tabs {
+  play(() => {
+    tab = open_tab("/how-it-works")
+    expect tab.is_visible("Whole amounts")
+    expect tab.has_text(css("main"), "every award is then rounded down to whole dollars")
+  })
+}
+
 // ## Work that hasn't been saved
 // Add a case for each new form that takes more than a moment to fill in.
 

@@ -47,19 +47,25 @@ view MethodScreen() at "/how-it-works" in Shell {
   <Playground/>
   <SmallGrants/>
   <WorkedExample/>
+  <hgroup>
+    <h2>"Whole amounts"</h2>
+    <p>
+      "If the board asks for whole amounts, every award is then rounded down to whole dollars, or units of the round's currency. The odd dollars go one each to the causes that came nearest to another, in a tie to the one listed first, so no award moves by as much as a dollar."
+    </p>
+  </hgroup>
   <h2>"What you can count on"</h2>
   <ul>
     <li>
-      "Exaggerating can't bring the medians, taken together, any closer to what you really want, and no median is more than someone proposed. Those promises stop at the medians: passing money on can lift an award above what anyone proposed, and may reward a bluff."
+      "Exaggerating can't bring the medians, taken together, any closer to what you really want, and no median is more than someone proposed. Those promises stop at the medians: passing money on or rounding can lift an award above what anyone proposed, and may reward a bluff."
     </li>
-    <li>"When nothing is dropped, the awards are the medians."</li>
+    <li>"When nothing is dropped or rounded, the awards are the medians."</li>
     <li>
       "No award is above its cause's limit. None is between nothing and the smallest grant, unless the other funded causes couldn't take the whole fund."
     </li>
     <li>
       "The awards total the fund to the cent, and a cause that everyone gave nothing gets nothing."
     </li>
-    <li>"If everyone sends the same division, that is the result."</li>
+    <li>"If everyone sends the same division, that is the result, and it's never rounded."</li>
     <li>"No screen shows your proposal to anyone else, and only your latest one counts."</li>
     <li>
       "A result takes at least {fewest_proposals} proposals. An award may still equal an amount that you proposed."
