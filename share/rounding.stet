@@ -1,7 +1,10 @@
 // Awards in whole amounts. A dollar here is one unit of the round's currency.
 import decimal
+import ./grants
 import ./money { Cents }
+import ./phantoms
 import ./poll { Division, Poll }
+import ./shares { room_in, room_of }
 import ./terms { Terms }
 
 pub fn has_cents(amount: Cents) -> Bool { amount % 100 != 0 }
@@ -64,5 +67,53 @@ pub fn whole_awards(counted: Poll, terms: Terms, awards: Division) -> Division {
       and if 0 < result[cause] < terms.smallest_grant { awards[cause] < terms.smallest_grant }
   }
 
-  if counted.proposals.all(proposal => proposal == awards) { awards } else { to_dollars(awards) }
+  // So the funded causes can take no more between them than they could before.
+  claim room_of(terms, result) <= room_of(terms, awards)
+
+  if counted.proposals.all(proposal => proposal == awards) { return awards }
+  rounded = to_dollars(awards)
+  proof sum_le(
+    range_list(0, awards.size),
+    at => room_in(terms, rounded, at),
+    at => room_in(terms, awards, at),
+  )
+  rounded
+}
+
+// What members were promised of the awards still holds once they're rounded.
+pub proof fn promises_survive_rounding(counted: Poll, terms: Terms) {
+  require terms.fund == counted.fund and terms.limits.size == counted.cause_count
+  require can_round(terms)
+  require every proposal in counted.proposals {
+    every cause in 0..proposal.size {
+      proposal[cause] == 0 or terms.smallest_grant <= proposal[cause] <= terms.limits[cause]
+    }
+  }
+
+  claim if whole_awards(
+    counted,
+    terms,
+    grants.awards(terms, phantoms.final_medians(counted)),
+  ) returns rounded {
+    // None is too small to use, unless the other funded causes couldn't take the whole fund.
+    are_usable = every cause in 0..rounded.size {
+      if 0 < rounded[cause] < terms.smallest_grant {
+        room_of(terms, rounded) - terms.limits[cause] < terms.fund
+      }
+    }
+
+    // A cause that everyone gave nothing gets nothing.
+    are_backed = every cause in 0..rounded.size {
+      rounded[cause] == 0 or any proposal in counted.proposals { proposal[cause] > 0 }
+    }
+
+    // A division that everyone submits is the result, and no other result has cents.
+    is_unanimous = every proposal in counted.proposals { proposal == counted.proposals[0] }
+    are_whole = every award in rounded { award % 100 == 0 }
+    are_usable
+      and are_backed
+      and if is_unanimous { rounded == counted.proposals[0] } else { are_whole }
+  }
+
+  grants.promises_reach_the_awards(counted, terms)
 }

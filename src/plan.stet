@@ -36,6 +36,9 @@ pub fn Plan.terms(self) -> Terms {
 }
 
 pub fn Plan.why_not_open(self) -> Text? {
+  // So the count never meets a round that it can't round.
+  claim if result is none and @whole_amounts { rounding.can_round(@terms()) }
+
   names = @causes.map(cause => Text(cause.name))
   if @whole_amounts and rounding.why_not_whole(@terms(), names) is some(why) { return why }
   @terms().why_not_open(names)

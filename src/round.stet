@@ -8,7 +8,7 @@ pub data Outcome {
   closed_at: Moment,
   awards: Division,
   averages: Division,
-  medians: Division? = none,  // An earlier release saved none, and its awards are the medians.
+  medians: Division? = none,    // An earlier release saved none, and its awards are the medians.
   unrounded: Division? = none,  // In a round with whole amounts, the awards before they're rounded.
 }
 

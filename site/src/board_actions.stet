@@ -47,7 +47,9 @@ view DraftActions(round: ShownRound) {
     <dialog.Dialog aria-label="Opening" on.close={@is_opening = false}>
       <form on.submit={await Server.schedule.open(round.id, @decision.seen, form)}>
         <h2>"Open “{round.plan.title}”?"</h2>
-        <p>"Its fund, causes, limits, smallest grant and choice of whole amounts can't be changed afterward."</p>
+        <p>
+          "Its fund, causes, limits, smallest grant and choice of whole amounts can't be changed afterward."
+        </p>
         <ClosingField/>
         <footer>
           <button type="button" on.click={@is_opening = false}>"Not yet"</button>

@@ -10,7 +10,9 @@ import ./round_parts { Limit }
 pub view Results(plan: Plan, rows: List<AwardRow>) {
   <Chart plan={plan} rows={rows}/>
   <header>
-    <h2>{if plan.whole_amounts { "In figures" } else { "To the cent" }}</h2>
+    <h2>
+      {if plan.whole_amounts { "In figures" } else { "To the cent" }}
+    </h2>
     <button on.click={Files.download(File([awards.spreadsheet(plan, rows)], "awards.csv"))}>
       <Icon name={icons.download}/>"Download"
     </button>
