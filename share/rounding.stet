@@ -4,7 +4,7 @@ import ./grants
 import ./money { Cents }
 import ./phantoms
 import ./poll { Division, Poll }
-import ./shares { room_in, room_of }
+import ./shares { room_of }
 import ./terms { Terms }
 
 pub fn has_cents(amount: Cents) -> Bool { amount % 100 != 0 }
@@ -70,14 +70,7 @@ pub fn whole_awards(counted: Poll, terms: Terms, awards: Division) -> Division {
   // So the funded causes can take no more between them than they could before.
   claim room_of(terms, result) <= room_of(terms, awards)
 
-  if counted.proposals.all(proposal => proposal == awards) { return awards }
-  rounded = to_dollars(awards)
-  proof sum_le(
-    range_list(0, awards.size),
-    at => room_in(terms, rounded, at),
-    at => room_in(terms, awards, at),
-  )
-  rounded
+  if counted.proposals.all(proposal => proposal == awards) { awards } else { to_dollars(awards) }
 }
 
 // What members were promised of the awards still holds once they're rounded.
