@@ -1,13 +1,13 @@
 // Plays generated steps on the whole server and on a plain model of two rounds, and compares them.
 import calls { Seen }
 import server/scenarios { TestClient, kill, start, wait }
-import ../share/money { Cents, Grant }
+import ../share/money { Amount, Cents }
 import ../share/poll { Division }
 import ./account { signed_in }
 import ./main { play }
 import ./people { invited }
 import ./plan { Plan, spring_plan }
-import ./proposals { all_for, proposing, sent_by, withdrawing }
+import ./proposals { proposing, sent_by, withdrawing }
 import ./round { Stage }
 import ./schedule { march, open_round, stage_of }
 
@@ -26,23 +26,37 @@ type Steps = List<Step> where it.size <= 12
 type ModelStage = open(last_day: Int) | stalled | closed | canceled
 
 // Each member backs one cause with the whole fund, so the causes share it by their backers.
-data Model { stage: ModelStage, backed: List<Cause?>, smallest_grant: Grant? }
+data Model { stage: ModelStage, backed: List<Cause?>, plan: Plan }
 
-fn shares_of(backed: [Cause?]) -> Division {
+fn Model.shares_of(self, backed: [Cause?]) -> Division {
   backers = backed.count(choice => choice is not none)
-  List.filled_by(3, cause => Cents(900_00 * backed.count(choice => choice == cause) / backers))
+  exact = List.filled_by(3, cause => @plan.fund.units * backed.count(choice => choice == cause))
+  to_nearest(exact, backers).map(cents => Cents(cents))
+}
+
+// Divides each amount by the unit, rounding down. The odd units go to those that came nearest.
+fn to_nearest(amounts: [Int], unit: Int) -> List<Int> {
+  var units = amounts.map(amount => amount / unit)
+  nearest_first = [0, 1, 2].sorted_by(cause => -(amounts[cause] % unit))
+  for cause in nearest_first[..amounts.sum() / unit - units.sum()] { units[cause] += 1 }
+  units
 }
 
 // To drop a cause is to leave out its backers. These rounds have no limits.
-fn Model.awards(self) -> Division {
-  medians = shares_of(@backed)
-  smallest = @smallest_grant else return medians
+fn Model.to_the_cent(self) -> Division {
+  medians = @shares_of(@backed)
+  smallest = @plan.smallest_grant else return medians
   var still_in = copy @backed
   for cause in [2, 1, 0].sorted_by(it => medians[it]) {
-    if shares_of(still_in)[cause] < smallest.units { still_in.retain(choice => choice != cause) }
+    if @shares_of(still_in)[cause] < smallest.units { still_in.retain(choice => choice != cause) }
   }
 
-  shares_of(still_in)
+  @shares_of(still_in)
+}
+
+fn Model.awards(self) -> Division {
+  if not @plan.whole_amounts { return @to_the_cent() }
+  to_nearest(@to_the_cent().map(cents => Int(cents)), 100).map(dollars => Cents(dollars * 100))
 }
 
 fn Model.count(self) -> Int { @backed.count(choice => choice is not none) }
@@ -78,18 +92,20 @@ fn Model.is_at(self, stage: Stage) -> Bool {
     :stalled => stage is :stalled
     :canceled => stage is :canceled
     :closed => stage is :closed(outcome)
-      and outcome.medians == shares_of(@backed)
-      and outcome.averages == shares_of(@backed)
+      and outcome.medians == @shares_of(@backed)
+      and outcome.averages == @shares_of(@backed)
       and outcome.awards == @awards()
   }
 }
 
 // The first member is on the board.
-fn is_accepted(members: [TestClient], id: Str, request: Request, day: Int) -> Bool {
+fn is_accepted(members: [TestClient], id: Str, plan: Plan, request: Request, day: Int) -> Bool {
   (board, seen) = (members[0], Seen.of(stage_of(members[0], id)))
   reply = match request {
-    :propose(member, cause) =>
-      members[member].post_call(proposing(members[member], id, all_for(cause)))
+    :propose(member, cause) => {
+      amounts = List<Amount>.filled_by(3, at => if at == cause { plan.fund } else { 0 })
+      members[member].post_call(proposing(members[member], id, amounts))
+    }
     :withdraw(member) => members[member].post_call(withdrawing(members[member], id))
     :close => board.post_call(Server.schedule.close(id, seen))
     :move(days) => board.post_call(Server.schedule.reschedule(id, seen, march(day + days)))
@@ -105,7 +121,7 @@ fn expect_agreement(members: [TestClient], id: Str, model: Model) {
     (shown, choice) = (client.send(Server.rounds.one(id)), model.backed[member])
     expect model.is_at(shown.stage) and shown.proposal_count == model.count()
     expect shown.has_proposed == (choice is not none)
-    expect sent_by(client, id) == choice.map(_ => shares_of([choice]))
+    expect sent_by(client, id) == choice.map(_ => model.shares_of([choice]))
     expect client.send(Server.rounds.list()).has(shown)
   }
 }
@@ -114,13 +130,12 @@ test "the server agrees with a plain model of two rounds" (steps: Steps) with sc
   set_time_limit(5m)
   play(() => {
     members = [signed_in("admin")] + ["ann", "bo", "cy", "di", "ed"].map(name => invited(name).0)
-    plans = [spring_plan(), Plan { ..spring_plan(), smallest_grant: 225 }]
+    plans = [
+      Plan { ..spring_plan(), fund: 901, whole_amounts: true },
+      Plan { ..spring_plan(), smallest_grant: 225 },
+    ]
     ids = plans.map(plan => open_round(members[0], plan: plan))
-    var models = plans.map(plan => Model {
-      stage: :open(3),
-      backed: List.filled(6, none),
-      smallest_grant: plan.smallest_grant,
-    })
+    var models = plans.map(plan => Model { stage: :open(3), backed: List.filled(6, none), plan })
 
     var day = 2
     wait(24h)
@@ -138,7 +153,7 @@ test "the server agrees with a plain model of two rounds" (steps: Steps) with sc
 
     for Step { round, request, event } in first_steps + steps {
       is_expected = models[round].apply(request, day)
-      expect is_accepted(members, ids[round], request, day) == is_expected
+      expect is_accepted(members, ids[round], plans[round], request, day) == is_expected
       match event {
         :nothing_else => {}
         :restart => {
