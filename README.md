@@ -30,19 +30,62 @@ Nobody is shown another member's proposal, but no minimum keeps each one private
 **The board is trusted to keep the list of members honest.** Someone on it could invite made-up members and propose as them, or disable real ones before they've proposed. That could swing a result, or single out a real member's proposal, and the app can't tell. Someone who is given a second account in mid-round counts twice, even if the first is disabled.
 
 ## What's proved
-- **The medians, for any set of proposals** (share/phantoms.stet, share/averages.stet). Each is the median of its cause's proposals and the phantoms, just before or just after one and the same step of the ladder. That step is at most a cent, and the causes take it in the order that they're listed. The medians total the fund. None is more than someone proposed for its cause. If all the proposals are the same, those are the medians. The averages total the fund too, and each is less than a cent from the exact one.
-- **The awards before any rounding to whole amounts, for any proposals that keep to the limits and the smallest grant** (share/grants.stet). They total the fund, and none is above its cause's limit. None is between nothing and the smallest grant, unless the other funded causes couldn't take the whole fund. A cause is dropped only if its median is under the smallest grant, and any other gets at least its median. The funded causes get the same multiple of their medians, to within a cent, or else stop at their limits. When nothing is dropped, the awards are the medians. A cause that everyone gave nothing gets nothing, and a division that everyone submits is the result. Just which of the small causes are dropped is only tested.
-- **Whole amounts** (share/rounding.stet). No rounded award has cents, and rounding moves none by as much as a dollar. The one exception is a division that everyone submits, which is the result with any cents that it has. The rounded awards still total the fund, and none is above its limit. None is between nothing and the smallest grant, unless the other funded causes couldn't take the whole fund, and a cause that everyone gave nothing gets nothing. All of that is for a round with no cents in its fund, in a limit under the fund or in a smallest grant over a dollar, and no other is opened with Whole amounts. Which causes get the odd dollars is only tested.
-- **Your latest proposal is the one that's kept** (src/proposals.stet). Sending saves the amounts that were sent in place of your earlier ones, and withdrawing removes them. Neither touches another proposal, and a refusal changes nothing. For any round that you can see, the server tells you whether you have a proposal, and gives back the saved amounts. A member's proposal is accepted just if it divides the whole fund, keeps to the limits and the smallest grant, comes in time, and passes two checks for an out-of-date screen. One is proved: it names how many they've sent so far, and each proposal that's saved adds one to that. The other, that the screen had their saved amounts, is only tested. A withdrawal removes only the proposal that it names.
-- **The count** (src/closing.stet). A saved result has the medians, the awards and the averages for its round's plan and proposals. Each of those counts once, and no other does. The awards go through the rounding just if the round has Whole amounts.
-- **Every change to the saved data** (src/state.stet). Only a member can send a proposal, they have at most one in a round, and only they change it. It divides the whole fund, each amount being nothing or from the smallest grant up to its cause's limit, and changes only while its round is open and before its closing time. Only the board changes a round, except that one can close or stall once its time has come. An opened round keeps its fund, causes, limits, smallest grant and Whole amounts, and one that has ended never changes. A first or earlier closing time is at least 48 hours away, and so is a new one after time has run out. A round is closed only with five or more proposals, and only with that count as its result, in which no award is above its limit. Ahead of its time, it also needs as many as there are members, counting the invited but not applicants or the disabled. Only the board can record an invitation's sender, and only as themselves. These rules are also checked at run time, before each change is saved.
-- **Rounds** (src/rounds.stet, src/drafts.stet, src/schedule.stet). In the list and by its id, an applicant is sent no round, a member every one but the drafts, and the board all of them, each with its saved plan, stage and number of proposals. The board's fair requests to open, move, close or cancel one are carried out, which includes moving an open round's time later, and a closing time is within a year. A round is opened only if it passes the check of its limits and smallest grant. That this check is right, and that Close now doesn't count too many members, are only tested. When the closing job runs for a round that's due, it closes it, or stalls it if there are fewer than five proposals. A draft is saved as it was sent or copied. Neither that job nor a request to draft, open, move, close or cancel a round changes any other round.
-- **Privacy** (src/secrecy.stet). Suppose that someone else's proposal had other amounts, or had come from another member who hasn't proposed. That makes no difference to your answer or refusal from any query about rounds, drafts, your proposal or your account, or from any write to a proposal, a draft or a round. Nor does it change what those writes save about rounds and names, except for the result at closing. The compiler also checks that only three functions can look inside a proposal: the one that gives you your own, the one that closes a round, and the rules.
+**The medians and the averages,** for any proposals (share/phantoms.stet, share/averages.stet):
+- Each median is the middle of its cause's proposals and the phantoms. Every cause has the same phantoms, to within a cent, and the causes that are listed first get that cent.
+- The medians total the fund, and none is more than someone proposed for its cause.
+- If everyone submits the same division, those are the medians.
+- The averages total the fund, and each is less than a cent from the exact one.
+
+**The awards,** for any proposals that the round allows, with Whole amounts on or off (share/grants.stet, share/rounding.stet):
+- They total the fund, and none is above its cause's limit.
+- None is between nothing and the smallest grant, unless the other funded causes couldn't take the whole fund.
+- A cause that everyone gave nothing gets nothing.
+- If everyone submits the same division, that is the result.
+
+**Passing money on,** before any rounding to whole amounts (share/grants.stet):
+- A cause is dropped only if its median is under the smallest grant. Which of those causes are dropped is only tested.
+- Every cause that stays gets at least its median. They share the fund in proportion to their medians, to within a cent, except that each stops at its limit.
+- When nothing is dropped, the awards are the medians.
+
+**Whole amounts** (share/rounding.stet, src/plan.stet):
+- No award has cents, unless everyone submitted the same division and it had cents.
+- Rounding moves no award by as much as a dollar. Which causes get the odd dollars is only tested.
+- Such a round isn't opened if there are cents in its fund, in a limit that's under the fund, or in a smallest grant that's over a dollar.
+
+**Your proposal** (src/proposals.stet, src/state.stet):
+- Only a member can send one. You have at most one in a round, and only you can change it, while the round is open and before its closing time.
+- It's accepted just if it comes in time, divides the whole fund, keeps to the limits and the smallest grant, and isn't from an out-of-date screen.
+- A screen is out of date if you've sent or withdrawn a proposal since it was shown. That the server notices the withdrawal is only tested.
+- Sending puts your new amounts in place of your old ones, and withdrawing removes only the proposal that you were shown. Neither touches another proposal, and a refusal changes nothing.
+- In any round that you can see, the server tells you whether you have a proposal, and gives you its saved amounts.
+
+**Rounds** (src/rounds.stet, src/drafts.stet, src/schedule.stet, src/state.stet):
+- An applicant is shown no round, a member all but the drafts, and the board all of them. Each has its saved terms, stage and number of proposals.
+- Only the board changes a round, except that one can close or run out of time by itself. Drafting, opening, rescheduling, closing or canceling one changes no other.
+- A draft is saved as it was sent or copied. It's opened only if it passes the check of its limits and smallest grant. That this check is right is only tested.
+- An opened round keeps its fund, causes, limits, smallest grant and Whole amounts. One that has ended never changes.
+- A closing time is within a year. It's at least 48 hours away when a round is opened, when the time is moved earlier, and when a round that ran out of time is given more.
+- If the board keeps to the rules here, from a screen that's up to date, its request to open, reschedule, close or cancel a round is carried out.
+
+**Closing** (src/closing.stet, src/state.stet):
+- A result counts each of its round's proposals once, and no others. Its awards are rounded just if the round has Whole amounts.
+- A round closes only with five or more proposals. When the closing job finds that its time has come, it closes the round if it has five, and otherwise marks it as having too few.
+- A round closes early only with at least as many proposals as members, counting the invited but not applicants or the disabled. That doesn't mean that every member has proposed, since a proposal still counts after its member has left. That Close now doesn't count too many members is only tested.
+
+**Invitations** (src/state.stet): only the board can record who sent an invitation, and each of them can name only themselves. The other rules about invitations are only tested.
+
+**Privacy** (src/secrecy.stet, src/main.stet):
+- Apart from a round's result, the server's answers to you don't depend on what anyone else proposed, or on which of the others proposed. That covers reading rounds, drafts, your proposal and your name and role, and changing a proposal, a draft or a round.
+- Those changes don't copy a proposal, or who sent it, into a round or a name. That isn't proved of closing a round, which has to read the proposals. There the privacy proof covers only the answer to Close now.
+- Only three functions can look inside a proposal: the one that gives you your own, the one that closes a round, and the one that checks each change.
 
 Where the proofs stop:
-- They're about calls that return, so they don't rule out a panic. They trust Stet's store, and its sign-in to say who is calling.
-- The rules on saved data are about this program's changes, and not about rows that another version saved.
-- The privacy proof covers the exports that it lists, so a new one has to be added to it. It leaves out the closing job, mail, how long a reply takes, and what can be worked out from a result.
+- They're about the server. What the page shows and sends is only tested.
+- They take each person's role as given. Who may let people in, disable them or give them roles is only tested.
+- They trust Stet's store, and its sign-in to say who is calling.
+- They don't rule out a request that panics, or is stopped for taking too long.
+- They cover this version's changes to the data, and not what another version saved. The rules in src/state.stet are also checked before each change is saved.
+- The privacy proof covers only the requests that it lists, so a new one has to be added to it. It leaves out the People screen, signing in, the closing job, mail, how long an answer takes, and what can be worked out from a result.
 
 ## What's only tested
 - That the medians are within a cent of the published method's in real numbers, that an odd cent of a median or an average goes to the cause that came nearest to it, that a tie between averages goes to the first, and that bluffing doesn't bring the medians closer to what a member wants. These run on drawn polls, with funds of up to a billion and up to 40 causes.
