@@ -669,6 +669,24 @@ test "a cause whose award rounds down to nothing wasn't dropped" with test_tabs 
   })
 }
 
+test "five members who press Split evenly get whole awards, just if they were promised them"
+    with test_tabs {
+  (is_whole, expected) =
+    each<(Bool, Division)>((true, [334_00, 333_00, 333_00]), (false, [333_34, 333_33, 333_33]))
+  play(() => {
+    members = [signed_in("admin")] + ["ann", "bo", "cy", "di"].map(name => invited(name).0)
+    plan = Plan { ..plan_with([none, none, none]), whole_amounts: is_whole }
+    id = open_round(members[0], plan: plan)
+    for member in members {
+      tab = member.open_tab("/rounds/{id}")
+      for label in ["Split evenly", "Send my proposal"] { tab.click(label) }
+    }
+
+    members[0].send(closing_call(id))
+    expect awards_in(members[0], id) == expected
+  })
+}
+
 test "awards that kept their cents aren't said to have been rounded" with test_tabs {
   play(() => {
     tab = result_page(in_whole_amounts(plan_with([none, none, none])), List.filled(5, even_thirds))
