@@ -10,6 +10,7 @@ import ./account { joined, signed_in }
 import ./main { play }
 import ./people { disabling, id_of, invited, send_invitation }
 import ./drafts
+import ./earlier { start_on_earlier }
 import ./plan { in_whole_amounts, plan_with, spring_plan }
 import ./proposals { all_for, propose, proposing, withdraw_from, withdrawing }
 import ./roles { Role }
@@ -369,16 +370,23 @@ test "whole amounts round the awards, and leave the medians and the averages" {
   })
 }
 
-const even_thirds: List<Amount> = [333.34, 333.33, 333.33]
+// Closes a round with Whole amounts that an earlier release let take cents, and returns its id.
+fn closed_with_cents(plan: Plan, proposals: List<Division>) -> Text {
+  id = start_on_earlier(Round { plan: in_whole_amounts(plan), stage: :open(march(3)) }, proposals)
+  signed_in("admin").send(closing_call(id))
+  id
+}
+
+const even_thirds: Division = [333_34, 333_33, 333_33]
 
 test "a division that everyone sends keeps its cents, but not if one member differs by a cent" {
-  (last, expected) = each<(List<Amount>, Division)>(
+  (last, expected) = each<(Division, Division)>(
     (even_thirds, [333_34, 333_33, 333_33]),
-    ([333.33, 333.34, 333.33], [334_00, 333_00, 333_00]),
+    ([333_33, 333_34, 333_33], [334_00, 333_00, 333_00]),
   )
   play(() => {
-    plan = in_whole_amounts(plan_with([none, none, none]))
-    outcome = outcome_with(plan, List.filled(4, even_thirds) + [last])
+    id = closed_with_cents(plan_with([none, none, none]), List.filled(4, even_thirds) + [last])
+    :closed(outcome) = stage_of(signed_in("admin"), id) else never
     expect outcome.awards == expected
     expect outcome.medians == [333_34, 333_33, 333_33] and outcome.medians == outcome.averages
   })
@@ -661,8 +669,9 @@ test "rounding alone brings the medians into the table, and passes nothing on" w
 
 test "a cause whose award rounds down to nothing wasn't dropped" with test_tabs {
   play(() => {
-    proposals = List<List<Amount>>.filled(4, [999.60, 0.40]) + [[1000, 0]]
-    tab = result_page(in_whole_amounts(plan_with([none, none], 0.25)), proposals)
+    proposals = List<Division>.filled(4, [999_60, 40]) + [[1000_00, 0]]
+    id = closed_with_cents(plan_with([none, none], 0.25), proposals)
+    tab = signed_in("admin").open_tab("/rounds/{id}")
     expect column_in(tab, "Award") == ["$1,000.00", "$0.00"]
     expect column_in(tab, "Median") == ["$999.60", "$0.40"]
     expect has_notes(tab, ["", ""]) and not tab.screen().contains("passed on")
@@ -689,7 +698,8 @@ test "five members who press Split evenly get whole awards, just if they were pr
 
 test "awards that kept their cents aren't said to have been rounded" with test_tabs {
   play(() => {
-    tab = result_page(in_whole_amounts(plan_with([none, none, none])), List.filled(5, even_thirds))
+    id = closed_with_cents(plan_with([none, none, none]), List.filled(5, even_thirds))
+    tab = signed_in("admin").open_tab("/rounds/{id}")
     expect column_in(tab, "Award") == ["$333.34", "$333.33", "$333.33"]
     expect tab.is_visible("This round asked for whole amounts, but these awards weren't rounded.")
     expect not tab.is_visible(were_rounded)
