@@ -57,6 +57,13 @@ pub fn outcome_of(saved: Proposals, id: Str, plan: Plan, now: Moment) -> Outcome
 
   claim (result.unrounded is not none) == plan.whole_amounts
 
+  // Members who were promised whole awards get them, unless every proposal had cents.
+  claim if plan.whole_amounts and any (_, stored) in rows_of(saved, id) {
+    every cents in division_in(stored) { cents % 100 == 0 }
+  } {
+    every award in result.awards { award % 100 == 0 }
+  }
+
   counted = poll_of(saved, id, plan)
   medians = phantoms.final_medians(counted)
   awards = grants.awards(plan.terms(), medians)

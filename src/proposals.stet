@@ -51,8 +51,9 @@ spec fn cents_in(typed: Entries) -> Division { typed.map(entry => Cents(entry?.u
 spec fn keeps_to(plan: Plan, division: [Cents]) -> Bool {
   every at in 0..plan.causes.size {
     cents = poll.given(division, at)
-    cents == 0
-      or (plan.smallest_grant?.units else 0) <= cents <= (plan.causes[at].limit?.units else cents)
+    is_in_range =
+      (plan.smallest_grant?.units else 0) <= cents <= (plan.causes[at].limit?.units else cents)
+    (cents == 0 or is_in_range) and if plan.whole_amounts { cents % 100 == 0 }
   }
 }
 

@@ -7,7 +7,7 @@ import ./account { joined, signed_in }
 import ./drafts
 import ./main { play }
 import ./people { invited }
-import ./plan { Cause, Plan, plan_with, spring_plan }
+import ./plan { Cause, Plan, in_whole_amounts, plan_with, spring_plan }
 import ./rounds
 import ./schedule { march, open_round, stage_of }
 
@@ -332,6 +332,49 @@ test "the sliders, Split evenly and Scale to fit stop a cause at its limit" with
     expect tab.is_visible("$800.00 left to give")
     expect scale(tab, ["0", "19", "1"]) == ["0.00", "950.00", "50.00"]
     expect marked_in(tab) == ["C"] and tab.is_disabled("Send my proposal")
+  })
+}
+
+type Dollars = Int where 1 <= it <= 1200
+type TypedCents = Int where 1 <= it <= 600_00
+type Percent = Int where 0 <= it <= 100
+type Aid = split_evenly | scale_to_fit | slider(Percent)
+
+test "with Whole amounts, whatever the form fills in is whole, and less than a dollar from the cents" (
+  fund: Dollars,
+  limit: Dollars,
+  typed: [TypedCents; 3],
+  aid: Aid,
+) with test_tabs {
+  set_time_limit(5m)
+  play(() => {
+    admin = signed_in("admin")
+    plan = Plan {
+      ..plan_with([entries.amount(limit * 100), none, none]),
+      fund: entries.amount(fund * 100),
+    }
+
+    [exact, whole] = [copy plan, in_whole_amounts(plan)].map(either => {
+      tab = admin.open_tab("/rounds/{open_round(admin, plan: either)}")
+      for at, cents in typed {
+        tab.type("Amount for {letters[at]}", "{entries.amount(cents)}")
+      }
+
+      match aid {
+        :split_evenly => tab.click("Split evenly")
+        :scale_to_fit => if tab.is_enabled("Scale to fit") { tab.click("Scale to fit") }
+        :slider(percent) => tab.type("Percent for A", "{percent}")
+      }
+
+      filled_in(tab).map(text => (money.Money.read(text) else never).units)
+    }) else never
+
+    for at in 0..if aid is :slider(_) { 1 } else { 3 } {
+      expect whole[at] % 100 == 0 and (whole[at] - exact[at]).abs() < 100
+    }
+
+    expect whole[0] <= limit * 100
+    expect if aid is :slider(_) { whole[0] <= exact[0] } else { whole.sum() == fund * 100 }
   })
 }
 

@@ -90,6 +90,16 @@ pub fn proposals_keep_to_the_plan(before: State, after: State) -> Bool {
   })
 }
 
+// A proposal that an earlier release took isn't a change, so it keeps its cents.
+pub fn proposals_keep_to_whole_amounts(before: State, after: State) -> Bool {
+  after.proposals.all_changes(before.proposals, ((id, _), _, changed) => {
+    stored = changed else return true
+    after.rounds.get(id) is some(round)
+      and stored.read(private_rows.read_as(stored.owner)) is some(proposal)
+      and not (round.plan.whole_amounts and proposal.division.any(cents => cents % 100 != 0))
+  })
+}
+
 // Keep these two apart from share/terms.stet, which they check.
 fn is_within_limits(plan: Plan, amounts: [Cents]) -> Bool {
   for at, cause in plan.causes {

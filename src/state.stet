@@ -125,6 +125,12 @@ pub State is saved_state.Stored {
     )
     proved require kept_amounts
 
+    kept_no_cents = tx.keeps_rule(
+      "a round with whole amounts takes no proposal with cents",
+      rules.proposals_keep_to_whole_amounts(before, after),
+    )
+    proved require kept_no_cents
+
     kept_enough = tx.keeps_rule(
       "a result comes from at least five proposals",
       rules.results_have_enough_proposals(before, after),

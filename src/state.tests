@@ -36,6 +36,9 @@ fn sample_state() -> State {
   limited.plan.smallest_grant = 100
   sample.rounds.insert("limited", limited)
 
+  whole = Round { plan: in_whole_amounts(spring_plan()), stage: :open(now + 1h) }
+  sample.rounds.insert("whole", whole)
+
   sample.proposals.insert(("open", "cy"), proposal("cy", [0, 900_00, 0]))
   for id in ["open", "canceled", "due"] {
     for name in ["ann", "bo", "di", "ed"] {
@@ -160,6 +163,14 @@ test "each amount is nothing, or from the smallest grant up to its cause's limit
     expect is_allowed(:member, db => save(edit db, ("limited", "ann"), proposal("ann", division)))
       == allowed.has(division)
   }
+}
+
+test "a round with whole amounts takes no proposal with cents" {
+  with_cents = proposal("ann", [800_00, 99_99, 1])
+  expect is_allowed(:member, db => save(edit db, ("whole", "ann"), proposal("ann")))
+  expect is_allowed(:member, db => save(edit db, ("open", "ann"), with_cents))
+  expect broken_rule(:member, db => save(edit db, ("whole", "ann"), with_cents))
+    == "a round with whole amounts takes no proposal with cents"
 }
 
 test "a result totals the fund, and is the count of at least five proposals" {
