@@ -1,9 +1,7 @@
 # Notes
 
 ## Open questions
-The ticket for Whole amounts says that no award in such a round has cents. In two places that clashes with a rule below that it doesn't name, and the rule was kept.
-- **Should a division that everyone submits be rounded?** If they all send 333.34/333.33/333.33, it can't both be the result (rule 17, and SPEC.md) and be whole. Today it's the result, with its cents. That's the only way for such a round to award cents, so it also gives away that everyone sent that division. To avoid both, either let rule 17 give way to the rounding, or take only whole amounts in these rounds' proposals.
-- **Should a round with cents in its fund, a limit or its smallest grant be able to use Whole amounts?** Whole awards can't total $1,000.50 (rule 15), and rounding could pass a limit of $400.50 or fall under a smallest grant of $200.50 (rule 13). Today such a draft can't be opened until the board drops the cents or unchecks the box (rule 7).
+None.
 
 ## Rules that always hold
 Who may see and do what:
@@ -44,22 +42,24 @@ Invitations:
 
 Whole amounts, where a dollar stands for one unit of the round's currency:
 
-19. In a round with Whole amounts, the awards are worked out to the cent and then rounded, so that none has cents. Each is rounded down, and one dollar each goes to the causes that came nearest to another, in a tie to the one that's listed first. Rules 13 and 15 to 17 hold of the rounded awards, so a division that everyone submits isn't rounded.
+19. In a round with Whole amounts, the awards are worked out to the cent and then rounded. Each is rounded down, and one dollar each goes to the causes that came nearest to another, in a tie to the one that's listed first. Rules 13 and 15 to 17 hold of the rounded awards, so a division that everyone submits isn't rounded.
 20. Rounding moves no award by as much as a dollar, and no other round's awards are rounded to dollars.
+21. Such a round accepts no proposal with cents, and whole proposals always give whole awards. One with cents that an earlier release took stands, counts as it was sent, and can be withdrawn. Its replacement has to be whole.
 
 ## Other rules that a user would notice
 - An odd cent goes to the cause that came nearest to it, and in a tie to the one that's listed first. The medians, the awards and the averages are all rounded in that way.
 - A round has 2 to 40 causes whose names differ by more than case, spacing or hidden marks, and a fund of 0.01 to a billion, in one of seven currencies. Several rounds may be open at once.
 - A limit or a smallest grant is blank, for none, or from 0.01 to a billion. Everyone who sees the round sees them, and a copy has them too. A draft that can't be opened can still be saved, and opening it gives the reason. A round that an earlier release saved has none.
-- Whole amounts starts off, and is off in a round that an earlier release saved. Everyone who sees the round is told when it's on, and a copy has it too. Proposals, medians and averages are still to the cent.
+- Whole amounts starts off, and is off in a round that an earlier release saved. Everyone who sees the round is told when it's on, and a copy has it too. Medians and averages are still to the cent.
 - A closing time is within a year. An open round's can always be moved later. A round that was opened with less notice, by an earlier release, keeps its time.
 - If time runs out with fewer than five proposals, the round takes no more until the board gives it a new closing time. Those that it has still stand.
 - A result that was saved from three or four proposals stays, and still shows. The averages show however small the round.
 - A proposal counts after its member has left, toward closing early as well as in the result.
 - To mend a mistake in an open round, the board cancels it and copies it to a new draft. Proposals aren't copied.
 - A blank amount counts as nothing. An entry that isn't an amount has to be mended before the proposal can be scaled or sent.
-- An amount that's over its limit or under the smallest grant is marked at its field, and the proposal can't be sent. The server's refusal names the first such cause.
+- An amount that's over its limit, is under the smallest grant, or has cents in a round with Whole amounts is marked at its field, and the proposal can't be sent. The server's refusal names the first such cause. An earlier proposal with cents is shown as the one that counts, and its cents are marked only once its member changes an amount.
 - A slider stops at its cause's limit. Split evenly and Scale to fit stop each cause there too, and share the excess among the others that they're filling. What those can't take is left to give, and an amount that comes out under the smallest grant is marked. Scale to fit also works on amounts that add up, if one is over its limit.
+- With Whole amounts, the form says to use them, and a slider rounds down to one. Split evenly and Scale to fit work to the cent and then round as rule 19 does, and Scale to fit also works on amounts that add up but have cents.
 - When the awards differ from the medians, the result gives the medians, and the order in which the causes were listed. When a cause was dropped, it says how much was passed on, which is the total of the dropped causes' medians.
 - The rounded amounts are the awards wherever those are shown, and the result says that they were rounded, even if none moved. Rounding isn't money passed on, so a cause whose award rounds down to nothing isn't marked as dropped.
 - A closed round's page gives the date on which it closed, with the time beneath, in the reader's time zone.

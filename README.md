@@ -1,6 +1,6 @@
 # Giving Split
 
-A cooperative divides its charity fund by the medians of its members' private proposals. The board lists causes and a sum, and may give each cause a *limit* and the round a *smallest grant*. Each member divides the sum, and at closing the medians are worked out by *moving phantoms*. A cause whose share is too small is dropped, and its money is passed on to the others, up to their limits. If the board checks *Whole amounts*, the awards are then rounded to whole dollars, or units of the round's currency. They're charted beside the plain averages. The screen "How it works" lets anyone play with the method. NOTES.md has the rules.
+A cooperative divides its charity fund by the medians of its members' private proposals. The board lists causes and a sum, and may give each cause a *limit* and the round a *smallest grant*. Each member divides the sum, and at closing the medians are worked out by *moving phantoms*. A cause whose share is too small is dropped, and its money is passed on to the others, up to their limits. If the board checks *Whole amounts*, members propose whole dollars, or units of the round's currency, and the awards are rounded to those. The awards are charted beside the plain averages. The screen "How it works" lets anyone play with the method. NOTES.md has the rules.
 
 ## Starting it
 It's written in Stet. Its tests and `stet run --watch` need Node 22.15 or later.
@@ -24,7 +24,7 @@ Nobody is shown another member's proposal, but no minimum keeps each one private
 - A result gives the medians, and a median or an award may equal an amount that someone proposed. With two causes, they may be one member's whole proposal, though they don't say whose. The marks on a result, such as "too little backing", follow from its plan and its amounts, and tell no more than those do.
 - The averages give each cause's total. So members who pool what they proposed learn the sum of the rest, and all but one of them can work out the last proposal to within a few cents. The smaller the round, the less that takes.
 - If a cause's average is nothing, or the whole fund, everyone gave it that or very nearly.
-- In a round with Whole amounts, a division that everyone submits isn't rounded. So if such a round's awards have cents, everyone who proposed sent just that division. NOTES.md asks whether that should stay.
+- A round with Whole amounts has one way left to award cents. An earlier release let such a round take proposals with cents, and those still stand. If every proposal at closing is the same one of those, it's the result, and its cents show that everyone sent just that division.
 - The number of proposals is live, so someone who watches it may tell who has just proposed.
 
 **The board is trusted to keep the list of members honest.** Someone on it could invite made-up members and propose as them, or disable real ones before they've proposed. That could swing a result, or single out a real member's proposal, and the app can't tell. Someone who is given a second account in mid-round counts twice, even if the first is disabled.
@@ -47,14 +47,15 @@ Nobody is shown another member's proposal, but no minimum keeps each one private
 - Every cause that stays gets at least its median. They share the fund in proportion to their medians, to within a cent, except that each stops at its limit.
 - When nothing is dropped, the awards are the medians.
 
-**Whole amounts** (share/rounding.stet, src/plan.stet):
-- No award has cents, unless everyone submitted the same division and it had cents.
+**Whole amounts** (share/rounding.stet, src/plan.stet, src/state.stet, src/closing.stet):
+- No proposal with cents is accepted.
+- No award has cents, unless everyone submitted the same division and it had cents. So if even one proposal is whole, all the awards are.
 - Rounding moves no award by as much as a dollar. Which causes get the odd dollars is only tested.
 - Such a round isn't opened if there are cents in its fund, in a limit that's under the fund, or in a smallest grant that's over a dollar.
 
 **Your proposal** (src/proposals.stet, src/state.stet):
 - Only a member can send one. You have at most one in a round, and only you can change it, while the round is open and before its closing time.
-- It's accepted just if it comes in time, divides the whole fund, keeps to the limits and the smallest grant, and isn't from an out-of-date screen.
+- It's accepted just if it comes in time, divides the whole fund, keeps to the limits, the smallest grant and Whole amounts, and isn't from an out-of-date screen.
 - A screen is out of date if you've sent or withdrawn a proposal since it was shown. That the server notices the withdrawal is only tested.
 - Sending puts your new amounts in place of your old ones, and withdrawing removes only the proposal that you were shown. Neither touches another proposal, and a refusal changes nothing.
 - In any round that you can see, the server tells you whether you have a proposal, and gives you its saved amounts.
@@ -96,7 +97,7 @@ Where the proofs stop:
 - That only the board can use the drafting routes, that a round's causes have different names, who may let people in, disable them or give roles, and that none of those is done from an out-of-date list.
 - That someone's unused invitations are withdrawn when they're disabled or demoted, that no others are, and that whoever does it is told how many. src/invitations.tests compares this with a plain model.
 - That members are emailed each closing time, and never one that has been replaced. A letter that the relay already has can't be called back. The 48 hours run from the board's change, so a relay that's down shortens the notice by email.
-- That a result from three proposals stays, and that a round which was already open takes five. Also that rounds from before there were limits keep their results, and close by their medians, and that those from before Whole amounts keep their cents.
+- That a result from three proposals stays, and that a round which was already open takes five. Also that rounds from before there were limits keep their results, and close by their medians, and that those from before Whole amounts keep their cents. Also that an earlier proposal with cents stands in a round with Whole amounts.
 - That the closing job runs on time, and that proposals and results survive races, crashes and restarts. src/routes.tests compares the whole server with a plain model. The races are tried in only a few orders each.
 - The emails, the accounts, and everything that the page shows or sends, including the marks on a result.
 

@@ -1,4 +1,4 @@
-// Awards in whole amounts. A dollar here is one unit of the round's currency.
+// Whole amounts. A dollar here is one unit of the round's currency.
 import decimal
 import ./grants
 import ./money { Cents }
@@ -30,7 +30,7 @@ pub fn why_not_whole(terms: Terms, names: [Text]) -> Text? {
 }
 
 // Each award is rounded down, and the odd dollars go to the causes that came nearest to them.
-fn to_dollars(awards: Division) -> Division {
+pub fn to_dollars(awards: Division) -> Division {
   require 0 < awards.sum() <= 1_000_000_000_00 and awards.sum() % 100 == 0
   claim result.size == awards.size and result.sum() == awards.sum()
 
@@ -45,7 +45,8 @@ fn to_dollars(awards: Division) -> Division {
   dollars.map(amount => Cents(amount * 100))
 }
 
-// A division that everyone submits is the result, so that alone keeps its cents.
+// A division that everyone submits is the result, so that alone keeps its cents. Only proposals
+// that an earlier release took can have any.
 pub fn whole_awards(counted: Poll, terms: Terms, awards: Division) -> Division {
   require can_round(terms) and poll.divides(awards, terms.fund, terms.limits.size)
   require terms.fund > 0 and terms.is_within_limits(awards)

@@ -5,20 +5,32 @@ pub type GrantCents = Int where 1 <= it <= 100_000_000_000
 
 // No amount is more than a billion, or between nothing and a cent. So those stand in for a limit
 // and a smallest grant that were left blank.
-pub data Terms { fund: Cents, smallest_grant: GrantCents, limits: List<GrantCents> }
+pub data Terms {
+  fund: Cents,
+  smallest_grant: GrantCents,
+  limits: List<GrantCents>,
+  whole_amounts: Bool = false,
+}
 
-pub fn Terms.new(fund: Fund, smallest_grant: Grant?, limits: [Grant?]) -> Terms {
+pub fn Terms.new(
+  fund: Fund,
+  smallest_grant: Grant?,
+  limits: [Grant?],
+  whole_amounts: Bool = false,
+) -> Terms {
   Terms {
     fund: fund.units,
     smallest_grant: smallest_grant?.units else 1,
     limits: limits.map(limit => GrantCents(limit?.units else 1_000_000_000_00)),
+    whole_amounts,
   }
 }
 
-pub type Misfit = over_limit | under_smallest_grant
+pub type Misfit = has_cents | over_limit | under_smallest_grant
 
 // What's wrong with proposing this amount for a cause, if anything.
 pub fn Terms.misfit(self, cause: Size, cents: Cents) -> Misfit? {
+  if @whole_amounts and cents % 100 != 0 { return :has_cents }
   if cents > @limits[cause] { return :over_limit }
   if 0 < cents < @smallest_grant { return :under_smallest_grant }
   none

@@ -10,9 +10,9 @@ import ./account { joined, signed_in }
 import ./main { play }
 import ./people { disabling, id_of, invited, send_invitation }
 import ./drafts
-import ./earlier { start_on_earlier }
+import ./earlier { five_members, start_on_earlier }
 import ./plan { in_whole_amounts, plan_with, spring_plan }
-import ./proposals { all_for, propose, proposing, withdraw_from, withdrawing }
+import ./proposals { all_for, propose, proposing, sent_by, withdraw_from, withdrawing }
 import ./roles { Role }
 import ./rounds
 import ./schedule { march, open_round, stage_of }
@@ -693,6 +693,61 @@ test "five members who press Split evenly get whole awards, just if they were pr
 
     members[0].send(closing_call(id))
     expect awards_in(members[0], id) == expected
+  })
+}
+
+test "an earlier proposal with cents counts and can be withdrawn, but only a whole one replaces it"
+    with test_tabs {
+  play(() => {
+    plan = in_whole_amounts(plan_with([none, none, none]))
+    sent: Division = [512_34, 300_00, 187_66]
+    id = start_on_earlier(Round { plan, stage: :open(march(3)) }, List.filled(3, sent))
+    [admin, ann, bo, cy, di] = five_members.map(name => signed_in(name)) else never
+    for member in [copy admin, copy ann, copy bo] {
+      tab = member.open_tab("/rounds/{id}")
+      expect tab.texts(css(".balance .success")) == ["This is the proposal that counts"]
+      expect tab.count(css(".field-error")) == 0 and tab.is_enabled("Scale to fit")
+    }
+
+    tab = ann.open_tab("/rounds/{id}")
+    tab.type("Amount for A", "512.35")
+    tab.type("Amount for C", "187.65")
+    expect tab.count(css(".field-error")) == 2 and tab.is_disabled("Replace my proposal")
+    expect propose(ann, id, [512.35, 300, 187.65]) fails e and e.message.contains("A has cents")
+    expect sent_by(ann, id) == sent
+
+    if each(false, true) {
+      withdraw_from(bo, id)
+      expect propose(bo, id, [512.34, 300, 187.66]) fails e and e.message.contains("A has cents")
+      expect sent_by(bo, id) is none
+      return
+    }
+
+    propose(cy, id, [400, 300, 300])
+    propose(di, id, [600, 400, 0])
+    admin.send(closing_call(id))
+    expect stage_of(admin, id) is :closed(outcome)
+      and outcome.medians == sent
+      and outcome.averages == [507_40, 320_00, 172_60]
+      and outcome.awards == [512_00, 300_00, 188_00]
+  })
+}
+
+test "a round with Whole amounts that has already closed with cents still shows them"
+    with test_tabs {
+  play(() => {
+    outcome = Outcome {
+      closed_at: march(1) - 24h,
+      awards: even_thirds,
+      averages: even_thirds,
+      medians: even_thirds,
+      unrounded: even_thirds,
+    }
+
+    plan = in_whole_amounts(plan_with([none, none, none]))
+    id = start_on_earlier(Round { plan, stage: :closed(outcome) }, List.filled(5, even_thirds))
+    tab = signed_in("ann").open_tab("/rounds/{id}")
+    expect column_in(tab, "Award") == ["$333.34", "$333.33", "$333.33"]
   })
 }
 

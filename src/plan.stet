@@ -28,11 +28,11 @@ pub data Plan {
   currency: Currency = :usd,
   causes: Causes,
   smallest_grant: Grant? = none,
-  whole_amounts: Bool = false,  // whether the awards are rounded to whole units of the currency
+  whole_amounts: Bool = false,  // whether proposals and awards are in whole units of the currency
 }
 
 pub fn Plan.terms(self) -> Terms {
-  Terms(@fund, @smallest_grant, @causes.map(cause => cause.limit))
+  Terms(@fund, @smallest_grant, @causes.map(cause => cause.limit), whole_amounts: @whole_amounts)
 }
 
 pub fn Plan.why_not_open(self) -> Text? {
@@ -49,6 +49,7 @@ pub fn Plan.check_amounts(self, division: Division) {
   for at, cause in @causes {
     misfit = allowed.misfit(at, division[at]) else continue
     why = match misfit {
+      :has_cents => "has cents, and this round takes only whole amounts"
       :over_limit => "is over its limit of {Money.units(allowed.limits[at])} {code}"
       :under_smallest_grant =>
         "is under the smallest grant of {Money.units(allowed.smallest_grant)} {code}"

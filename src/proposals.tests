@@ -335,6 +335,64 @@ test "the sliders, Split evenly and Scale to fit stop a cause at its limit" with
   })
 }
 
+// Opens the admin's page for this plan with Whole amounts.
+fn whole_form(plan: Plan = plan_with([none, none, none])) -> BrowserTab {
+  admin = signed_in("admin")
+  admin.open_tab("/rounds/{open_round(admin, plan: in_whole_amounts(plan))}")
+}
+
+test "with Whole amounts, cents are marked and refused, and the proposal before stands"
+    with test_tabs {
+  play(() => {
+    admin = signed_in("admin")
+    id = open_round(admin, plan: in_whole_amounts(plan_with([none, none, none])))
+    propose(admin, id, [600, 400, 0])
+    tab = admin.open_tab("/rounds/{id}")
+    expect tab.is_visible("Use whole amounts, with no cents.")
+    fill_in(tab, ["500", "299.50", "200.50"])
+    expect marked_in(tab) == ["B", "C"] and tab.is_disabled("Replace my proposal")
+    expect tab.count(css(".field-error", text: "Give a whole amount, with no cents.")) == 2
+    expect tab.is_visible("Check the amount for B")
+
+    expect propose(admin, id, [500, 299.50, 200.50]) fails e
+      and e.message == "Your amount for B has cents, and this round takes only whole amounts."
+    expect sent_by(admin, id) == [600_00, 400_00, 0]
+
+    tab.click("Scale to fit")
+    expect filled_in(tab) == ["500.00", "300.00", "200.00"] and marked_in(tab).is_empty()
+    tab.click("Replace my proposal")
+    expect sent_by(admin, id) == [500_00, 300_00, 200_00]
+  })
+}
+
+test "with Whole amounts, the form's odd dollars go as the awards' do, within the limits"
+    with test_tabs {
+  play(() => {
+    expect scale(whole_form(), ["100", "200", "400"]) == ["143.00", "286.00", "571.00"]
+
+    tab = whole_form(plan: plan_with([101, none, none, none]))
+    tab.click("Split evenly")
+    expect filled_in(tab) + [tab.value("Amount for D")] == ["101.00", "300.00", "300.00", "299.00"]
+    expect scale(whole_form(plan: plan_with([101, none, none])), ["0.50", "0", "0"])
+      == ["101.00", "0.00", "0.00"]
+  })
+}
+
+test "with Whole amounts, a slider rounds down, and doesn't stick on a small fund" with test_tabs {
+  play(() => {
+    tab = whole_form(plan: Plan { ..plan_with([none, none, none]), fund: 1001 })
+    tab.type("Percent for A", "50")
+    expect filled_in(tab) == ["500.00", "", ""]
+    tab.type("Amount for B", "0.25")
+    tab.type("Percent for C", "100")
+    expect filled_in(tab) == ["500.00", "0.25", "500.00"]
+
+    small = whole_form(plan: Plan { ..plan_with([none, none, none]), fund: 25 })
+    for _ in 0..9 { small.press_in("Percent for A", "arrowright") }
+    expect filled_in(small) == ["2.00", "", ""] and small.value("Percent for A") == "9"
+  })
+}
+
 type Dollars = Int where 1 <= it <= 1200
 type TypedCents = Int where 1 <= it <= 600_00
 type Percent = Int where 0 <= it <= 100

@@ -92,7 +92,7 @@ view PlanFields(edit plan: Draft<Plan>) {
       "Whole amounts"
     </label>
     <small id="whole-hint" class="muted">
-      "Rounds the awards so that they have no cents. Leave cents out of the sum, the smallest grant and the limits too."
+      "Members propose whole amounts, and the awards have no cents. Leave cents out of the sum, the smallest grant and the limits too."
     </small>
   </div>
   <label>

@@ -50,7 +50,7 @@ view MethodScreen() at "/how-it-works" in Shell {
   <hgroup>
     <h2>"Whole amounts"</h2>
     <p>
-      "If the board asks for whole amounts, every award is then rounded down to whole dollars, or units of the round's currency. The odd dollars go one each to the causes that came nearest to another, in a tie to the one listed first, so no award moves by as much as a dollar."
+      "If the board asks for whole amounts, proposals can't have cents, and every award is then rounded down to whole dollars, or units of the round's currency. The odd dollars go one each to the causes that came nearest to another, in a tie to the one listed first, so no award moves by as much as a dollar."
     </p>
   </hgroup>
   <h2>"What you can count on"</h2>

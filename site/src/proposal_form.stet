@@ -10,6 +10,7 @@ import widgets/toasts
 import ../../share/entries
 import ../../share/money { Amount, Cents }
 import ../../share/poll { Division }
+import ../../share/rounding
 import ../../share/shares { Shares }
 import ../../share/terms { Terms }
 import ../../src/plan { Plan }
@@ -25,15 +26,15 @@ pub view ProposalForm(id: Text, plan: Plan, sent: OwnProposal?, times_sent: Int)
   live allowed = terms_of(plan)
   live misfits = List.filled_by(@typed.size, at => @allowed.misfit(at, @typed[at]))
   live first_misfit = @misfits.find_where(it => it is not none).map(at => plan.causes[at].name)
-  live needs_scaling = @left != 0 or @misfits.any(it => it is some(:over_limit))
+  live needs_scaling = @left != 0 or @misfits.any(it => it is some(:has_cents | :over_limit))
 
   // The first cause whose entry isn't an amount. While there is one, there's no total to go by.
   live mistyped = @draft.find_where(is_mistyped).map(at => plan.causes[at].name)
 
   fn divide_by(weights: Division) {
-    for at, share in Shares(@allowed, weights).to_the_cent() {
-      @draft[at].set(entries.amount(share))
-    }
+    exact = Shares(@allowed, weights).to_the_cent()
+    divided = if plan.whole_amounts { rounding.to_dollars(exact) } else { exact }
+    for at, share in divided { @draft[at].set(entries.amount(share)) }
   }
 
   task ask_first {
@@ -62,6 +63,7 @@ pub view ProposalForm(id: Text, plan: Plan, sent: OwnProposal?, times_sent: Int)
       <hgroup>
         <h2>"How would you divide it?"</h2>
         <p>"Nobody else is shown your proposal, though an award may equal an amount in it."</p>
+        if plan.whole_amounts { <p>"Use whole amounts, with no cents."</p> }
         if plan.smallest_grant is some(smallest) {
           <p>"Give each cause nothing, or at least {formats.money(smallest.units, plan)}."</p>
         }
@@ -86,7 +88,14 @@ pub view ProposalForm(id: Text, plan: Plan, sent: OwnProposal?, times_sent: Int)
     <div>
       for at in 0..plan.causes.size {
         // allow(old-index): An open round's causes never move.
-        <EntryRow plan={plan} entry={edit @draft[at]} left={@left} allowed={@allowed} at={at}/>
+        <EntryRow
+          plan={plan}
+          entry={edit @draft[at]}
+          left={@left}
+          allowed={@allowed}
+          at={at}
+          is_sent={@is_sent}
+        />
       }
     </div>
     <div class="tally">
@@ -95,7 +104,7 @@ pub view ProposalForm(id: Text, plan: Plan, sent: OwnProposal?, times_sent: Int)
         left={@left}
         is_sent={@is_sent}
         mistyped={@mistyped}
-        misfit={@first_misfit}
+        misfit={if @is_sent { none } else { @first_misfit }}
       />
 
       // If an entry is mistyped, a press sends nothing, and has its field say what's wrong.
@@ -110,20 +119,47 @@ pub view ProposalForm(id: Text, plan: Plan, sent: OwnProposal?, times_sent: Int)
 }
 
 fn terms_of(plan: Plan) -> Terms {
-  Terms(plan.fund, plan.smallest_grant, plan.causes.map(cause => cause.limit))
+  Terms(
+    plan.fund,
+    plan.smallest_grant,
+    plan.causes.map(cause => cause.limit),
+    whole_amounts: plan.whole_amounts,
+  )
 }
 
 fn cents_in(entry: Draft<Amount?>) -> Cents { Cents(entry.value()?.units else 0) }
+
+fn rounded_down(cents: Int, plan: Plan) -> Int {
+  if plan.whole_amounts { cents - cents % 100 } else { cents }
+}
 
 fn is_mistyped(entry: Draft<Amount?>) -> Bool {
   entry.value() is none and not entry.text().is_blank()
 }
 
-view EntryRow(plan: Plan, edit entry: Draft<Amount?>, left: Int, allowed: Terms, at: Size) {
+view EntryRow(
+  plan: Plan,
+  edit entry: Draft<Amount?>,
+  left: Int,
+  allowed: Terms,
+  at: Size,
+  is_sent: Bool,
+) {
   live cause = plan.causes[at]
   live cents = cents_in(@entry)
-  live percent = min((@cents * 100 + plan.fund.units / 2) / plan.fund.units, 100)
-  live problem = allowed.misfit(at, @cents).map(misfit => match misfit {
+
+  // The slider isn't moved back by rounding, or the arrow keys could never get it past a dollar.
+  var slid_to = 0
+  live percent = if @cents == rounded_down(plan.fund.units * @slid_to / 100, plan) {
+    @slid_to
+  } else {
+    min((@cents * 100 + plan.fund.units / 2) / plan.fund.units, 100)
+  }
+
+  // A proposal that's in needs no mending, even if an earlier release took it with cents.
+  live misfit = if is_sent { none } else { allowed.misfit(at, @cents) }
+  live problem = @misfit.map(kind => match kind {
+    :has_cents => "Give a whole amount, with no cents."
     :over_limit => "Give at most {formats.money(allowed.limits[at], plan)}."
     :under_smallest_grant =>
       "Give nothing, or at least {formats.money(allowed.smallest_grant, plan)}."
@@ -133,7 +169,8 @@ view EntryRow(plan: Plan, edit entry: Draft<Amount?>, left: Int, allowed: Terms,
   // exact remainder.
   fn slide_to(new_percent: Int) {
     wanted = min(plan.fund.units * new_percent / 100, allowed.limits[at])
-    @entry.set(entries.amount(Cents(min(wanted, @cents + max(left, 0)))))
+    @slid_to = new_percent
+    @entry.set(entries.amount(Cents(rounded_down(min(wanted, @cents + max(left, 0)), plan))))
   }
 
   <div class="entry">
