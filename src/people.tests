@@ -1,7 +1,7 @@
 import calls { ExportCall }
 import test_tabs { BrowserTab, css }
 import server/scenarios { TestClient, anonymous, becomes_true, checkpoint, wait }
-import ./account { joined, mailed_code, signed_in }
+import ./account { joined, mailed_code, mailed_code_at, signed_in }
 import ./main { play }
 import ./people
 import ./reset
@@ -128,6 +128,14 @@ test "an admin who is disabled or demoted can't come back by an invitation" with
   })
 }
 
+pub fn apply(name: Str, address: Str) {
+  since = checkpoint()
+  _ = anonymous().post_call(Server.account.join(name, address, "a-password", none))
+  code = mailed_code_at(address, since)
+  expect anonymous().post_call(Server.account.join(name, address, "a-password", code)).status()
+    < 300
+}
+
 test "an applicant waits until the board lets them in or turns them down"
     with scenarios, test_tabs {
   play(() => {
@@ -202,5 +210,20 @@ test "of any two decisions about someone from the same list, only the first is c
     late.set_network(:ok)
     wait(10s)
     expect decided != listed and admin.send(Server.people.list()) == decided
+  })
+}
+
+test "on a phone, the board can tell two applicants with one name apart" with scenarios, test_tabs {
+  play(() => {
+    addresses: List<Text> = ["margaret.richardson@example.com", "margaret.richardson@example.org"]
+    for address in addresses { apply("Margaret Richardson", address) }
+    office = signed_in("admin").open_tab("/people")
+    office.resize(each(320, 390), 800)
+    expect office.texts(css(".list small")) == addresses
+    expect not office.overflows_horizontally(css("html, .list, .list *"))
+
+    office.click("Let in {addresses[0]}")
+    office.click("Turn down {addresses[1]}")
+    expect not office.is_visible("Waiting to be let in")
   })
 }
