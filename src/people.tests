@@ -2,7 +2,7 @@ import calls { ExportCall }
 import test_tabs { BrowserTab, css }
 import server/scenarios { TestClient, anonymous, becomes_true, checkpoint, wait }
 import ./account { joined, mailed_code, mailed_code_at, signed_in }
-import ./main { play }
+import ./main { is_cut_off, play, screen_widths }
 import ./people
 import ./reset
 import ./roles { Role }
@@ -225,5 +225,25 @@ test "on a phone, the board can tell two applicants with one name apart" with sc
     office.click("Let in {addresses[0]}")
     office.click("Turn down {addresses[1]}")
     expect not office.is_visible("Waiting to be let in")
+  })
+}
+
+test "anyone's name and address can be read in full, however long, before and after they're decided on"
+    with scenarios, test_tabs {
+  set_time_limit(5m)
+  name = each("Ann", "Margaret Richardson ".repeat(5), "W".repeat(100))
+  label = "w".repeat(60)
+  address = each<Text>("ann@example.com", "{label}@{label}.{label}.{label}.org")
+  play(() => {
+    apply(name, address)
+    office = signed_in("admin").open_tab("/people")
+    for is_waiting in [true, false] {
+      if not is_waiting { office.click("Turn down {address}") }
+      expect office.is_visible(address) and office.is_visible("Waiting to be let in") == is_waiting
+      for width in screen_widths {
+        office.resize(width, 800)
+        expect not is_cut_off(office)
+      }
+    }
   })
 }
