@@ -67,6 +67,7 @@ Whole amounts, where a dollar stands for one unit of the round's currency:
 - The download's columns are Cause, Award, Plain average, Currency, Limit, Median and Note.
 - Amounts that haven't been sent aren't kept on the device, so the page asks before they're left, though a phone may not at a reload. The board's unsaved form for a round is kept there until it's saved or canceled, or they sign out.
 - A proposal that's sent from an out-of-date screen doesn't replace a newer one until its member says so.
+- Each applicant's name and address are shown in full, however long.
 - Letting someone in, turning them down, disabling or enabling them or giving them a role is refused if their entry has changed since it was shown.
 - Whoever disables or demotes someone is first told how many of that person's invitations will go, if any, counting expired ones. Any that are sent after that go too, and don't hold up the change.
 - Members see how many have proposed, as it changes, but not who. Having taken part is no secret that we promise to keep. Someone who is let in later sees the earlier results too.

@@ -56,20 +56,22 @@ view Applicant(person: Person) {
   live decision = calls.deciding_on(person)
 
   <li>
-    <div>{person.name}<small>{person.email}</small></div>
-    <button
-      aria-label="Let in {person.email}"
-      on.click={await Server.people.let_in(person.id, @decision.seen)}
-    >
-      "Let in"
-    </button>
-    <button
-      class="ghost"
-      aria-label="Turn down {person.email}"
-      on.click={await Server.people.set_disabled(person.id, @decision.seen, true)}
-    >
-      "Turn down"
-    </button>
+    <div class="applicant">{person.name}<small>{person.email}</small></div>
+    <div class="row">
+      <button
+        aria-label="Let in {person.email}"
+        on.click={await Server.people.let_in(person.id, @decision.seen)}
+      >
+        "Let in"
+      </button>
+      <button
+        class="ghost"
+        aria-label="Turn down {person.email}"
+        on.click={await Server.people.set_disabled(person.id, @decision.seen, true)}
+      >
+        "Turn down"
+      </button>
+    </div>
   </li>
 }
 
