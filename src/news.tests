@@ -103,6 +103,36 @@ test "a letter outlasts a relay that's down, unless its round is canceled meanwh
   })
 }
 
+test "letters about a round go when the relay comes back after days, unless it was canceled" {
+  (outage, is_canceled) = (each(96h, 24h * 20), each(false, true))
+  play(() => {
+    (admin, _) = (signed_in("admin"), invited("ann"))
+    since = checkpoint()
+    set_peer("smtp", :down)
+    id = open_round(admin)
+    move_closing(admin, id, march(25))
+    wait(1h)
+    if is_canceled {
+      admin.send(Server.schedule.cancel(id, Seen.of(stage_of(admin, id))))
+    }
+
+    wait(outage)
+    set_peer("smtp", :ok, optional: true)
+    wait(3h)
+    for name in ["admin", "ann"] {
+      letters = since.outgoing_calls("MAIL {name}@example.com")
+      expected: List<Text> = if is_canceled {
+        []
+      } else {
+        ["A giving round is open", "A round has a new closing time"]
+      }
+
+      expect letters.map(letter => letter.header("subject")).sorted() == expected
+      expect letters.all(letter => letter.body.contains("March 25, 2027"))
+    }
+  })
+}
+
 test "a letter that's on its way to the relay when the time changes doesn't give the old one" {
   // These are the four commands that come before the letter itself, which can't be called back.
   held_up = "slow(smtp_request, {each(1..=4)})"
