@@ -1,12 +1,12 @@
 import calls { Seen }
-import server/scenarios { Checkpoint, checkpoint, set_peer, wait }
+import server/scenarios { Checkpoint, PeerResponse, checkpoint, kill, set_peer, start, wait }
 import ./account { joined, signed_in }
 import ./closing { Sample, closing_call }
 import ./main { play }
 import ./people { disabling, invited }
 import ./proposals { withdraw_from }
 import ./rounds
-import ./schedule { march, move_closing, open_round, stage_of }
+import ./schedule { from_now, march, move_closing, open_round, stage_of }
 
 with scenarios
 
@@ -133,6 +133,48 @@ test "letters about a round go when the relay comes back after days, unless it w
   })
 }
 
+type OutageDays = Int where 1 <= it <= 2000
+
+// None of these says that an address is bad.
+table Trouble | response: PeerResponse {
+  unreachable | :down
+  deferring   | :status(451)
+  over_quota  | :status(554)
+}
+
+test "however long mail is down, and however it fails, each letter that still applies then goes once" (
+  days: OutageDays,
+  trouble: Trouble,
+  is_restarted: Bool,
+) {
+  set_time_limit(5m)
+  play(() => {
+    Sample { id, admin, .. } = Sample()
+    wait(1m)
+    since = checkpoint()
+    set_peer("smtp", trouble.response)
+    admin.send(closing_call(id))
+    move_closing(admin, open_round(admin), from_now(24h * 300 + 12h))
+    wait(24h * days, jumps: 10)
+    if is_restarted {
+      kill()
+      start([])
+    }
+
+    set_peer("smtp", :ok)
+    wait(3h)
+    subjects = since.outgoing_calls("MAIL admin@example.com").map(it => it.header("subject"))
+    expected: List<Text> = if days <= 300 {
+      ["A giving round is open", "A round has a new closing time", "The awards are in"]
+    } else {
+      ["A round has too few proposals", "The awards are in"]
+    }
+
+    expect subjects.sorted() == expected
+    expect mail_to("ann", since).size == if days <= 300 { 3 } else { 1 }
+  })
+}
+
 test "a letter that's on its way to the relay when the time changes doesn't give the old one" {
   // These are the four commands that come before the letter itself, which can't be called back.
   held_up = "slow(smtp_request, {each(1..=4)})"
@@ -163,10 +205,10 @@ test "a member gets a letter for each change of time, and none gives a time that
 ) {
   play(() => {
     admin = signed_in("admin")
-    start = checkpoint()
+    beginning = checkpoint()
     set_peer("smtp", if is_down_at_first { :down } else { :ok }, optional: true)
     id = open_round(admin)
-    var day: Day = 3, changes = 0, since = start
+    var day: Day = 3, changes = 0, since = beginning
     for move in moves {
       wait(20m)
       expect mail_to("admin", since)
@@ -181,6 +223,6 @@ test "a member gets a letter for each change of time, and none gives a time that
     set_peer("smtp", :ok, optional: true)
     wait(1h)
     expect mail_to("admin", since).all(letter => letter.contains("March {day}, 2027 at 18:00 UTC"))
-    expect mail_to("admin", start).size == 1 + changes
+    expect mail_to("admin", beginning).size == 1 + changes
   })
 }
