@@ -46,6 +46,10 @@ Whole amounts, where a dollar stands for one unit of the round's currency:
 20. Rounding moves no award by as much as a dollar, and no other round's awards are rounded to dollars.
 21. Such a round accepts no proposal with cents, and whole proposals always give whole awards. One with cents that an earlier release took stands, counts as it was sent, and can be withdrawn. Its replacement has to be whole.
 
+Mail:
+
+22. However long mail is down, members get each letter about a round that still applies, within a few hours of the relay's return. The exception is one that the relay refuses outright.
+
 ## Other rules that a user would notice
 - An odd cent goes to the cause that came nearest to it, and in a tie to the one that's listed first. The medians, the awards and the averages are all rounded in that way.
 - A round has 2 to 40 causes whose names differ by more than case, spacing or hidden marks, and a fund of 0.01 to a billion, in one of seven currencies. Several rounds may be open at once.
@@ -72,4 +76,5 @@ Whole amounts, where a dollar stands for one unit of the round's currency:
 - Whoever disables or demotes someone is first told how many of that person's invitations will go, if any, counting expired ones. Any that are sent after that go too, and don't hold up the change.
 - Members see how many have proposed, as it changes, but not who. Having taken part is no secret that we promise to keep. Someone who is let in later sees the earlier results too.
 - Members get an email when a round is first opened, when its closing time changes and when its awards are in, and the board gets one when a round runs out of time. Nobody gets one when a round is canceled, or when someone applies or is let in. Someone who hasn't accepted their invitation gets none of these.
+- A letter that has waited no longer applies if its round isn't at the stage that it tells of, or its reader has been disabled or has lost the role that it's for. One that the relay refused outright, or that an earlier release gave up on, is tried again if the server starts within 30 days.
 - An email about an open round gives the closing time that stands when it's sent, in UTC. So several that were held up may all give the same one.

@@ -97,6 +97,7 @@ Where the proofs stop:
 - That only the board can use the drafting routes, that a round's causes have different names, who may let people in, disable them or give roles, and that none of those is done from an out-of-date list.
 - That someone's unused invitations are withdrawn when they're disabled or demoted, that no others are, and that whoever does it is told how many. src/invitations.tests compares this with a plain model.
 - That members are emailed each closing time, and never one that has been replaced. A letter that the relay already has can't be called back. The 48 hours run from the board's change, so a relay that's down shortens the notice by email.
+- That a letter about a round waits however long the relay is down, and goes within three hours of its return if it still applies. This runs on drawn outages of up to five years. Mail with a code or a link to choose a password doesn't wait like that.
 - That a result from three proposals stays, and that a round which was already open takes five. Also that rounds from before there were limits keep their results, and close by their medians, and that those from before Whole amounts keep their cents. Also that an earlier proposal with cents stands in a round with Whole amounts.
 - That the closing job runs on time, and that proposals and results survive races, crashes and restarts. src/routes.tests compares the whole server with a plain model. The races are tried in only a few orders each.
 - The emails, the accounts, and everything that the page shows or sends, including the marks on a result.

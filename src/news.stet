@@ -7,6 +7,7 @@ import server/backend { Tx }
 import server/jobs
 import server/mail
 import server/members { Member }
+import server/rules { no_caller }
 import ./mail_settings { Mailer }
 import ./roles { Role }
 import ./round { Stage }
@@ -46,7 +47,15 @@ pub fn announce(edit tx: Tx, round_id: Str, news: News) {
 // Sends the letters until the server stops. account_mail.stet logs what's wrong with the settings.
 pub fn send_letters() {
   (mailer, site_url) = (mail_settings.mailer(), mail_settings.site_url()) catch _ { return }
-  Letters {}.run_calls(database, :one_peer, job => send(mailer, site_url, job))
+  options = jobs.Options { give_up: :not_ever }
+  Letters {}.run_calls(database, :one_peer, job => send(mailer, site_url, job), options: options)
+}
+
+// Run this at each start. An earlier release gave up on a letter after three days, and a relay may
+// have refused one because of a setting that has now been mended.
+pub fn retry_given_up() {
+  if database.jobs().count_given_up(Letters {}) == 0 { return }
+  database.change(no_caller(), (_, tx) => Letters {}.retry_all_now(edit tx))
 }
 
 table is_still_true(news: News, stage: Stage) -> Bool {
@@ -56,7 +65,7 @@ table is_still_true(news: News, stage: Stage) -> Bool {
   _                       | _          => false
 }
 
-// A letter may wait for days if the relay is down, so this looks again at whether it's wanted, and
+// A letter waits for as long as the relay is down, so this looks again at whether it's wanted, and
 // at when the round closes.
 fn send(mailer: Mailer, site_url: Href, job: jobs.Job<Letter>) {
   Letter { news, round_id, member_id } = job.value
@@ -81,7 +90,11 @@ fn send(mailer: Mailer, site_url: Href, job: jobs.Job<Letter>) {
   key = job.idempotency_key + (closes_at.map(time => "-{time.ms()}") else "")
 
   // If the round changes while the relay is taking the letter, it's dropped and tried again.
-  jobs.require_sent(mail.try_send_smtp_if(mailer.relay, key, message, () => {
+  verdict = mail.try_send_smtp_if(mailer.relay, key, message, () => {
     database.state().rounds.get(round_id)?.stage == about.stage
-  }))
+  })
+
+  // Otherwise an address that's gone would be tried every few minutes for ever.
+  if verdict is :give_up(refusal, _) { fail jobs.give_up(refusal) }
+  jobs.require_sent(verdict)
 }

@@ -133,6 +133,23 @@ test "letters about a round go when the relay comes back after days, unless it w
   })
 }
 
+test "a letter that the relay refuses outright is tried again only at the next start" {
+  play(() => {
+    (admin, since) = (signed_in("admin"), checkpoint())
+    set_peer("smtp", :status(550))
+    _ = open_round(admin)
+    wait(1m)
+    set_peer("smtp", :ok)
+    wait(3h)
+    expect mail_to("admin", since).is_empty()
+    for _ in 0..2 {
+      start([])
+      wait(1m)
+      expect mail_to("admin", since).size == 1
+    }
+  })
+}
+
 type OutageDays = Int where 1 <= it <= 2000
 
 // None of these says that an address is bad.

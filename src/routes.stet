@@ -34,6 +34,7 @@ pub fn add(edit router: backend.Router) {
   router.background(() => account_mail.send_codes(database))
   router.background(() => account_mail.send_links(database))
   router.background(() => news.send_letters())
+  router.background(() => news.retry_given_up())
   router.background(
     () => jobs.when_due(database, db => db.rounds.times(it => it.closing), closing.close_on_time)
   )
