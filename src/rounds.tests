@@ -1,10 +1,11 @@
 import test_tabs { css, open_tab }
 import server/scenarios { anonymous }
-import ./account { join_by_form }
+import ../share/money
+import ./account { join_by_form, signed_in }
 import ./closing { Sample, closing_call }
 import ./drafts
-import ./main { play }
-import ./plan { Cause, spring_plan }
+import ./main { is_cut_off, play }
+import ./plan { Cause, plan_with, spring_plan }
 import ./schedule { open_round }
 
 with scenarios
@@ -40,5 +41,32 @@ test "the first screen puts open rounds first, and shows drafts only to the boar
     expect not tab.is_visible("New round") and not tab.is_visible("People")
     expect office.texts(css(".badge")) == ["Open", "Draft", "Closed"]
     expect office.is_visible("and 2 more")
+  })
+}
+
+// ## Sums on narrow screens
+
+test "on a phone, the fund isn't printed over the smallest grant" with test_tabs {
+  (fund, smallest_grant) = each<(money.Fund, money.Grant)>((25_000, 500), (1_000_000, 300_000))
+  play(() => {
+    admin = signed_in("admin")
+    plan = Plan { ..plan_with([none, none], smallest_grant), fund, currency: :chf }
+    tab = admin.open_tab("/rounds/{open_round(admin, plan: plan)}")
+    tab.resize(390, 800)
+    expect not is_cut_off(tab)
+  })
+}
+
+test "the words in a Limit field are level with those beside them" with test_tabs {
+  play(() => {
+    tab = signed_in("admin").open_tab("/rounds/new")
+    middles = ["Name of cause 1", "Limit of cause 1", css("li:first-child .limit span")].map(
+      target => {
+        box = tab.bounding_box(target)
+        box.y + box.height / 2.0
+      }
+    )
+
+    expect middles.all(middle => (middle - middles[0]).abs() < 1.0)
   })
 }
