@@ -249,7 +249,7 @@ test "a result from when three were enough stays, and a round that was open then
 // ## Limits and a smallest grant
 
 // Has five or six members send these proposals, closes the round, and returns its id.
-fn closed_with(admin: TestClient, plan: Plan, proposals: List<List<Amount>>) -> Text {
+pub fn closed_with(admin: TestClient, plan: Plan, proposals: List<List<Amount>>) -> Text {
   others = ["ann", "bo", "cy", "di", "ed"][..proposals.size - 1]
   members = [copy admin] + others.map(name => invited(name).0)
   id = open_round(admin, plan: plan)

@@ -1,12 +1,15 @@
-import test_tabs { css, open_tab }
+import calls { Seen }
+import test_tabs { BrowserTab, css, open_blank_tab, open_tab }
 import server/scenarios { anonymous }
-import ../share/money
+import ../share/entries
+import ../share/money { Amount, Currency }
 import ./account { join_by_form, signed_in }
-import ./closing { Sample, closing_call }
+import ./closing { Sample, closed_with, closing_call }
 import ./drafts
-import ./main { is_cut_off, play }
+import ./main { is_cut_off, play, screen_widths }
 import ./plan { Cause, plan_with, spring_plan }
-import ./schedule { open_round }
+import ./proposals { propose }
+import ./schedule { open_round, stage_of }
 
 with scenarios
 
@@ -54,6 +57,51 @@ test "on a phone, the fund isn't printed over the smallest grant" with test_tabs
     tab = admin.open_tab("/rounds/{open_round(admin, plan: plan)}")
     tab.resize(390, 800)
     expect not is_cut_off(tab)
+  })
+}
+
+fn expect_readable(tab: BrowserTab) {
+  for width in screen_widths {
+    tab.resize(width, 800)
+    expect not is_cut_off(tab)
+  }
+}
+
+test "a round's sums can be read in full on each screen, at every width" with test_tabs {
+  set_time_limit(5m)
+
+  // The last is the longest way to write a sum: 1 000 000 000,00 $ NZ.
+  (dollars, currency, language) = each<(Int, Currency, Str)>(
+    (25_000, :chf, "en-US"),
+    (1_000_000, :usd, "en-US"),
+    (1_000_000_000, :chf, "en-US"),
+    (1_000_000_000, :nzd, "fr-CA"),
+  )
+  (fund, smallest_grant) = (entries.amount(dollars * 100), entries.amount(dollars * 30))
+  plan = Plan { ..plan_with([fund, smallest_grant, none], smallest_grant), fund, currency }
+  (all_for_a, all_for_c): (List<Amount>, List<Amount>) = ([fund, 0, 0], [0, 0, fund])
+  play(() => {
+    admin = signed_in("admin")
+
+    // The third cause is dropped, which gives the table all of its columns.
+    closed = closed_with(admin, plan, List.filled(4, all_for_a) + [all_for_c])
+    (open, canceled) = (open_round(admin, plan: plan), open_round(admin, plan: plan))
+    propose(admin, canceled, all_for_a)
+    admin.send(Server.schedule.cancel(canceled, Seen.of(stage_of(admin, canceled))))
+    draft = admin.send(Server.drafts.add(plan))
+
+    open_blank_tab(browser: "phone").set_language(language)
+    tab = admin.open_tab("/", browser: "phone")
+    expect_readable(tab)
+    for path in [closed, canceled, "{draft}/edit", open] {
+      tab.visit("/rounds/{path}")
+      expect_readable(tab)
+    }
+
+    // One is over its limit, one is under the smallest grant, and they total far too much.
+    for cause in ["A", "B"] { tab.type("Amount for {cause}", "{fund}") }
+    tab.type("Amount for C", "1")
+    expect_readable(tab)
   })
 }
 
