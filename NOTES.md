@@ -68,6 +68,7 @@ Mail:
 - The rounded amounts are the awards wherever those are shown, and the result says that they were rounded, even if none moved. Rounding isn't money passed on, so a cause whose award rounds down to nothing isn't marked as dropped.
 - A closed round's page gives the date on which it closed, with the time beneath, in the reader's time zone.
 - The chart, the table and the download mark a cause that was dropped, was awarded its limit, was kept under the smallest grant, or had too little backing. They go by the amounts that are shown, so a cause that was spared and then lifted to the smallest grant isn't marked as under it. Too little backing is a median of nothing with an average of at least a cent, and is marked in earlier results too. No mark says how many backed a cause.
+- Every sum that a round allows can be read in full, on a screen of 320 pixels or more, without scrolling sideways. If the columns of a result's table don't all fit, its rows are shown as cards.
 - The download's columns are Cause, Award, Plain average, Currency, Limit, Median and Note.
 - Amounts that haven't been sent aren't kept on the device, so the page asks before they're left, though a phone may not at a reload. The board's unsaved form for a round is kept there until it's saved or canceled, or they sign out.
 - A proposal that's sent from an out-of-date screen doesn't replace a newer one until its member says so.

@@ -100,6 +100,7 @@ Where the proofs stop:
 - That a letter about a round waits however long the relay is down, and goes within three hours of its return if it still applies. This runs on drawn outages of up to five years. Mail with a code or a link to choose a password doesn't wait like that.
 - That a result from three proposals stays, and that a round which was already open takes five. Also that rounds from before there were limits keep their results, and close by their medians, and that those from before Whole amounts keep their cents. Also that an earlier proposal with cents stands in a round with Whole amounts.
 - That the closing job runs on time, and that proposals and results survive races, crashes and restarts. src/routes.tests compares the whole server with a plain model. The races are tried in only a few orders each.
+- That a round's sums, and an applicant's name and address, aren't cut off. These are measured in Chromium, at ten widths from 320 to 1,280 pixels.
 - The emails, the accounts, and everything that the page shows or sends, including the marks on a result.
 
 Proposals are hidden from the app's users, and not from whoever can read the server's disk. The server's log has no amounts, but it shows which account proposed in which round, and when.

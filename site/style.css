@@ -10,6 +10,7 @@
 }
 
 h1, h2, .lead, .cause { overflow-wrap: anywhere }
+p.limit { overflow-wrap: normal }
 .lead { max-width: 44rem; font-size: 1.05rem; white-space: pre-line }
 .stack > p, .balance > p, p.limit { margin: 0 }
 .me { display: flex; align-items: center; gap: 0.5rem; color: inherit; text-decoration: none }

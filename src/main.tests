@@ -24,7 +24,9 @@ pub const screen_widths: [Int] = [320, 390, 480, 640, 641, 768, 769, 900, 1024, 
 
 // Whether the page scrolls sideways, or anything on it is cut off or spills out of its box.
 pub fn is_cut_off(tab: BrowserTab) -> Bool {
-  tab.overflows_horizontally(css("html, main :is(.card, p, li, li > *, small, dd, td:not(:has(button)), input)"))
+  tab.overflows_horizontally(
+    css("html, main :is(.card, .awards, p, li, li > *, small, dd, td:not(:has(button)), input)")
+  )
 }
 
 test "a visitor tries the method, and finds that exaggerating gains nothing"

@@ -70,12 +70,12 @@ fn expect_readable(tab: BrowserTab) {
 test "a round's sums can be read in full on each screen, at every width" with test_tabs {
   set_time_limit(5m)
 
-  // The last is the longest way to write a sum: 1 000 000 000,00 $ NZ.
+  // The last is the longest way to write a sum: CHF 1,00,00,00,000.00.
   (dollars, currency, language) = each<(Int, Currency, Str)>(
     (25_000, :chf, "en-US"),
     (1_000_000, :usd, "en-US"),
     (1_000_000_000, :chf, "en-US"),
-    (1_000_000_000, :nzd, "fr-CA"),
+    (1_000_000_000, :chf, "en-IN"),
   )
   (fund, smallest_grant) = (entries.amount(dollars * 100), entries.amount(dollars * 30))
   plan = Plan { ..plan_with([fund, smallest_grant, none], smallest_grant), fund, currency }
@@ -92,6 +92,7 @@ test "a round's sums can be read in full on each screen, at every width" with te
 
     open_blank_tab(browser: "phone").set_language(language)
     tab = admin.open_tab("/", browser: "phone")
+    expect tab.screen().contains("1,00,00,00,000.00") == (language == "en-IN")
     expect_readable(tab)
     for path in [closed, canceled, "{draft}/edit", open] {
       tab.visit("/rounds/{path}")

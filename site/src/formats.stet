@@ -4,7 +4,8 @@ import ../../src/plan { Plan }
 
 pub fn money(cents: Int, plan: Plan) -> Text { locale.money_minor(cents, plan.currency.code) }
 
-pub fn fund(plan: Plan) -> Text { money(plan.fund.units, plan) }
+// How many characters to leave room for, since no proposed amount or award is longer than the fund.
+pub fn sum_length(plan: Plan) -> Int { money(plan.fund.units, plan).char_count() }
 
 pub fn share(cents: Int, plan: Plan) -> Text {
   locale.percent(F64(cents) / F64(plan.fund.units), max_decimals: 1)

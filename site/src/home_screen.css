@@ -15,5 +15,6 @@ h3 { font-size: 1.15rem; overflow-wrap: anywhere }
 .fund { font: 600 1.9rem var(--font-heading); color: var(--primary-text) }
 .next { display: flex; align-items: center; gap: 0.4rem; font-weight: 600 }
 .preview { margin: 0; padding: 0.6rem 1rem; border-radius: var(--radius); background: var(--muted) }
-.preview li { display: flex; justify-content: space-between; gap: 1rem; margin: 0; padding-block: 0.15rem }
-.preview span { overflow-wrap: anywhere }
+.preview li { display: flex; flex-wrap: wrap; gap: 0 1rem; margin: 0; padding-block: 0.15rem }
+.preview span { flex: 1 1 6rem; overflow-wrap: anywhere }
+.preview strong { margin-inline-start: auto }

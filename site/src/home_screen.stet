@@ -6,7 +6,7 @@ import ../../src/rounds { ShownRound }
 import ./awards
 import ./formats
 import ./layout { Shell }
-import ./round_parts { StageBadge }
+import ./round_parts { LargeSum, StageBadge }
 
 view HomeScreen() at "/" in Shell {
   live listed = await Server.rounds.list()
@@ -56,7 +56,7 @@ view RoundCard(round: ShownRound) {
         <StageBadge stage={round.stage}/>
       </div>
       <p>
-        <span class="fund">{formats.fund(round.plan)}</span>
+        <span class="fund"><LargeSum plan={round.plan} cents={round.plan.fund.units}/></span>
         <span class="muted">" for {round.plan.causes.size} causes"</span>
       </p>
       <Progress round={round}/>

@@ -4,7 +4,7 @@ form { max-width: none }
 
 .entry {
   display: grid;
-  grid-template-columns: minmax(0, 5fr) minmax(0, 4fr) 3.5rem 10.5rem;
+  grid-template-columns: minmax(11rem, 5fr) minmax(0, 4fr) 3.5rem auto;
   gap: 0.5rem 1rem;
   align-items: center;
   padding-block: 0.8rem;
@@ -12,6 +12,7 @@ form { max-width: none }
 }
 .entry input { width: 100%; min-width: 0; text-align: end; font-variant-numeric: tabular-nums }
 .share { text-align: end }
+.field { width: calc(var(--sum-length) * 1ch + 4rem); min-width: 10.5rem; max-width: 100% }
 
 /* This has a line of its own, so that a slider doesn't jump as it's dragged past the smallest grant. */
 .misfit { grid-column: 1 / -1; margin: 0; text-align: end }
@@ -35,7 +36,13 @@ input { scroll-margin-bottom: 9rem }
 .track .over { background: var(--destructive) }
 
 @media (max-width: 40rem) {
-  .entry { grid-template-columns: minmax(0, 1fr) 3rem 8.5rem; gap: 0.5rem }
-  .entry :global(.cause) { grid-column: 1 / -1 }
-  .tally { bottom: 3.5rem; gap: 0.75rem }
+  /* If the sums are long, a field goes beneath its slider, and the button beneath the balance. */
+  .entry { display: flex; flex-wrap: wrap; justify-content: end; gap: 0.5rem }
+  .entry :global(.cause), .misfit { width: 100% }
+  .entry > input { flex: 1 1 3rem }
+  .share { min-width: 3rem }
+  .field { min-width: 8.5rem }
+  .tally { bottom: 3.5rem; flex-wrap: wrap; justify-content: end; gap: 0.75rem }
+  .balance { flex-basis: calc(var(--sum-length) * 1ch) }
+  input { scroll-margin-bottom: 12rem }
 }

@@ -49,6 +49,7 @@ pub view ProposalForm(id: Text, plan: Plan, sent: OwnProposal?, times_sent: Int)
   <form
     id="proposal"
     class="card"
+    style.--sum-length={formats.sum_length(plan)}
     edits={edit @draft}
     key={id}
     data-never-store=""
@@ -184,7 +185,7 @@ view EntryRow(
       on.input={slide_to(value)}
     />
     <span class="share muted number">{formats.share(@cents, plan)}</span>
-    <div>
+    <div class="field">
       <label class="input">
         <span class="muted">{plan.currency.code}</span>
         <input

@@ -12,7 +12,7 @@ li {
 }
 
 /* The padding leaves room for the amount after the longest bar. */
-.bars { display: grid; grid-auto-rows: minmax(1.05rem, auto); align-items: center; gap: 2px; padding-inline-end: 8rem; border-inline-start: 1px solid var(--input) }
+.bars { display: grid; grid-auto-rows: minmax(1.05rem, auto); align-items: center; gap: 2px; padding-inline-end: calc(var(--sum-length) * 0.56rem + 1rem); border-inline-start: 1px solid var(--input) }
 .bar { position: relative; border-radius: 0 4px 4px 0; font-size: 0.8rem; color: var(--muted-foreground) }
 .bar span { position: absolute; inset-inline-start: calc(100% + 0.5rem); top: 50%; translate: 0 -50%; white-space: nowrap }
 .bar.award { height: 1.5rem; font-size: 1rem; font-weight: 600; color: var(--foreground) }
@@ -23,6 +23,9 @@ li {
 .average { background: var(--average) }
 .own { background: var(--input); height: 3px }
 
+/* If its columns don't all fit, the table is made narrow enough for its rows to become cards. */
+.awards { max-width: max(34rem, (100% - var(--columns-width)) * 9999) }
+
 .note { margin: 0; font-size: 0.9rem; font-weight: normal; font-style: italic }
 
 .legend { --gap: 1rem; font-size: 0.9rem }
@@ -32,5 +35,4 @@ li {
 
 @media (max-width: 40rem) {
   li { grid-template-columns: minmax(0, 1fr) }
-  .bars { padding-inline-end: 6.5rem }
 }

@@ -26,7 +26,7 @@ view Chart(plan: Plan, rows: List<AwardRow>) {
   live longest = rows.map(row => max(max(row.award, row.average), row.own else 0)).max() else 1
   live moved = rows.sum(row => max(row.difference, 0))
 
-  <figure class="card stack">
+  <figure class="card stack" style.--sum-length={formats.sum_length(plan)}>
     <figcaption class="row">
       <hgroup>
         <h2>"Where the fund goes"</h2>
@@ -99,6 +99,10 @@ view PassedOn(plan: Plan, rows: List<AwardRow>) {
 
 view AwardTable(plan: Plan, rows: List<AwardRow>) {
   live shows_medians = rows.any(row => row.median != row.award)
+
+  // A column that's left to itself is at least 120 pixels wide, and cuts off what doesn't fit.
+  live needed = 8 * formats.sum_length(plan) + 34
+  live sum_width = if @needed > 120 { data_table.Width(@needed) } else { none }
   live columns = [
     data_table.column(
       "cause",
@@ -107,8 +111,8 @@ view AwardTable(plan: Plan, rows: List<AwardRow>) {
       cell_class: "wrap",
     ),
     data_table.column("listed", "Listed", hidden: not @shows_medians, width: 85),
-    data_table.column("median", "Median", hidden: not @shows_medians),
-    data_table.column("award", "Award"),
+    data_table.column("median", "Median", hidden: not @shows_medians, width: @sum_width),
+    data_table.column("award", "Award", width: @sum_width),
     data_table.column(
       "share",
       "Share",
@@ -116,13 +120,23 @@ view AwardTable(plan: Plan, rows: List<AwardRow>) {
       numeric: true,
       has_data: false,
     ),
-    data_table.column("average", "Plain average"),
-    data_table.column("difference", "Difference"),
-    data_table.column("own", "Your proposal", hidden: rows.all(row => row.own is none)),
+    data_table.column("average", "Plain average", width: @sum_width),
+    data_table.column("difference", "Difference", width: @sum_width),
+    data_table.column(
+      "own",
+      "Your proposal",
+      hidden: rows.all(row => row.own is none),
+      width: @sum_width,
+    ),
   ]
   live table = data_table.table(rows, row => row.cause, @columns, is_paged: false)
 
-  <data_table.Table table={@table} label="Awards">
+  <data_table.Table
+    table={@table}
+    label="Awards"
+    class="in-pane awards"
+    style.--columns-width="{data_table.total_width(@table.visible_columns)}px"
+  >
     view cell(row, field) {
       {cell_text(plan, row, field)}
       if field == "cause" {

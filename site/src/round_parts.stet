@@ -13,6 +13,12 @@ pub view StageBadge(stage: Stage) {
   }
 }
 
+pub view LargeSum(plan: Plan, cents: Int) {
+  live sum = formats.money(cents, plan)
+
+  <span class="large-sum" style.--sum-length={@sum.char_count()}>{@sum}</span>
+}
+
 pub view CauseText(plan: Plan, cause: Cause) {
   <div class="cause">
     <strong>{cause.name}</strong>

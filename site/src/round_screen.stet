@@ -14,7 +14,7 @@ import ./formats
 import ./layout { Shell }
 import ./proposal_form { ProposalForm }
 import ./results { Results }
-import ./round_parts { CauseText, StageBadge }
+import ./round_parts { CauseText, LargeSum, StageBadge }
 
 view RoundScreen(id: Text) at "/rounds/{id}" in Shell {
   live round = await Server.rounds.one(id)
@@ -44,9 +44,13 @@ view RoundScreen(id: Text) at "/rounds/{id}" in Shell {
 
 view Figures(round: ShownRound) {
   <dl class="stats">
-    <div><dt>"Fund"</dt><dd>{formats.fund(round.plan)}</dd></div>
+    <div class="sum">
+      <dt>"Fund"</dt><dd><LargeSum plan={round.plan} cents={round.plan.fund.units}/></dd>
+    </div>
     if round.plan.smallest_grant is some(smallest) {
-      <div><dt>"Smallest grant"</dt><dd>{formats.money(smallest.units, round.plan)}</dd></div>
+      <div class="sum">
+        <dt>"Smallest grant"</dt><dd><LargeSum plan={round.plan} cents={smallest.units}/></dd>
+      </div>
     }
     if round.stage is not :draft {
       <div>
