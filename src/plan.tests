@@ -22,6 +22,12 @@ pub fn plan_with(limits: [Grant?], smallest_grant: Grant? = none) -> Plan {
 
 pub fn in_whole_amounts(plan: Plan) -> Plan { Plan { ..plan, whole_amounts: true } }
 
+// The first release saved this, since it took the two spaces for another name.
+pub fn with_food_bank_twice() -> Plan {
+  names: [Str] = ["Food bank", "Food  bank", "Library"]
+  Plan { ..spring_plan(), causes: List.filled_by(3, id => Cause { id, name: names[id] }) }
+}
+
 fn are_both_allowed(first: Str, second: Str) -> Bool {
   plan = Plan {
     ..spring_plan(),
