@@ -39,6 +39,15 @@ pub fn Plan.why_not_open(self) -> Text? {
   // So the count never meets a round that it can't round.
   claim if result is none and @whole_amounts { rounding.can_round(@terms()) }
 
+  // No cause is listed twice, whichever release saved the plan.
+  claim if result is none {
+    every later in 0..@causes.size {
+      every earlier in 0..later {
+        as_read(@causes[earlier].name) != as_read(@causes[later].name)
+      }
+    }
+  }
+
   names = @causes.map(cause => Text(cause.name))
   if @whole_amounts and rounding.why_not_whole(@terms(), names) is some(why) { return why }
   @terms().why_not_open(names)

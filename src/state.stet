@@ -88,7 +88,7 @@ pub State is saved_state.Stored {
     proved require kept_plans
 
     kept_possible = tx.keeps_rule(
-      "a round opens only if a proposal can keep to its limits and smallest grant",
+      "a round opens only if its causes differ and its terms can be met",
       rules.opened_plans_can_be_met(before, after),
     )
     proved require kept_possible

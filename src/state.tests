@@ -1,7 +1,7 @@
 // These tests break each rule in `State.rules` on purpose. The mutations never do, so nothing else
 // would notice if a rule were weakened or removed.
 import ../share/poll { Division }
-import ./plan { Plan, in_whole_amounts, spring_plan }
+import ./plan { Plan, in_whole_amounts, spring_plan, with_food_bank_twice }
 import ./round { Outcome, Stage }
 
 const now = Moment.epoch() + 24h
@@ -107,15 +107,16 @@ test "an opened round keeps its fund and causes" {
   }
 }
 
-test "a round opens only if a proposal can keep to its limits and smallest grant" {
+test "a round opens only if its causes differ and its terms can be met" {
   plan = each(
     Plan { ..spring_plan(), smallest_grant: 900.01 },
     Plan { ..spring_plan(), smallest_grant: 100.01, whole_amounts: true },
+    with_food_bank_twice(),
   )
   expect is_allowed(:board, db => db.rounds.put("draft", Round { plan }))
   stage = each(Stage.open(now + 48h), :stalled)
   expect broken_rule(:board, db => db.rounds.put("draft", Round { plan, stage }))
-    == "a round opens only if a proposal can keep to its limits and smallest grant"
+    == "a round opens only if its causes differ and its terms can be met"
 }
 
 test "a round that has ended never changes" {
