@@ -21,7 +21,7 @@ Proposals:
 Rounds:
 
 6. Only the board changes a round, except that one closes by itself when its time comes.
-7. A round is opened only if no limit is under its smallest grant, and some proposal could keep to rule 4. With *Whole amounts*, there must also be no cents in its fund, in a limit that's under the fund, or in a smallest grant that's over a dollar. From then on its fund, causes, limits, smallest grant and Whole amounts never change, and it's never deleted.
+7. A round is opened only if no cause is listed twice, no limit is under its smallest grant, and some proposal could keep to rule 4. With *Whole amounts*, there must also be no cents in its fund, in a limit that's under the fund, or in a smallest grant that's over a dollar. From then on its fund, causes, limits, smallest grant and Whole amounts never change, and it's never deleted.
 8. A round that's closed or canceled never changes again.
 9. A closing time is at least 48 hours away when a round is opened, when one that ran out of time is given more, and when the time is moved earlier. A round closes ahead of its time only with at least as many proposals as members. That number includes the board, admins and unused invitations, even expired ones, but not applicants or disabled people. Only the two numbers are compared.
 10. There's no result before closing, and no new one comes from fewer than five proposals.
@@ -53,6 +53,7 @@ Mail:
 ## Other rules that a user would notice
 - An odd cent goes to the cause that came nearest to it, and in a tie to the one that's listed first. The medians, the awards and the averages are all rounded in that way.
 - A round has 2 to 40 causes whose names differ by more than case, spacing or hidden marks, and a fund of 0.01 to a billion, in one of seven currencies. Several rounds may be open at once.
+- An earlier release could save a plan that lists a cause twice. Such a draft can be copied and mended, and opening it is refused with the cause's name. A round that was already opened goes on as it is.
 - A limit or a smallest grant is blank, for none, or from 0.01 to a billion. Everyone who sees the round sees them, and a copy has them too. A draft that can't be opened can still be saved, and opening it gives the reason. A round that an earlier release saved has none.
 - Whole amounts starts off, and is off in a round that an earlier release saved. Everyone who sees the round is told when it's on, and a copy has it too. Medians and averages are still to the cent.
 - A closing time is within a year. An open round's can always be moved later. A round that was opened with less notice, by an earlier release, keeps its time.

@@ -63,7 +63,7 @@ Nobody is shown another member's proposal, but no minimum keeps each one private
 **Rounds** (src/rounds.stet, src/drafts.stet, src/schedule.stet, src/state.stet):
 - An applicant is shown no round, a member all but the drafts, and the board all of them. Each has its saved terms, stage and number of proposals.
 - Only the board changes a round, except that one can close or run out of time by itself. Drafting, opening, rescheduling, closing or canceling one changes no other.
-- A draft is saved as it was sent or copied. It's opened only if it passes the check of its limits and smallest grant. That this check is right is only tested.
+- A draft is saved as it was sent or copied. It's opened only if its causes' names differ, and it passes the check of its limits and smallest grant. Which spellings count as one name, and that this check is right, are only tested.
 - An opened round keeps its fund, causes, limits, smallest grant and Whole amounts. One that has ended never changes.
 - A closing time is within a year. It's at least 48 hours away when a round is opened, when the time is moved earlier, and when a round that ran out of time is given more.
 - If the board keeps to the rules here, from a screen that's up to date, its request to open, reschedule, close or cancel a round is carried out.
@@ -94,7 +94,7 @@ Where the proofs stop:
 - That an odd dollar goes to the cause that came nearest to it, and in a tie to the first. share/rounding.tests compares that with a plain model.
 - That a round without Whole amounts opens just if no limit is under its smallest grant and some proposal is possible. share/terms.tests compares that with trying every proposal, for funds of up to 20 cents and up to four causes.
 - That the other routes, such as those for people and signing in, don't give away what was proposed or by whom, or a result before closing. These tests find a new route by themselves. Also that a result doesn't say whose proposal was whose, that a letter says nothing of the proposals, and that only the board sees email addresses.
-- That only the board can use the drafting routes, that a round's causes have different names, who may let people in, disable them or give roles, and that none of those is done from an out-of-date list.
+- That only the board can use the drafting routes, that a draft's form isn't saved with a cause listed twice, who may let people in, disable them or give roles, and that none of those is done from an out-of-date list.
 - That someone's unused invitations are withdrawn when they're disabled or demoted, that no others are, and that whoever does it is told how many. src/invitations.tests compares this with a plain model.
 - That members are emailed each closing time, and never one that has been replaced. A letter that the relay already has can't be called back. The 48 hours run from the board's change, so a relay that's down shortens the notice by email.
 - That a letter about a round waits however long the relay is down, and goes within three hours of its return if it still applies. This runs on drawn outages of up to five years. Mail with a code or a link to choose a password doesn't wait like that.

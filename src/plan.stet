@@ -49,6 +49,7 @@ pub fn Plan.why_not_open(self) -> Text? {
   }
 
   names = @causes.map(cause => Text(cause.name))
+  if first_repeated(names) is some(at) { return "{names[at]} is listed twice." }
   if @whole_amounts and rounding.why_not_whole(@terms(), names) is some(why) { return why }
   @terms().why_not_open(names)
 }
@@ -72,6 +73,20 @@ pub fn Plan.check_amounts(self, division: Division) {
 fn as_read(name: Str) -> Text {
   visible = unicode.split_where(name, unicode.is_default_ignorable).join("")
   unicode.name_key(unicode.words(visible).join(" "))
+}
+
+// The position of the first name that a later one repeats.
+fn first_repeated(names: [Text]) -> Size? {
+  claim (result is none) == every later in 0..names.size {
+    every earlier in 0..later { as_read(names[earlier]) != as_read(names[later]) }
+  }
+
+  keys = names.map(name => as_read(name))
+  for at, key in keys {
+    if keys[at + 1..].has(key) { return at }
+  }
+
+  none
 }
 
 // A cause that was listed twice would split its supporters.

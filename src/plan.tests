@@ -60,8 +60,10 @@ test "two causes are allowed just if their names read differently" (seed: u32) {
   names = ["Food bank", "Foodbank", "Food bank 2", "Café club", "Cafe club"]
   for first in names {
     for second in names {
-      expect are_both_allowed(respelled(first, edit rng), respelled(second, edit rng))
-        == (first != second)
+      (one, other) = (respelled(first, edit rng), respelled(second, edit rng))
+      expect are_both_allowed(one, other) == (first != second)
+      expect first_repeated(["Library", one, "Choir", other])
+        == if first == second { 1 } else { none }
     }
   }
 }
