@@ -421,7 +421,11 @@ test "with Whole amounts, whatever the form fills in is whole, and less than a d
       match aid {
         :split_evenly => tab.click("Split evenly")
         :scale_to_fit => if tab.is_enabled("Scale to fit") { tab.click("Scale to fit") }
-        :slider(percent) => tab.type("Percent for A", "{percent}")
+        :slider(percent) => {
+          // A slider that's already there wouldn't be moved.
+          if tab.value("Percent for A") == "{percent}" { tab.type("Amount for A", "0") }
+          tab.type("Percent for A", "{percent}")
+        }
       }
 
       filled_in(tab).map(text => (money.Money.read(text) else never).units)
