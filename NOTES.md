@@ -55,7 +55,7 @@ Mail:
 - A round has 2 to 40 causes whose names differ by more than case, spacing or hidden marks, and a fund of 0.01 to a billion, in one of seven currencies. Several rounds may be open at once.
 - An earlier release could save a plan that lists a cause twice. Such a draft can be copied and mended, and opening it is refused with the cause's name. A round that was already opened goes on as it is.
 - A limit or a smallest grant is blank, for none, or from 0.01 to a billion. Everyone who sees the round sees them, and a copy has them too. A draft that can't be opened can still be saved, and opening it gives the reason. A round that an earlier release saved has none.
-- Whole amounts starts off, and is off in a round that an earlier release saved. Everyone who sees the round is told when it's on, and a copy has it too. Medians and averages are still to the cent.
+- Whole amounts starts off, and is off in a round that was saved before there was such a choice. Everyone who sees the round is told when it's on, and a copy has it too. Medians and averages are still to the cent.
 - A closing time is within a year. An open round's can always be moved later. A round that was opened with less notice, by an earlier release, keeps its time.
 - If time runs out with fewer than five proposals, the round takes no more until the board gives it a new closing time. Those that it has still stand.
 - A result that was saved from three or four proposals stays, and still shows. The averages show however small the round.
