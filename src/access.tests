@@ -10,7 +10,7 @@ import ./people { disabling, giving_role, invited }
 import ./plan { plan_with, spring_plan }
 import ./proposals { OwnProposal, propose, proposing, withdraw_from }
 import ./round { Stage }
-import ./schedule { march, open_round, stage_of }
+import ./schedule { cancel_round, march, move_closing, open_round }
 import ./drafts
 import ./rounds
 
@@ -35,8 +35,8 @@ fn past_rounds() -> Sample {
   other = open_round(admin)
   propose(ann, other, [0, 900, 0])
   withdraw_from(ann, other)
-  admin.send(Server.schedule.reschedule(other, Seen.of(:open(march(3))), march(4)))
-  admin.send(Server.schedule.cancel(other, Seen.of(:open(march(4)))))
+  move_closing(admin, other, march(4))
+  cancel_round(admin, other)
   sample
 }
 
@@ -105,10 +105,8 @@ test "nobody else can tell what a member has proposed, not even an admin" with s
     propose(bo, id, [900, 0, 0])
     try_writes([anonymous(), copy bo, copy admin], id)
     withdraw_from(bo, id)
-    admin.send(Server.schedule.reschedule(id, Seen.of(stage_of(admin, id)), march(4)))
-    if is_canceled {
-      admin.send(Server.schedule.cancel(id, Seen.of(stage_of(admin, id))))
-    }
+    move_closing(admin, id, march(4))
+    if is_canceled { cancel_round(admin, id) }
   })
 }
 
@@ -127,9 +125,7 @@ test "nobody gets a result before closing, even with enough proposals for one" w
       () => ann.post_call(proposing(ann, id, [0, 0, 900])),
     )
 
-    if is_canceled {
-      admin.send(Server.schedule.cancel(id, Seen.of(stage_of(admin, id))))
-    }
+    if is_canceled { cancel_round(admin, id) }
   })
 }
 

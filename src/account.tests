@@ -8,15 +8,15 @@ import ./people { invited }
 
 // `Server.FILE.NAME(…)` makes the call that the page would. A client's `send` sends it and returns
 // the result, or fails as it would on the page. `post_call` returns the whole reply.
-pub fn joined(name: Str) -> TestClient {
+pub fn joined(name: Str, address: Text? = none) -> TestClient {
   if not anyone_may_join { return invited(name).0 }
-  since = checkpoint()
-  _ = post_join(name, none)
-  as_user(name).with_login(post_join(name, mailed_code(name, since)))
+  (email, since) = (address else "{name}@example.com", checkpoint())
+  _ = post_join(name, email, none)
+  as_user(name).with_login(post_join(name, email, mailed_code_at(email, since)))
 }
 
-fn post_join(name: Str, code: Text?) -> Reply {
-  anonymous().post_call(Server.account.join(name, "{name}@example.com", "a-password", code))
+fn post_join(name: Str, email: Str, code: Text?) -> Reply {
+  anonymous().post_call(Server.account.join(name, email, "a-password", code))
 }
 
 // Returns the code in the newest mail to them, which starts with that or with a link that ends in
@@ -25,7 +25,7 @@ pub fn mailed_code(name: Str, since: Checkpoint) -> Text {
   mailed_code_at("{name.lower_ascii()}@example.com", since)
 }
 
-pub fn mailed_code_at(address: Str, since: Checkpoint) -> Text {
+fn mailed_code_at(address: Str, since: Checkpoint) -> Text {
   to_them: Text = "MAIL {address}"
   expect becomes_true(20s, () => not since.outgoing_calls(to_them).is_empty())
   line = copy last_as_reply(since.outgoing_calls(to_them)).body.lines()[0]
@@ -77,10 +77,10 @@ test "signing in takes the right password, which its owner can change" with scen
 test "nobody joins without the code that was mailed to their address" with scenarios {
   play(() => {
     since = checkpoint()
-    _ = post_join("ann", none)
+    _ = post_join("ann", "ann@example.com", none)
     code = if anyone_may_join { mailed_code("ann", since) } else { "" }
     refusal = if anyone_may_join { "That code is wrong" } else { "You need an invitation" }
-    expect post_join("bo", code).contains(refusal)
+    expect post_join("bo", "bo@example.com", code).contains(refusal)
     expect anonymous().send(Server.account.sign_in("bo@example.com", "a-password")) fails _
   })
 }

@@ -9,13 +9,14 @@ import ../share/poll { Division }
 import ./account { joined, signed_in }
 import ./main { play }
 import ./people { disabling, id_of, invited, send_invitation }
-import ./drafts
 import ./earlier { five_members, start_on_earlier }
 import ./plan { in_whole_amounts, plan_with, spring_plan }
-import ./proposals { all_for, propose, proposing, sent_by, withdraw_from, withdrawing }
+import ./proposals {
+  all_for, propose, propose_each, proposing, sent_by, withdraw_from, withdrawing,
+}
 import ./roles { Role }
 import ./rounds
-import ./schedule { march, open_round, stage_of }
+import ./schedule { march, move_closing, open_round, stage_of }
 
 with scenarios
 
@@ -147,21 +148,17 @@ test "the board can't single out a proposal by adding extremes and closing early
   })
 }
 
-// Opens $900 for two causes. Each of these members proposes that many dollars for the first.
-fn open_for_two_causes(admin: TestClient, members: [TestClient], dollars: [Amount]) -> Text {
-  plan = Plan { ..spring_plan(), causes: spring_plan().causes[..2] }
-  id = admin.send(Server.drafts.add(plan))
-  admin.send(Server.schedule.open(id, Seen.of(plan), march(3)))
-  for at, member in members { propose(member, id, [dollars[at], 900 - dollars[at]]) }
-  id
-}
+fn two_cause_plan() -> Plan { Plan { ..spring_plan(), causes: spring_plan().causes[..2] } }
+
+const five_splits: List<List<Amount>> = [[600, 300], [500, 400], [100, 800], [300, 600], [900, 0]]
 
 test "five proposals for six members are counted at the closing time, and not before" {
   play(() => {
     (admin, _, (_, leaver)) = (signed_in("admin"), joined("mal"), invited("left"))
     admin.send(disabling(admin, leaver))
     members = ["ann", "bo", "cy", "di", "ed"].map(name => invited(name).0)
-    id = open_for_two_causes(admin, members, [600, 500, 100, 300, 900])
+    id = open_round(admin, plan: two_cause_plan())
+    propose_each(members, id, five_splits)
     expect admin.send(closing_call(id)) fails e and e.message.contains("5 proposals for 6 members")
     wait(58h)
     expect stage_of(admin, id) is :closed(outcome)
@@ -174,7 +171,8 @@ test "an unused invitation keeps a round open until it's withdrawn" {
   play(() => {
     admin = signed_in("admin")
     members = ["ann", "bo", "cy", "di", "ed"].map(name => invited(name).0) + [copy admin]
-    id = open_for_two_causes(admin, members, [600, 500, 100, 300, 900, 480])
+    id = open_round(admin, plan: two_cause_plan())
+    propose_each(members, id, five_splits + [[480, 420]])
     _ = send_invitation(admin, "new")
     expect admin.send(closing_call(id)) fails e and e.message.contains("6 proposals for 7 members")
     admin.send(Server.people.withdraw(id_of(admin, "new")))
@@ -216,7 +214,7 @@ test "a round with four proposals isn't counted, and waits for the board to give
     wait(58h)
     expect stage_of(admin, id) is :stalled
 
-    admin.send(Server.schedule.reschedule(id, Seen.of(:stalled), march(6)))
+    move_closing(admin, id, march(6))
     propose(cy, id, [0, 0, 900])
     wait(72h)
     expect awards_in(admin, id) == sample_awards
@@ -253,7 +251,7 @@ pub fn closed_with(admin: TestClient, plan: Plan, proposals: List<List<Amount>>)
   others = ["ann", "bo", "cy", "di", "ed"][..proposals.size - 1]
   members = [copy admin] + others.map(name => invited(name).0)
   id = open_round(admin, plan: plan)
-  for at, member in members { propose(member, id, proposals[at]) }
+  propose_each(members, id, proposals)
   admin.send(closing_call(id))
   id
 }

@@ -5,7 +5,7 @@ import ./main { play }
 import ./people { invited }
 import ./plan { plan_with, spring_plan }
 import ./rounds
-import ./schedule { open_round, stage_of }
+import ./schedule { cancel_round, open_round, stage_of }
 
 with scenarios
 
@@ -142,9 +142,7 @@ test "members see the limits and the smallest grant, and a copy has them too" wi
   play(() => {
     (admin, plan) = (signed_in("admin"), plan_with([400, 400, 400], 300))
     id = open_round(admin, plan: plan)
-    if each(false, true) {
-      admin.send(Server.schedule.cancel(id, Seen.of(stage_of(admin, id))))
-    }
+    if each(false, true) { cancel_round(admin, id) }
 
     tab = invited("ann").0.open_tab("/rounds/{id}")
     expect tab.texts(css(".stats dt"))[1] == "Smallest grant"

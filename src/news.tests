@@ -6,7 +6,7 @@ import ./main { play }
 import ./people { disabling, invited }
 import ./proposals { withdraw_from }
 import ./rounds
-import ./schedule { from_now, march, move_closing, open_round, stage_of }
+import ./schedule { cancel_round, from_now, march, move_closing, open_round, stage_of }
 
 with scenarios
 
@@ -91,9 +91,7 @@ test "a letter outlasts a relay that's down, unless its round is canceled meanwh
     set_peer("smtp", :down)
     id = open_round(admin)
     is_canceled = each(false, true)
-    if is_canceled {
-      admin.send(Server.schedule.cancel(id, Seen.of(stage_of(admin, id))))
-    }
+    if is_canceled { cancel_round(admin, id) }
 
     wait(1m)
     since = checkpoint()
@@ -112,9 +110,7 @@ test "letters about a round go when the relay comes back after days, unless it w
     id = open_round(admin)
     move_closing(admin, id, march(25))
     wait(1h)
-    if is_canceled {
-      admin.send(Server.schedule.cancel(id, Seen.of(stage_of(admin, id))))
-    }
+    if is_canceled { cancel_round(admin, id) }
 
     wait(outage)
     set_peer("smtp", :ok, optional: true)

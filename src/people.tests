@@ -1,7 +1,7 @@
 import calls { ExportCall }
 import test_tabs { BrowserTab, css }
 import server/scenarios { TestClient, anonymous, becomes_true, checkpoint, wait }
-import ./account { joined, mailed_code, mailed_code_at, signed_in }
+import ./account { joined, mailed_code, signed_in }
 import ./main { is_cut_off, play, screen_widths }
 import ./people
 import ./reset
@@ -128,14 +128,6 @@ test "an admin who is disabled or demoted can't come back by an invitation" with
   })
 }
 
-pub fn apply(name: Str, address: Str) {
-  since = checkpoint()
-  _ = anonymous().post_call(Server.account.join(name, address, "a-password", none))
-  code = mailed_code_at(address, since)
-  expect anonymous().post_call(Server.account.join(name, address, "a-password", code)).status()
-    < 300
-}
-
 test "an applicant waits until the board lets them in or turns them down"
     with scenarios, test_tabs {
   play(() => {
@@ -216,7 +208,7 @@ test "of any two decisions about someone from the same list, only the first is c
 test "on a phone, the board can tell two applicants with one name apart" with scenarios, test_tabs {
   play(() => {
     addresses: List<Text> = ["margaret.richardson@example.com", "margaret.richardson@example.org"]
-    for address in addresses { apply("Margaret Richardson", address) }
+    for address in addresses { _ = joined("Margaret Richardson", address: address) }
     office = signed_in("admin").open_tab("/people")
     office.resize(each(320, 390), 800)
     expect office.texts(css(".list small")) == addresses
@@ -235,7 +227,7 @@ test "anyone's name and address can be read in full, however long, before and af
   label = "w".repeat(60)
   address = each<Text>("ann@example.com", "{label}@{label}.{label}.{label}.org")
   play(() => {
-    apply(name, address)
+    _ = joined(name, address: address)
     office = signed_in("admin").open_tab("/people")
     for is_waiting in [true, false] {
       if not is_waiting { office.click("Turn down {address}") }

@@ -9,7 +9,7 @@ import ./main { play }
 import ./people { invited }
 import ./plan { Cause, Plan, in_whole_amounts, plan_with, spring_plan }
 import ./rounds
-import ./schedule { march, open_round, stage_of }
+import ./schedule { cancel_round, march, open_round, stage_of }
 
 with scenarios
 
@@ -24,6 +24,12 @@ pub fn propose(member: TestClient, id: Str, amounts: List<Amount>) {
   _ = member.send(proposing(member, id, amounts))
 }
 
+// Has each member send the proposal at their position.
+pub fn propose_each(members: [TestClient], id: Str, proposals: List<List<Amount>>) {
+  for at, member in members { propose(member, id, proposals[at]) }
+}
+
+// The whole of `spring_plan`'s fund for one cause.
 pub fn all_for(cause: Int) -> List<Amount> {
   List.filled_by(3, at => if at == cause { 900 } else { 0 })
 }
@@ -152,7 +158,7 @@ test "a draft, a canceled round and one that's past its time take no proposals" 
     admin = signed_in("admin")
     (draft, canceled, past) =
       (admin.send(Server.drafts.add(spring_plan())), open_round(admin), open_round(admin))
-    admin.send(Server.schedule.cancel(canceled, Seen.of(stage_of(admin, canceled))))
+    cancel_round(admin, canceled)
     propose(admin, past, [0, 900, 0])
     wait(58h)
 
@@ -205,9 +211,33 @@ test "a proposal is saved once, even if the server crashes or its disk fails" {
 
 // ## Through the page
 
-const causes: List<Text> = ["Food bank", "Library", "River trust"]
+// Opens a round on this plan, and the admin's page for it.
+fn form_for(plan: Plan) -> BrowserTab {
+  admin = signed_in("admin")
+  admin.open_tab("/rounds/{open_round(admin, plan: plan)}")
+}
 
-fn amounts_in(tab: BrowserTab) -> List<Text> { causes.map(name => tab.value("Amount for {name}")) }
+fn causes_in(tab: BrowserTab) -> List<Text> { tab.texts(css(".entry .cause strong")) }
+
+// Types these amounts, from the first cause down.
+fn fill_in(tab: BrowserTab, amounts: [Text]) {
+  causes = causes_in(tab)
+  for at, amount in amounts { tab.type("Amount for {causes[at]}", amount) }
+}
+
+fn amounts_in(tab: BrowserTab) -> List<Text> {
+  causes_in(tab).map(name => tab.value("Amount for {name}"))
+}
+
+fn scale(tab: BrowserTab, amounts: [Text]) -> List<Text> {
+  fill_in(tab, amounts)
+  tab.click("Scale to fit")
+  amounts_in(tab)
+}
+
+fn marked_in(tab: BrowserTab) -> List<Text> {
+  causes_in(tab).filter(name => tab.attribute("Amount for {name}", "aria-invalid") == "true")
+}
 
 test "a member types a proposal, sends it, replaces it and withdraws it" with test_tabs {
   play(() => {
@@ -246,8 +276,7 @@ test "a member types a proposal, sends it, replaces it and withdraws it" with te
 
 test "the sliders stop at the fund, and scaling keeps the proportions" with test_tabs {
   play(() => {
-    admin = signed_in("admin")
-    tab = admin.open_tab("/rounds/{open_round(admin)}")
+    tab = form_for(spring_plan())
     tab.type("Amount for Food bank", "100.01")
     tab.type("Percent for Library", "25")
     tab.type("Percent for River trust", "100")
@@ -263,34 +292,10 @@ test "the sliders stop at the fund, and scaling keeps the proportions" with test
   })
 }
 
-// Opens the admin's page for a round in which A's limit is $200, and the smallest grant is $100.
-fn limited_form() -> BrowserTab {
-  admin = signed_in("admin")
-  admin.open_tab("/rounds/{open_round(admin, plan: plan_with([200, none, none], 100))}")
-}
-
-const letters: List<Text> = ["A", "B", "C"]
-
-fn fill_in(tab: BrowserTab, amounts: [Str]) {
-  for at, amount in amounts { tab.type("Amount for {letters[at]}", amount) }
-}
-
-fn filled_in(tab: BrowserTab) -> List<Text> { letters.map(name => tab.value("Amount for {name}")) }
-
-fn scale(tab: BrowserTab, amounts: [Str]) -> List<Text> {
-  fill_in(tab, amounts)
-  tab.click("Scale to fit")
-  filled_in(tab)
-}
-
-fn marked_in(tab: BrowserTab) -> List<Text> {
-  letters.filter(name => tab.attribute("Amount for {name}", "aria-invalid") == "true")
-}
-
 test "an amount over its limit or under the smallest grant is marked, and can't be sent"
     with test_tabs {
   play(() => {
-    tab = limited_form()
+    tab = form_for(plan_with([200, none, none], 100))
     expect tab.is_visible("Give each cause nothing, or at least $100.00.")
     fill_in(tab, ["200.01", "699.99", "100"])
     expect marked_in(tab) == ["A"] and tab.texts(css(".field-error")) == ["Give at most $200.00."]
@@ -317,14 +322,14 @@ test "an amount over its limit or under the smallest grant is marked, and can't 
 
 test "the sliders, Split evenly and Scale to fit stop a cause at its limit" with test_tabs {
   play(() => {
-    tab = limited_form()
+    tab = form_for(plan_with([200, none, none], 100))
     for percent in ["50", "90"] {
       tab.type("Percent for A", percent)
-      expect filled_in(tab) == ["200.00", "", ""] and tab.value("Percent for A") == "20"
+      expect amounts_in(tab) == ["200.00", "", ""] and tab.value("Percent for A") == "20"
     }
 
     tab.click("Split evenly")
-    expect filled_in(tab) == ["200.00", "400.00", "400.00"] and tab.is_disabled("Scale to fit")
+    expect amounts_in(tab) == ["200.00", "400.00", "400.00"] and tab.is_disabled("Scale to fit")
 
     expect scale(tab, ["100", "100", "0"]) == ["200.00", "800.00", "0.00"]
     expect scale(tab, ["400", "450", "150"]) == ["200.00", "600.00", "200.00"]
@@ -333,12 +338,6 @@ test "the sliders, Split evenly and Scale to fit stop a cause at its limit" with
     expect scale(tab, ["0", "19", "1"]) == ["0.00", "950.00", "50.00"]
     expect marked_in(tab) == ["C"] and tab.is_disabled("Send my proposal")
   })
-}
-
-// Opens the admin's page for this plan with Whole amounts.
-fn whole_form(plan: Plan = plan_with([none, none, none])) -> BrowserTab {
-  admin = signed_in("admin")
-  admin.open_tab("/rounds/{open_round(admin, plan: in_whole_amounts(plan))}")
 }
 
 test "with Whole amounts, cents are marked and refused, and the proposal before stands"
@@ -359,7 +358,7 @@ test "with Whole amounts, cents are marked and refused, and the proposal before 
     expect sent_by(admin, id) == [600_00, 400_00, 0]
 
     tab.click("Scale to fit")
-    expect filled_in(tab) == ["500.00", "300.00", "200.00"] and marked_in(tab).is_empty()
+    expect amounts_in(tab) == ["500.00", "300.00", "200.00"] and marked_in(tab).is_empty()
     tab.click("Replace my proposal")
     expect sent_by(admin, id) == [500_00, 300_00, 200_00]
   })
@@ -368,28 +367,29 @@ test "with Whole amounts, cents are marked and refused, and the proposal before 
 test "with Whole amounts, the form's odd dollars go as the awards' do, within the limits"
     with test_tabs {
   play(() => {
-    expect scale(whole_form(), ["100", "200", "400"]) == ["143.00", "286.00", "571.00"]
+    expect scale(form_for(in_whole_amounts(plan_with([none, none, none]))), ["100", "200", "400"])
+      == ["143.00", "286.00", "571.00"]
 
-    tab = whole_form(plan: plan_with([101, none, none, none]))
+    tab = form_for(in_whole_amounts(plan_with([101, none, none, none])))
     tab.click("Split evenly")
-    expect filled_in(tab) + [tab.value("Amount for D")] == ["101.00", "300.00", "300.00", "299.00"]
-    expect scale(whole_form(plan: plan_with([101, none, none])), ["0.50", "0", "0"])
+    expect amounts_in(tab) == ["101.00", "300.00", "300.00", "299.00"]
+    expect scale(form_for(in_whole_amounts(plan_with([101, none, none]))), ["0.50", "0", "0"])
       == ["101.00", "0.00", "0.00"]
   })
 }
 
 test "with Whole amounts, a slider rounds down, and doesn't stick on a small fund" with test_tabs {
   play(() => {
-    tab = whole_form(plan: Plan { ..plan_with([none, none, none]), fund: 1001 })
+    tab = form_for(in_whole_amounts(Plan { ..plan_with([none, none, none]), fund: 1001 }))
     tab.type("Percent for A", "50")
-    expect filled_in(tab) == ["500.00", "", ""]
+    expect amounts_in(tab) == ["500.00", "", ""]
     tab.type("Amount for B", "0.25")
     tab.type("Percent for C", "100")
-    expect filled_in(tab) == ["500.00", "0.25", "500.00"]
+    expect amounts_in(tab) == ["500.00", "0.25", "500.00"]
 
-    small = whole_form(plan: Plan { ..plan_with([none, none, none]), fund: 25 })
+    small = form_for(in_whole_amounts(Plan { ..plan_with([none, none, none]), fund: 25 }))
     for _ in 0..9 { small.press_in("Percent for A", "arrowright") }
-    expect filled_in(small) == ["2.00", "", ""] and small.value("Percent for A") == "9"
+    expect amounts_in(small) == ["2.00", "", ""] and small.value("Percent for A") == "9"
   })
 }
 
@@ -406,18 +406,14 @@ test "with Whole amounts, whatever the form fills in is whole, and less than a d
 ) with test_tabs {
   set_time_limit(5m)
   play(() => {
-    admin = signed_in("admin")
     plan = Plan {
       ..plan_with([entries.amount(limit * 100), none, none]),
       fund: entries.amount(fund * 100),
     }
 
     [exact, whole] = [copy plan, in_whole_amounts(plan)].map(either => {
-      tab = admin.open_tab("/rounds/{open_round(admin, plan: either)}")
-      for at, cents in typed {
-        tab.type("Amount for {letters[at]}", "{entries.amount(cents)}")
-      }
-
+      tab = form_for(either)
+      fill_in(tab, typed.map(cents => "{entries.amount(cents)}"))
       match aid {
         :split_evenly => tab.click("Split evenly")
         :scale_to_fit => if tab.is_enabled("Scale to fit") { tab.click("Scale to fit") }
@@ -428,7 +424,7 @@ test "with Whole amounts, whatever the form fills in is whole, and less than a d
         }
       }
 
-      filled_in(tab).map(text => (money.Money.read(text) else never).units)
+      amounts_in(tab).map(text => (money.Money.read(text) else never).units)
     }) else never
 
     for at in 0..if aid is :slider(_) { 1 } else { 3 } {
@@ -442,8 +438,7 @@ test "with Whole amounts, whatever the form fills in is whole, and less than a d
 
 test "someone with only a keyboard can find out what Scale to fit does" with test_tabs {
   play(() => {
-    admin = signed_in("admin")
-    tab = admin.open_tab("/rounds/{open_round(admin)}")
+    tab = form_for(spring_plan())
     tab.type("Amount for Food bank", "4")
     tab.press_in("Split evenly", "tab")
     wait(1s)
@@ -466,8 +461,7 @@ test "an entry that isn't an amount stops the proposal" with test_tabs {
 
 test "an amount that's typed with a currency sign isn't scaled to nothing" with test_tabs {
   play(() => {
-    admin = signed_in("admin")
-    tab = admin.open_tab("/rounds/{open_round(admin)}")
+    tab = form_for(spring_plan())
     tab.type("Amount for Food bank", "600")
     tab.type("Amount for Library", "$300")
     expect tab.is_disabled("Scale to fit") and not tab.is_visible("$300.00 left to give")
@@ -490,7 +484,7 @@ table Typing | text: Str | dollars: Int? {
 
 fn balance_for(typed: [Typing]) -> Text {
   if typed.find_where(entry => entry.dollars is none) is some(at) {
-    return "Check the amount for {causes[at]}"
+    return "Check the amount for {spring_plan().causes[at].name}"
   }
 
   left = 900 - typed.sum(entry => entry.dollars else never)
@@ -510,7 +504,7 @@ test "the balance is true of whatever is typed, and only amounts are scaled" (ty
     id = open_round(admin)
     propose(admin, id, [900, 0, 0])
     tab = admin.open_tab("/rounds/{id}")
-    for at, entry in typed { tab.type("Amount for {causes[at]}", entry.text) }
+    fill_in(tab, typed.map(entry => Text(entry.text)))
     expect tab.texts(css(".balance p")) == [balance_for(typed)]
 
     mistakes = typed.count(entry => entry.dollars is none)
@@ -571,8 +565,7 @@ test "a member is asked before they replace what they sent from another device" 
 
 test "a member doesn't lose their amounts by reading how it works" with test_tabs {
   play(() => {
-    admin = signed_in("admin")
-    tab = admin.open_tab("/rounds/{open_round(admin)}")
+    tab = form_for(spring_plan())
     tab.click("Split evenly")
     tab.click("How it works")
     if tab.address() == "/how-it-works" { tab.back() }
@@ -582,8 +575,7 @@ test "a member doesn't lose their amounts by reading how it works" with test_tab
 
 test "a member isn't asked before leaving if there's nothing to lose" with test_tabs {
   play(() => {
-    admin = signed_in("admin")
-    tab = admin.open_tab("/rounds/{open_round(admin)}")
+    tab = form_for(spring_plan())
     presses = ["Split evenly", "Send my proposal", "Withdraw", "Withdraw it"]
     for label in presses[..each(0, 2, 4)] { tab.click(label) }
     tab.click("How it works")
@@ -615,7 +607,7 @@ test "a canceled round still shows a member their proposal, and can be copied" w
     admin = signed_in("admin")
     id = open_round(admin)
     propose(admin, id, [600, 0, 300])
-    admin.send(Server.schedule.cancel(id, Seen.of(stage_of(admin, id))))
+    cancel_round(admin, id)
     tab = admin.open_tab("/rounds/{id}")
     expect tab.texts(css(".list li > span"))
       == ["You proposed $600.00", "You proposed $0.00", "You proposed $300.00"]

@@ -9,7 +9,7 @@ import ./drafts
 import ./main { is_cut_off, play, screen_widths }
 import ./plan { Cause, plan_with, spring_plan }
 import ./proposals { propose }
-import ./schedule { open_round, stage_of }
+import ./schedule { cancel_round, open_round, stage_of }
 
 with scenarios
 
@@ -87,7 +87,7 @@ test "a round's sums can be read in full on each screen, at every width" with te
     closed = closed_with(admin, plan, List.filled(4, all_for_a) + [all_for_c])
     (open, canceled) = (open_round(admin, plan: plan), open_round(admin, plan: plan))
     propose(admin, canceled, all_for_a)
-    admin.send(Server.schedule.cancel(canceled, Seen.of(stage_of(admin, canceled))))
+    cancel_round(admin, canceled)
     draft = admin.send(Server.drafts.add(plan))
 
     open_blank_tab(browser: "phone").set_language(language)

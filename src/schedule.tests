@@ -32,6 +32,10 @@ pub fn move_closing(board: TestClient, id: Str, closes_at: Moment) {
   board.send(Server.schedule.reschedule(id, Seen.of(stage_of(board, id)), closes_at))
 }
 
+pub fn cancel_round(board: TestClient, id: Str) {
+  board.send(Server.schedule.cancel(id, Seen.of(stage_of(board, id))))
+}
+
 test "only the board opens, reschedules or cancels a round" {
   play(() => {
     (admin, (ann, _)) = (signed_in("admin"), invited("ann"))
@@ -114,7 +118,7 @@ test "a canceled round stays canceled" {
   play(() => {
     admin = signed_in("admin")
     id = open_round(admin)
-    admin.send(Server.schedule.cancel(id, Seen.of(stage_of(admin, id))))
+    cancel_round(admin, id)
     reopening = Server.schedule.reschedule(id, Seen.of(stage_of(admin, id)), march(9))
     expect admin.send(reopening) fails e and e.message == "This round has already ended."
   })
