@@ -4,13 +4,13 @@ import server/scenarios { TestClient, anonymous, wait }
 import server/two_worlds
 import ../share/entries
 import ./account { joined, signed_in }
-import ./closing { Sample, closing_call }
 import ./main { play }
 import ./people { disabling, giving_role, invited }
 import ./plan { plan_with, spring_plan }
 import ./proposals { OwnProposal, propose, proposing, withdraw_from }
 import ./round { Stage }
-import ./schedule { cancel_round, march, move_closing, open_round }
+import ./samples { Sample }
+import ./schedule { cancel_round, closing_call, march, move_closing, open_round }
 import ./drafts
 import ./rounds
 

@@ -1,9 +1,8 @@
-import calls { ExportCall, Seen }
+import calls { Seen }
 import tasks
-import test_tabs { BrowserTab, css }
+import test_tabs { css }
 import server/saved_state
-import server/scenarios { TestClient, becomes_true, kill, start, wait }
-import server/store
+import server/scenarios { becomes_true, kill, start, wait }
 import ../share/money { Amount }
 import ../share/poll { Division }
 import ./account { joined, signed_in }
@@ -15,37 +14,12 @@ import ./proposals {
   all_for, propose, propose_each, proposing, sent_by, withdraw_from, withdrawing,
 }
 import ./roles { Role }
+import ./results { column_in, has_notes, were_rounded }
 import ./rounds
-import ./schedule { march, move_closing, open_round, stage_of }
+import ./samples { Sample, one_backs_d, sample_awards }
+import ./schedule { awards_in, closing_call, march, move_closing, open_round, stage_of }
 
 with scenarios
-
-// An open round in which all five members have proposed. The phantoms stop at $0, $30, $210, $390,
-// $570 and $750, where the medians are $390, $300 and $210. The averages are $366.67, $233.33 and
-// $300.
-pub data Sample { id: Text, admin: TestClient, ann: TestClient, cy: TestClient, cy_id: Text }
-
-pub fn Sample.new() -> Sample {
-  (admin, (ann, _), (bo, _), (cy, cy_id)) =
-    (signed_in("admin"), invited("ann"), invited("bo"), invited("cy"))
-  id = open_round(admin)
-  propose(ann, id, [600, 300, 0])
-  propose(bo, id, [500, 400, 0])
-  propose(cy, id, [0, 0, 900])
-  propose(invited("di").0, id, [500, 300, 100])
-  propose(admin, id, [233.33, 166.67, 500])
-  Sample { id, admin, ann, cy, cy_id }
-}
-
-const sample_awards: Division = [390_00, 300_00, 210_00]
-
-pub fn closing_call(id: Str) -> ExportCall<()> {
-  Server.schedule.close(id, Seen.of(:open(march(3))))
-}
-
-fn awards_in(member: TestClient, id: Str) -> Division? {
-  if stage_of(member, id) is :closed(outcome) { outcome.awards } else { none }
-}
 
 test "the board closes a round early, and its result never changes" {
   play(() => {
@@ -70,69 +44,6 @@ test "the board closes a round early, and its result never changes" {
     wait(72h)
     expect stage_of(ann, id) == closed
     expect joined("mal").send(Server.rounds.one(id)) fails e and e.kind is :not_found
-  })
-}
-
-test "only the latest proposals in this round count, and if they agree that is the result" {
-  play(() => {
-    Sample { id, admin, ann, cy, .. } = Sample()
-    propose(ann, open_round(admin), [0, 0, 900])
-    for member in [ann, cy, signed_in("di"), copy admin] { propose(member, id, [500, 400, 0]) }
-    admin.send(closing_call(id))
-    expect stage_of(admin, id) is :closed(outcome)
-      and outcome.awards == [500_00, 400_00, 0]
-      and outcome.averages == outcome.awards
-  })
-}
-
-test "each of a dozen members counts once, and nobody from the rounds on either side" {
-  play(() => {
-    admin = signed_in("admin")
-    (earlier, id, later) = (open_round(admin), open_round(admin), open_round(admin))
-    for other in [earlier, later] { propose(admin, other, [0, 0, 900]) }
-
-    // Those who each back one cause share the fund by their numbers, so each here is worth $75.
-    for number, cause in [0, 1, 0, 2, 0, 1, 0, 0, 1, 0, 1, 0] {
-      propose(
-        if number == 0 { copy admin } else { invited("member{number}").0 },
-        id,
-        all_for(cause),
-      )
-    }
-
-    is_early = each(false, true)
-    if is_early { admin.send(closing_call(id)) } else { wait(58h) }
-    expect admin.send(Server.rounds.one(id)).proposal_count == 12
-    expect stage_of(admin, id) is :closed(outcome)
-      and outcome.awards == [525_00, 300_00, 75_00]
-      and outcome.averages == outcome.awards
-  })
-}
-
-test "each of 5,000 proposals is counted" {
-  var saved: Proposals = store.Table()
-  for number in 0..5000 {
-    division: Division = match number {
-      0 => [900_00, 0, 0]
-      4999 => [0, 0, 900_00]
-      else => [0, 900_00, 0]
-    }
-
-    member = number.zero_pad(4)
-    saved.insert(("round", member), Private(member, Proposal { division, sent_at: march(1) }))
-  }
-
-  outcome = outcome_of(saved, "round", spring_plan(), march(3))
-  expect outcome.awards == [18, 899_64, 18] and outcome.averages == outcome.awards
-  expect outcome.closed_at == march(3)
-}
-
-test "the board can't drop a proposal by disabling its member" {
-  play(() => {
-    Sample { id, admin, cy_id, .. } = Sample()
-    admin.send(disabling(admin, cy_id))
-    admin.send(closing_call(id))
-    expect awards_in(admin, id) == sample_awards
   })
 }
 
@@ -244,84 +155,6 @@ test "a result from when three were enough stays, and a round that was open then
   expect after.rounds.all().values().map(round => round.stage) == [:closed(outcome), :stalled]
 }
 
-// ## Limits and a smallest grant
-
-// Has five or six members send these proposals, closes the round, and returns its id.
-pub fn closed_with(admin: TestClient, plan: Plan, proposals: List<List<Amount>>) -> Text {
-  others = ["ann", "bo", "cy", "di", "ed"][..proposals.size - 1]
-  members = [copy admin] + others.map(name => invited(name).0)
-  id = open_round(admin, plan: plan)
-  propose_each(members, id, proposals)
-  admin.send(closing_call(id))
-  id
-}
-
-fn outcome_with(plan: Plan, proposals: List<List<Amount>>) -> Outcome {
-  admin = signed_in("admin")
-  :closed(outcome) = stage_of(admin, closed_with(admin, plan, proposals)) else never
-  outcome
-}
-
-const no_limits: List<money.Grant?> = [none, none, none, none]
-
-const one_backs_d: List<List<Amount>> = [
-  [500, 300, 200, 0],
-  [500, 300, 200, 0],
-  [500, 500, 0, 0],
-  [400, 300, 0, 300],
-  [400, 600, 0, 0],
-]
-
-const split_over_c_and_d: List<List<Amount>> = [
-  [400, 300, 300, 0],
-  [400, 300, 300, 0],
-  [400, 300, 300, 0],
-  [400, 300, 0, 300],
-  [400, 300, 0, 300],
-]
-
-test "a cause under the smallest grant is dropped, and the averages stay plain" {
-  smallest_grant = each<money.Grant?>(200, none)
-  play(() => {
-    outcome = outcome_with(plan_with(no_limits, smallest_grant), one_backs_d)
-    expect outcome.medians == [450_00, 300_00, 200_00, 50_00]
-    expect outcome.averages == [460_00, 400_00, 80_00, 60_00]
-    if smallest_grant is none {
-      expect outcome.awards == [450_00, 300_00, 200_00, 50_00]
-    } else {
-      expect outcome.awards == [473_68, 315_79, 210_53, 0]
-    }
-  })
-}
-
-test "a cause that a drop lifts to exactly the smallest grant stays" {
-  play(() => {
-    outcome = outcome_with(plan_with([none, none, none], 250), [
-      [600, 400, 0],
-      [600, 400, 0],
-      [600, 0, 400],
-      [600, 0, 400],
-      [1000, 0, 0],
-    ])
-    expect outcome.medians == [600_00, 200_00, 200_00] and outcome.awards == [750_00, 250_00, 0]
-  })
-}
-
-test "a cause stays under the smallest grant if the others' limits are too low" {
-  play(() => {
-    outcome = outcome_with(plan_with([400, 400, none, none], 300), split_over_c_and_d)
-    expect outcome.medians == [400_00, 300_00, 250_00, 50_00]
-    expect outcome.awards == [400_00, 327_27, 272_73, 0]
-  })
-}
-
-test "a division that everyone sends is the result, even at a limit and the smallest grant" {
-  play(() => {
-    outcome = outcome_with(plan_with([200, none, none], 100), List.filled(5, [200, 700, 100]))
-    expect outcome.awards == [200_00, 700_00, 100_00]
-  })
-}
-
 // Closes a saved round on March 1, and checks that one with the earlier outcome stays as it was.
 fn closed_beside(old_plan: Plan, earlier: Outcome) -> Outcome {
   closes_at = march(1)
@@ -351,21 +184,6 @@ test "rounds from before there were limits keep their results, and close by thei
   medians: Division = [450_00, 300_00, 200_00, 50_00]
   earlier = Outcome { closed_at: march(1) - 24h, awards: medians, averages: medians }
   expect closed_beside(Plan { title: "Earlier", fund: 1000, causes }, earlier).awards == medians
-}
-
-// ## Whole amounts
-
-test "whole amounts round the awards, and leave the medians and the averages" {
-  (smallest_grant, to_the_cent, rounded) = each<(money.Grant?, Division, Division)>(
-    (200, [473_68, 315_79, 210_53, 0], [474_00, 316_00, 210_00, 0]),
-    (none, [450_00, 300_00, 200_00, 50_00], [450_00, 300_00, 200_00, 50_00]),
-  )
-  play(() => {
-    outcome = outcome_with(in_whole_amounts(plan_with(no_limits, smallest_grant)), one_backs_d)
-    expect outcome.awards == rounded and outcome.unrounded == to_the_cent
-    expect outcome.medians == [450_00, 300_00, 200_00, 50_00]
-    expect outcome.averages == [460_00, 400_00, 80_00, 60_00]
-  })
 }
 
 // Closes a round with Whole amounts that an earlier release let take cents, and returns its id.
@@ -454,217 +272,6 @@ test "a closing is saved, even if the server crashes or its disk fails" {
 
 // ## Through the page
 
-// Each bar's length, as a percentage of the room that it has.
-fn bar_lengths(tab: BrowserTab, kind: Str) -> List<Int> {
-  List.filled_by(3, at => {
-    style = tab.attribute(css("figure li:nth-child({at + 1}) .{kind}"), "style") else never
-    ((style.cut(':').1 else never).cut('%').0.trim().to_float() else never).round().to_int()
-      else never
-  })
-}
-
-test "a member who is watching sees the awards beside the averages and their own proposal"
-    with test_tabs {
-  play(() => {
-    Sample { id, admin, ann, .. } = Sample()
-    (tab, office) = (ann.open_tab("/rounds/{id}"), admin.open_tab("/rounds/{id}"))
-    office.click("Close now")
-    office.click("Close and count")
-    expect becomes_true(5s, () => tab.is_visible("Where the fund goes"))
-
-    expect tab.texts(css("figure strong")) == ["Food bank", "Library", "River trust"]
-    expect tab.texts(css(".bar.award")) == ["$390.00", "$300.00", "$210.00"]
-    expect tab.texts(css(".bar.average")) == ["$366.67", "$233.33", "$300.00"]
-    expect bar_lengths(tab, "award") == [65, 50, 35]
-    expect bar_lengths(tab, "average") == [61, 39, 50]
-    expect bar_lengths(tab, "own") == [100, 50, 0]
-    expect tab.texts(css("tbody td")).chunks(6).map(row => row.join(" | ")) == [
-      "Food bank | $390.00 | 43.3% | $366.67 | +$23.33 | $600.00",
-      "Library | $300.00 | 33.3% | $233.33 | +$66.67 | $300.00",
-      "River trust | $210.00 | 23.3% | $300.00 | -$90.00 | $0.00",
-    ]
-    expect tab.is_visible("Plain averaging would have sent $90.00 of it elsewhere.")
-    expect tab.is_visible("The awards total $900.00.")
-    expect tab.texts(css(".stats dd"))[..2] == ["$900.00", "5"]
-
-    // An admin who sent no proposal is shown nobody's.
-    late = invited("bea", :admin).0.open_tab("/rounds/{id}")
-    expect not late.is_visible("Your proposal") and bar_lengths(late, "award") == [100, 77, 54]
-  })
-}
-
-test "a closed round's large figure is the date, with the time beneath" with test_tabs {
-  play(() => {
-    Sample { id, admin, .. } = Sample()
-    admin.send(closing_call(id))
-    wait(each(0h, 24h * 31))
-    tab = signed_in("ann").open_tab("/rounds/{id}")
-    expect tab.texts(css(".stats div:last-child > *")) == ["Closed", "Mar 1, 2027", "9:00 AM"]
-  })
-}
-
-test "the largest award comes first, and the download has nobody's proposal" with test_tabs {
-  play(() => {
-    Sample { id, admin, ann, .. } = Sample()
-    propose(ann, id, [0, 0, 900])
-    admin.send(closing_call(id))
-    tab = ann.open_tab("/rounds/{id}")
-    expect tab.texts(css(".bar.own")) == ["$900.00", "$0.00", "$0.00"]
-    tab.click("Download")
-    expect tab.downloads()[0].body.starts_with("\u{feff}")
-    expect tab.downloads()[0].text().replace(`"`, "").lines() == [
-      "Cause,Award,Plain average,Currency,Limit,Median,Note",
-      "River trust,420.00,480.00,USD,,420.00,",
-      "Food bank,240.00,246.67,USD,,240.00,",
-      "Library,240.00,173.33,USD,,240.00,",
-    ]
-  })
-}
-
-fn result_page(plan: Plan, proposals: List<List<Amount>>) -> BrowserTab {
-  admin = signed_in("admin")
-  admin.open_tab("/rounds/{closed_with(admin, plan, proposals)}")
-}
-
-fn column_in(tab: BrowserTab, heading: Str) -> List<Text>? {
-  at = try tab.texts(css("thead th")).find_where(text => text == heading)
-  tab.texts(css("tbody td:nth-child({at + 1})"))
-}
-
-// The chart and the table both have these notes, from their first row down.
-fn has_notes(tab: BrowserTab, notes: [Str]) -> Bool {
-  for (place, cause) in [("figure", ".cause"), ("tbody", "td:first-child")] {
-    causes = tab.texts(css("{place} {cause}"))
-    if tab.count(css("{place} .note")) != notes.count(note => note != "") { return false }
-    for at, note in notes {
-      if not causes[at].ends_with(note) { return false }
-    }
-  }
-
-  true
-}
-
-test "a result marks a drop, a limit and a cause that had to be kept, in the download too"
-    with test_tabs {
-  play(() => {
-    tab = result_page(plan_with([400, 400, none, none], 300), split_over_c_and_d)
-    kept = "Kept under the smallest grant, because the others couldn't take the fund"
-    expect has_notes(tab, ["Awarded its limit", "", kept, "Dropped as too small"])
-    expect tab.is_visible("$50.00 was passed on from 1 cause.")
-    expect tab.texts(css("figure .limit")) == ["Limit: $400.00", "Limit: $400.00"]
-    expect tab.texts(css("tbody .limit")) == ["Limit: $400.00", "Limit: $400.00"]
-    expect column_in(tab, "Median") == ["$400.00", "$300.00", "$250.00", "$50.00"]
-    expect column_in(tab, "Award") == ["$400.00", "$327.27", "$272.73", "$0.00"]
-
-    tab.click("Download")
-    expect tab.downloads()[0].text().lines()[1..] == [
-      "A,400.00,400.00,USD,400.00,400.00,Awarded its limit",
-      "B,327.27,300.00,USD,400.00,300.00,",
-      "C,272.73,180.00,USD,,250.00,\"{kept}\"",
-      "D,0.00,120.00,USD,,50.00,Dropped as too small",
-    ]
-  })
-}
-
-test "what was passed on is the total of the dropped medians, and a tie can be checked"
-    with test_tabs {
-  play(() => {
-    // Each member backs one cause. D goes, then B, and that lifts A to a third of the fund.
-    tab = result_page(plan_with(no_limits, 300), [
-      [1000, 0, 0, 0],
-      [0, 1000, 0, 0],
-      [0, 0, 1000, 0],
-      [0, 0, 1000, 0],
-      [0, 0, 0, 1000],
-    ])
-    expect tab.is_visible("$400.00 was passed on from 2 causes.")
-    expect column_in(tab, "Listed") == ["3", "1", "2", "4"]
-    expect column_in(tab, "Median") == ["$400.00", "$200.00", "$200.00", "$200.00"]
-    expect column_in(tab, "Award") == ["$666.67", "$333.33", "$0.00", "$0.00"]
-    expect has_notes(tab, ["", "", "Dropped as too small", "Dropped as too small"])
-  })
-}
-
-test "a cause with too little backing is marked as that, and not as dropped" with test_tabs {
-  play(() => {
-    even: List<Amount> = [300, 300, 300, 0]
-    plan = Plan { ..plan_with(no_limits), fund: 900 }
-    tab = result_page(plan, [even, even, even, even, [200, 200, 200, 300]])
-    expect column_in(tab, "Award") == ["$300.00", "$300.00", "$300.00", "$0.00"]
-    expect column_in(tab, "Plain average") == ["$280.00", "$280.00", "$280.00", "$60.00"]
-    expect has_notes(tab, ["", "", "", "Too little backing, so its median was nothing"])
-    expect column_in(tab, "Median") is none and not tab.screen().contains("passed on")
-  })
-}
-
-test "no mark goes to exactly the smallest grant, or to a cause that nobody backed" with test_tabs {
-  play(() => {
-    tab = result_page(plan_with([none, 100.01, none], 100), List.filled(5, [900, 100, 0]))
-    expect column_in(tab, "Award") == ["$900.00", "$100.00", "$0.00"]
-    expect has_notes(tab, ["", "", ""])
-  })
-}
-
-const were_rounded = "The awards were rounded to whole amounts."
-
-test "whole awards are in the chart and the table, and only a drop passes money on" with test_tabs {
-  is_whole = each(true, false)
-  play(() => {
-    tab = result_page(Plan { ..plan_with(no_limits, 200), whole_amounts: is_whole }, one_backs_d)
-    shown: List<Text> = if is_whole {
-      ["$474.00", "$316.00", "$210.00", "$0.00"]
-    } else {
-      ["$473.68", "$315.79", "$210.53", "$0.00"]
-    }
-
-    expect tab.texts(css(".bar.award")) == shown and column_in(tab, "Award") == shown
-    expect column_in(tab, "Median") == ["$450.00", "$300.00", "$200.00", "$50.00"]
-    expect column_in(tab, "Plain average") == ["$460.00", "$400.00", "$80.00", "$60.00"]
-    expect has_notes(tab, ["", "", "", "Dropped as too small"])
-    expect tab.is_visible("$50.00 was passed on from 1 cause.")
-    expect tab.is_visible(were_rounded) == is_whole
-    tab.click("Rounds")
-    expect tab.texts(css(".preview strong")) == shown
-  })
-}
-
-test "the table has no medians if they're the whole awards" with test_tabs {
-  play(() => {
-    tab = result_page(in_whole_amounts(plan_with(no_limits)), one_backs_d)
-    expect column_in(tab, "Award") == ["$450.00", "$300.00", "$200.00", "$50.00"]
-    expect column_in(tab, "Median") is none
-  })
-}
-
-test "whole awards keep their marks, and the download keeps its columns" with test_tabs {
-  play(() => {
-    tab = result_page(in_whole_amounts(plan_with([400, 400, none, none], 300)), split_over_c_and_d)
-    kept = "Kept under the smallest grant, because the others couldn't take the fund"
-    expect column_in(tab, "Award") == ["$400.00", "$327.00", "$273.00", "$0.00"]
-    expect has_notes(tab, ["Awarded its limit", "", kept, "Dropped as too small"])
-    tab.click("Download")
-    expect tab.downloads()[0].text().lines() == [
-      "Cause,Award,Plain average,Currency,Limit,Median,Note",
-      "A,400.00,400.00,USD,400.00,400.00,Awarded its limit",
-      "B,327.00,300.00,USD,400.00,300.00,",
-      "C,273.00,180.00,USD,,250.00,\"{kept}\"",
-      "D,0.00,120.00,USD,,50.00,Dropped as too small",
-    ]
-  })
-}
-
-test "rounding alone brings the medians into the table, and passes nothing on" with test_tabs {
-  play(() => {
-    plan = Plan { ..plan_with([none, none]), fund: 1001, whole_amounts: true }
-    tab = result_page(plan, [[1001, 0], [1001, 0], [1001, 0], [0, 1001], [0, 1001], [0, 1001]])
-    expect column_in(tab, "Award") == ["$501.00", "$500.00"]
-    expect column_in(tab, "Median") == ["$500.50", "$500.50"]
-    expect column_in(tab, "Plain average") == ["$500.50", "$500.50"]
-    expect column_in(tab, "Listed") == ["1", "2"]
-    expect tab.is_visible(were_rounded) and not tab.screen().contains("passed on")
-  })
-}
-
 test "a cause whose award rounds down to nothing wasn't dropped" with test_tabs {
   play(() => {
     proposals = List<Division>.filled(4, [999_60, 40]) + [[1000_00, 0]]
@@ -673,24 +280,6 @@ test "a cause whose award rounds down to nothing wasn't dropped" with test_tabs 
     expect column_in(tab, "Award") == ["$1,000.00", "$0.00"]
     expect column_in(tab, "Median") == ["$999.60", "$0.40"]
     expect has_notes(tab, ["", ""]) and not tab.screen().contains("passed on")
-  })
-}
-
-test "five members who press Split evenly get whole awards, just if they were promised them"
-    with test_tabs {
-  (is_whole, expected) =
-    each<(Bool, Division)>((true, [334_00, 333_00, 333_00]), (false, [333_34, 333_33, 333_33]))
-  play(() => {
-    members = [signed_in("admin")] + ["ann", "bo", "cy", "di"].map(name => invited(name).0)
-    plan = Plan { ..plan_with([none, none, none]), whole_amounts: is_whole }
-    id = open_round(members[0], plan: plan)
-    for member in members {
-      tab = member.open_tab("/rounds/{id}")
-      for label in ["Split evenly", "Send my proposal"] { tab.click(label) }
-    }
-
-    members[0].send(closing_call(id))
-    expect awards_in(members[0], id) == expected
   })
 }
 

@@ -1,12 +1,12 @@
-import calls { Seen }
+import calls
 import server/scenarios { Checkpoint, PeerResponse, checkpoint, kill, set_peer, start, wait }
 import ./account { joined, signed_in }
-import ./closing { Sample, closing_call }
 import ./main { play }
 import ./people { disabling, invited }
 import ./proposals { withdraw_from }
 import ./rounds
-import ./schedule { cancel_round, from_now, march, move_closing, open_round, stage_of }
+import ./samples { Sample }
+import ./schedule { cancel_round, closing_call, from_now, march, move_closing, open_round }
 
 with scenarios
 

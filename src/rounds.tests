@@ -1,15 +1,15 @@
-import calls { Seen }
+import calls
 import test_tabs { BrowserTab, css, open_blank_tab, open_tab }
 import server/scenarios { anonymous }
 import ../share/entries
 import ../share/money { Amount, Currency }
 import ./account { join_by_form, signed_in }
-import ./closing { Sample, closed_with, closing_call }
 import ./drafts
 import ./main { is_cut_off, play, screen_widths }
 import ./plan { Cause, plan_with, spring_plan }
 import ./proposals { propose }
-import ./schedule { cancel_round, open_round, stage_of }
+import ./samples { Sample, closed_with }
+import ./schedule { cancel_round, closing_call, open_round }
 
 with scenarios
 

@@ -1,8 +1,9 @@
-import calls { Edit }
+import calls { Edit, ExportCall }
 import sim
 import test_tabs { css }
 import time
 import server/scenarios { TestClient, becomes_true, checkpoint, wait }
+import ../share/poll { Division }
 import ./account { signed_in }
 import ./drafts { set_fund }
 import ./earlier { five_members, start_on_earlier }
@@ -26,10 +27,19 @@ pub fn open_round(board: TestClient, plan: Plan = spring_plan()) -> Text {
 
 pub fn stage_of(member: TestClient, id: Str) -> Stage { member.send(Server.rounds.one(id)).stage }
 
+pub fn awards_in(member: TestClient, id: Str) -> Division? {
+  if stage_of(member, id) is :closed(outcome) { outcome.awards } else { none }
+}
+
 pub fn from_now(time: Duration) -> Moment { Moment.from_ms(checkpoint().at) + time }
 
 pub fn move_closing(board: TestClient, id: Str, closes_at: Moment) {
   board.send(Server.schedule.reschedule(id, Seen.of(stage_of(board, id)), closes_at))
+}
+
+// Close now, for a round that still has the time that `open_round` gave it.
+pub fn closing_call(id: Str) -> ExportCall<()> {
+  Server.schedule.close(id, Seen.of(:open(march(3))))
 }
 
 pub fn cancel_round(board: TestClient, id: Str) {
