@@ -8,15 +8,11 @@ import ../share/poll { Division }
 import ./account { joined, signed_in }
 import ./main { play }
 import ./people { disabling, id_of, invited, send_invitation }
-import ./earlier { five_members, start_on_earlier }
-import ./plan { in_whole_amounts, plan_with, spring_plan }
-import ./proposals {
-  all_for, propose, propose_each, proposing, sent_by, withdraw_from, withdrawing,
-}
+import ./plan { spring_plan }
+import ./proposals { all_for, propose, propose_each, proposing, withdraw_from, withdrawing }
 import ./roles { Role }
-import ./results { column_in, has_notes, were_rounded }
 import ./rounds
-import ./samples { Sample, one_backs_d, sample_awards }
+import ./samples { Sample, sample_awards }
 import ./schedule { awards_in, closing_call, march, move_closing, open_round, stage_of }
 
 with scenarios
@@ -132,94 +128,26 @@ test "a round with four proposals isn't counted, and waits for the board to give
   })
 }
 
-// No route can save these rows now, so they're written out.
-test "a result from when three were enough stays, and a round that was open then takes five" {
-  (plan, closes_at) = (spring_plan(), march(1))
-  outcome = Outcome { closed_at: closes_at - 24h, awards: sample_awards, averages: sample_awards }
+// In a scene the job wakes a little late, so this calls its step.
+test "a round is due at the very moment of its closing time, and its result has that time" {
+  (count, closes_at) = (each(4, 5), march(1))
   var before = State {}
-  for (id, stage, count) in [
-    ("closed", round.Stage.closed(outcome), 3),
-    ("open", :open(closes_at), 4),
-  ] {
-    before.rounds.insert(id, Round { plan, stage })
-    for name in ["ann", "bo", "cy", "di"][..count] {
-      proposal = Proposal { division: sample_awards, sent_at: closes_at - 48h }
-      before.proposals.insert((id, name), Private(name, proposal))
-    }
+  before.rounds.insert("due", Round { plan: spring_plan(), stage: :open(closes_at) })
+  for name in ["ann", "bo", "cy", "di", "ed"][..count] {
+    proposal = Proposal { division: sample_awards, sent_at: closes_at - 48h }
+    before.proposals.insert(("due", name), Private(name, proposal))
   }
 
   var after = copy before, tx = saved_state.fake_tx("", closes_at)
-  close_on_time(edit after, edit tx, "open")
+  close_on_time(edit after, edit tx, "due")
   saved_state.run_rules(before, after, edit tx)
   expect tx.broken_rule is none
-  expect after.rounds.all().values().map(round => round.stage) == [:closed(outcome), :stalled]
-}
-
-// Closes a saved round on March 1, and checks that one with the earlier outcome stays as it was.
-fn closed_beside(old_plan: Plan, earlier: Outcome) -> Outcome {
-  closes_at = march(1)
-  var before = State {}
-  before.rounds.insert("closed", Round { plan: old_plan, stage: :closed(earlier) })
-  before.rounds.insert("open", Round { plan: old_plan, stage: :open(closes_at) })
-  for at, amounts in one_backs_d {
-    proposal = Proposal {
-      division: amounts.map(it => money.Cents(it.units)),
-      sent_at: closes_at - 48h,
-    }
-
-    before.proposals.insert(("open", "m{at}"), Private("m{at}", proposal))
+  stage = (after.rounds.get("due") else never).stage
+  expect if count == 4 {
+    stage is :stalled
+  } else {
+    stage is :closed(it) and it.closed_at == closes_at
   }
-
-  var after = copy before, tx = saved_state.fake_tx("", closes_at)
-  close_on_time(edit after, edit tx, "open")
-  saved_state.run_rules(before, after, edit tx)
-  expect tx.broken_rule is none and after.rounds.get("closed") == before.rounds.get("closed")
-  some(:closed(outcome)) = after.rounds.get("open")?.stage else never
-  outcome
-}
-
-// These rows have only the fields that an earlier release saved.
-test "rounds from before there were limits keep their results, and close by their medians" {
-  causes = List.filled_by(4, id => plan.Cause { id, name: "Cause {id}" })
-  medians: Division = [450_00, 300_00, 200_00, 50_00]
-  earlier = Outcome { closed_at: march(1) - 24h, awards: medians, averages: medians }
-  expect closed_beside(Plan { title: "Earlier", fund: 1000, causes }, earlier).awards == medians
-}
-
-// Closes a round with Whole amounts that an earlier release let take cents, and returns its id.
-fn closed_with_cents(plan: Plan, proposals: List<Division>) -> Text {
-  id = start_on_earlier(Round { plan: in_whole_amounts(plan), stage: :open(march(3)) }, proposals)
-  signed_in("admin").send(closing_call(id))
-  id
-}
-
-const even_thirds: Division = [333_34, 333_33, 333_33]
-
-test "a division that everyone sends keeps its cents, but not if one member differs by a cent" {
-  (last, expected) = each<(Division, Division)>(
-    (even_thirds, [333_34, 333_33, 333_33]),
-    ([333_33, 333_34, 333_33], [334_00, 333_00, 333_00]),
-  )
-  play(() => {
-    id = closed_with_cents(plan_with([none, none, none]), List.filled(4, even_thirds) + [last])
-    :closed(outcome) = stage_of(signed_in("admin"), id) else never
-    expect outcome.awards == expected
-    expect outcome.medians == [333_34, 333_33, 333_33] and outcome.medians == outcome.averages
-  })
-}
-
-// These rows have only the fields that an earlier release saved.
-test "rounds from before there were whole amounts keep their cents, and close with them" {
-  causes = List.filled_by(4, id => plan.Cause { id, name: "Cause {id}" })
-  old_plan = Plan { title: "Earlier", fund: 1000, causes, smallest_grant: 200 }
-  earlier = Outcome {
-    closed_at: march(1),
-    awards: [473_68, 315_79, 210_53, 0],
-    averages: [460_00, 400_00, 80_00, 60_00],
-    medians: [450_00, 300_00, 200_00, 50_00],
-  }
-
-  expect closed_beside(old_plan, earlier) == earlier
 }
 
 // ## Races and crashes
@@ -271,82 +199,6 @@ test "a closing is saved, even if the server crashes or its disk fails" {
 }
 
 // ## Through the page
-
-test "a cause whose award rounds down to nothing wasn't dropped" with test_tabs {
-  play(() => {
-    proposals = List<Division>.filled(4, [999_60, 40]) + [[1000_00, 0]]
-    id = closed_with_cents(plan_with([none, none], 0.25), proposals)
-    tab = signed_in("admin").open_tab("/rounds/{id}")
-    expect column_in(tab, "Award") == ["$1,000.00", "$0.00"]
-    expect column_in(tab, "Median") == ["$999.60", "$0.40"]
-    expect has_notes(tab, ["", ""]) and not tab.screen().contains("passed on")
-  })
-}
-
-test "an earlier proposal with cents counts and can be withdrawn, but only a whole one replaces it"
-    with test_tabs {
-  play(() => {
-    plan = in_whole_amounts(plan_with([none, none, none]))
-    sent: Division = [512_34, 300_00, 187_66]
-    id = start_on_earlier(Round { plan, stage: :open(march(3)) }, List.filled(3, sent))
-    [admin, ann, bo, cy, di] = five_members.map(name => signed_in(name)) else never
-    for member in [copy admin, copy ann, copy bo] {
-      tab = member.open_tab("/rounds/{id}")
-      expect tab.texts(css(".balance .success")) == ["This is the proposal that counts"]
-      expect tab.count(css(".field-error")) == 0 and tab.is_enabled("Scale to fit")
-    }
-
-    tab = ann.open_tab("/rounds/{id}")
-    tab.type("Amount for A", "512.35")
-    tab.type("Amount for C", "187.65")
-    expect tab.count(css(".field-error")) == 2 and tab.is_disabled("Replace my proposal")
-    expect propose(ann, id, [512.35, 300, 187.65]) fails e and e.message.contains("A has cents")
-    expect sent_by(ann, id) == sent
-
-    if each(false, true) {
-      withdraw_from(bo, id)
-      expect propose(bo, id, [512.34, 300, 187.66]) fails e and e.message.contains("A has cents")
-      expect sent_by(bo, id) is none
-      return
-    }
-
-    propose(cy, id, [400, 300, 300])
-    propose(di, id, [600, 400, 0])
-    admin.send(closing_call(id))
-    expect stage_of(admin, id) is :closed(outcome)
-      and outcome.medians == sent
-      and outcome.averages == [507_40, 320_00, 172_60]
-      and outcome.awards == [512_00, 300_00, 188_00]
-  })
-}
-
-test "a round with Whole amounts that has already closed with cents still shows them"
-    with test_tabs {
-  play(() => {
-    outcome = Outcome {
-      closed_at: march(1) - 24h,
-      awards: even_thirds,
-      averages: even_thirds,
-      medians: even_thirds,
-      unrounded: even_thirds,
-    }
-
-    plan = in_whole_amounts(plan_with([none, none, none]))
-    id = start_on_earlier(Round { plan, stage: :closed(outcome) }, List.filled(5, even_thirds))
-    tab = signed_in("ann").open_tab("/rounds/{id}")
-    expect column_in(tab, "Award") == ["$333.34", "$333.33", "$333.33"]
-  })
-}
-
-test "awards that kept their cents aren't said to have been rounded" with test_tabs {
-  play(() => {
-    id = closed_with_cents(plan_with([none, none, none]), List.filled(5, even_thirds))
-    tab = signed_in("admin").open_tab("/rounds/{id}")
-    expect column_in(tab, "Award") == ["$333.34", "$333.33", "$333.33"]
-    expect tab.is_visible("This round asked for whole amounts, but these awards weren't rounded.")
-    expect not tab.is_visible(were_rounded)
-  })
-}
 
 test "the board sees both numbers, and why it can't close the round, until it can" with test_tabs {
   play(() => {

@@ -1,6 +1,5 @@
 import calls { ExportCall }
 import tasks
-import test_tabs
 import server/scenarios { TestClient, anonymous, kill, start, wait }
 import ../share/money { Amount }
 import ./account { joined, signed_in }

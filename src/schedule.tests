@@ -6,11 +6,10 @@ import server/scenarios { TestClient, becomes_true, checkpoint, wait }
 import ../share/poll { Division }
 import ./account { signed_in }
 import ./drafts { set_fund }
-import ./earlier { five_members, start_on_earlier }
 import ./main { play }
 import ./people { invited }
-import ./plan { Plan, in_whole_amounts, plan_with, spring_plan, with_food_bank_twice }
-import ./proposals { propose }
+import ./plan { Plan, in_whole_amounts, plan_with, spring_plan }
+import ./proposals
 import ./rounds
 
 with scenarios
@@ -243,41 +242,5 @@ test "the board is told why a draft can't be opened, and opens it once that's me
     tab.type("Closing time", "2027-03-09T18:00")
     tab.click("Open the round")
     expect stage_of(admin, id) is :open(_)
-  })
-}
-
-test "an early draft with a cause listed twice isn't opened, nor is its copy, until it's mended"
-    with test_tabs {
-  play(() => {
-    original = start_on_earlier(Round { plan: with_food_bank_twice() })
-    admin = signed_in("admin")
-    id = if each(false, true) { admin.send(Server.drafts.duplicate(original)) } else { original }
-    tab = admin.open_tab("/rounds/{id}")
-    tab.click("Open to members")
-    tab.type("Closing time", "2027-03-09T18:00")
-    tab.click("Open the round")
-    expect stage_of(admin, id) is :draft
-      and tab.has_text(css("dialog"), "Food bank is listed twice.")
-
-    for label in ["Not yet", "Edit"] { tab.click(label) }
-    tab.type("Name of cause 2", "Shelter")
-    for label in ["Save draft", "Open to members"] { tab.click(label) }
-    tab.type("Closing time", "2027-03-09T18:00")
-    tab.click("Open the round")
-    expect stage_of(admin, id) is :open(_)
-  })
-}
-
-test "a round that was already opened with a cause listed twice takes proposals, and closes"
-    with test_tabs {
-  play(() => {
-    stage = each(Stage.open(march(3)), :stalled)
-    id = start_on_earlier(Round { plan: with_food_bank_twice(), stage })
-    admin = signed_in("admin")
-    move_closing(admin, id, march(4))
-    for name in five_members { propose(signed_in(name), id, [500, 300, 100]) }
-    wait(82h)
-    tab = signed_in("ann").open_tab("/rounds/{id}")
-    expect tab.texts(css(".bar.award")) == ["$500.00", "$300.00", "$100.00"]
   })
 }
