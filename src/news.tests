@@ -85,36 +85,21 @@ test "only the board hears that a round has stalled" {
   })
 }
 
-test "a letter outlasts a relay that's down, unless its round is canceled meanwhile" {
-  play(() => {
-    admin = signed_in("admin")
-    set_peer("smtp", :down)
-    id = open_round(admin)
-    is_canceled = each(false, true)
-    if is_canceled { cancel_round(admin, id) }
-
-    wait(1m)
-    since = checkpoint()
-    set_peer("smtp", :ok)
-    wait(1h)
-    expect mail_to("admin", since).size == if is_canceled { 0 } else { 1 }
-  })
-}
-
-test "letters about a round go when the relay comes back after days, unless it was canceled" {
-  (outage, is_canceled) = (each(96h, 24h * 20), each(false, true))
+test "letters about a round go when the relay comes back, unless it was canceled meanwhile" {
+  (pause, outage, longest_delay) = each((0s, 1m, 1h), (1h, 96h, 3h), (1h, 24h * 20, 3h))
+  is_canceled = each(false, true)
   play(() => {
     (admin, _) = (signed_in("admin"), invited("ann"))
     since = checkpoint()
     set_peer("smtp", :down)
     id = open_round(admin)
     move_closing(admin, id, march(25))
-    wait(1h)
+    wait(pause)
     if is_canceled { cancel_round(admin, id) }
 
     wait(outage)
     set_peer("smtp", :ok, optional: true)
-    wait(3h)
+    wait(longest_delay)
     for name in ["admin", "ann"] {
       letters = since.outgoing_calls("MAIL {name}@example.com")
       expected: List<Text> = if is_canceled {
