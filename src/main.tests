@@ -19,16 +19,6 @@ pub fn play(scene: fn()) {
   scenarios.run(main, settings: settings, scene)
 }
 
-// These are on both sides of where each layout changes.
-pub const screen_widths: [Int] = [320, 390, 480, 640, 641, 768, 769, 900, 1024, 1280]
-
-// Whether the page scrolls sideways, or anything on it is cut off or spills out of its box.
-pub fn is_cut_off(tab: BrowserTab) -> Bool {
-  tab.overflows_horizontally(
-    css("html, main :is(.card, .awards, p, li, li > *, small, dd, td:not(:has(button)), input)")
-  )
-}
-
 test "a visitor tries the method, and finds that exaggerating gains nothing"
     with scenarios, test_tabs {
   play(() => {

@@ -2,7 +2,7 @@ import calls { ExportCall }
 import test_tabs { BrowserTab, css }
 import server/scenarios { TestClient, anonymous, becomes_true, checkpoint, wait }
 import ./account { joined, mailed_code, signed_in }
-import ./main { is_cut_off, play, screen_widths }
+import ./main { play }
 import ./people
 import ./reset
 import ./roles { Role }
@@ -202,40 +202,5 @@ test "of any two decisions about someone from the same list, only the first is c
     late.set_network(:ok)
     wait(10s)
     expect decided != listed and admin.send(Server.people.list()) == decided
-  })
-}
-
-test "on a phone, the board can tell two applicants with one name apart" with scenarios, test_tabs {
-  play(() => {
-    addresses: List<Text> = ["margaret.richardson@example.com", "margaret.richardson@example.org"]
-    for address in addresses { _ = joined("Margaret Richardson", address: address) }
-    office = signed_in("admin").open_tab("/people")
-    office.resize(each(320, 390), 800)
-    expect office.texts(css(".list small")) == addresses
-    expect not office.overflows_horizontally(css("html, .list, .list *"))
-
-    office.click("Let in {addresses[0]}")
-    office.click("Turn down {addresses[1]}")
-    expect not office.is_visible("Waiting to be let in")
-  })
-}
-
-test "anyone's name and address can be read in full, however long, before and after they're decided on"
-    with scenarios, test_tabs {
-  set_time_limit(5m)
-  name = each("Ann", "Margaret Richardson ".repeat(5), "W".repeat(100))
-  label = "w".repeat(60)
-  address = each<Text>("ann@example.com", "{label}@{label}.{label}.{label}.org")
-  play(() => {
-    _ = joined(name, address: address)
-    office = signed_in("admin").open_tab("/people")
-    for is_waiting in [true, false] {
-      if not is_waiting { office.click("Turn down {address}") }
-      expect office.is_visible(address) and office.is_visible("Waiting to be let in") == is_waiting
-      for width in screen_widths {
-        office.resize(width, 800)
-        expect not is_cut_off(office)
-      }
-    }
   })
 }

@@ -9,7 +9,6 @@ import ./drafts { set_fund }
 import ./main { play }
 import ./people { invited }
 import ./plan { Plan, in_whole_amounts, plan_with, spring_plan }
-import ./proposals
 import ./rounds
 
 with scenarios
