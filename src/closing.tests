@@ -7,8 +7,8 @@ import ../share/money { Amount }
 import ../share/poll { Division }
 import ./account { joined, signed_in }
 import ./main { play }
-import ./people { disabling, id_of, invited, send_invitation }
-import ./plan { spring_plan }
+import ./people { accept, disabling, id_of, invited, send_invitation }
+import ./plan { plan_with, spring_plan }
 import ./proposals { all_for, propose, propose_each, proposing, withdraw_from, withdrawing }
 import ./roles { Role }
 import ./rounds
@@ -85,6 +85,43 @@ test "an unused invitation keeps a round open until it's withdrawn" {
     admin.send(Server.people.withdraw(id_of(admin, "new")))
     admin.send(closing_call(id))
     expect stage_of(admin, id) is :closed(outcome) and outcome.averages == [480_00, 420_00]
+  })
+}
+
+test "an invitation that has expired still keeps a round open, until it's withdrawn" {
+  play(() => {
+    Sample { id, admin, .. } = Sample()
+    move_closing(admin, id, march(20))
+    link = send_invitation(admin, "new")
+    wait(24h * 8)
+    expect stage_of(admin, id) == :open(march(20))
+    expect accept(link) fails _
+
+    close_now = Server.schedule.close(id, Seen.of(:open(march(20))))
+    expect admin.send(close_now) fails e and e.message.contains("5 proposals for 6 members")
+    admin.send(Server.people.withdraw(id_of(admin, "new")))
+    admin.send(close_now)
+    expect awards_in(admin, id) == sample_awards
+  })
+}
+
+// README.md warns of this.
+test "disabling a member who has proposed lets a round close without one who hasn't" {
+  play(() => {
+    (admin, (ann, ann_id)) = (signed_in("admin"), invited("ann"))
+    others = ["bo", "cy", "di", "ed"].map(name => invited(name).0)
+    id = open_round(admin, plan: plan_with([none, none, none]))
+    propose_each([copy admin, ann] + others[..3], id, [
+      [500, 400, 100],
+      [600, 300, 100],
+      [400, 450, 150],
+      [450, 500, 50],
+      [0, 0, 1000],
+    ])
+    expect admin.send(closing_call(id)) fails e and e.message.contains("5 proposals for 6 members")
+    admin.send(disabling(admin, ann_id))
+    admin.send(closing_call(id))
+    expect awards_in(admin, id) == [450_00, 400_00, 150_00]
   })
 }
 

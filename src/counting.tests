@@ -20,6 +20,12 @@ import ./state { Proposals }
 
 with scenarios
 
+fn outcome_with(plan: Plan, proposals: List<List<Amount>>) -> Outcome {
+  admin = signed_in("admin")
+  :closed(outcome) = stage_of(admin, closed_with(admin, plan, proposals)) else never
+  outcome
+}
+
 test "only the latest proposals in this round count, and if they agree that is the result" {
   play(() => {
     Sample { id, admin, ann, cy, .. } = Sample()
@@ -83,13 +89,22 @@ test "the board can't drop a proposal by disabling its member" {
   })
 }
 
-// ## Limits and a smallest grant
-
-fn outcome_with(plan: Plan, proposals: List<List<Amount>>) -> Outcome {
-  admin = signed_in("admin")
-  :closed(outcome) = stage_of(admin, closed_with(admin, plan, proposals)) else never
-  outcome
+// README.md gives this example.
+test "a cause can get less than every member proposed for it" {
+  play(() => {
+    outcome = outcome_with(plan_with(List.filled(6, none)), [
+      [500, 0, 125, 125, 125, 125],
+      [500, 125, 0, 125, 125, 125],
+      [500, 125, 125, 0, 125, 125],
+      [500, 125, 125, 125, 0, 125],
+      [500, 125, 125, 125, 125, 0],
+    ])
+    expect outcome.awards == [375_00, 125_00, 125_00, 125_00, 125_00, 125_00]
+    expect outcome.averages == [500_00, 100_00, 100_00, 100_00, 100_00, 100_00]
+  })
 }
+
+// ## Limits and a smallest grant
 
 test "a cause under the smallest grant is dropped, and the averages stay plain" {
   smallest_grant = each<money.Grant?>(200, none)

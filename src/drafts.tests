@@ -218,6 +218,20 @@ test "the board doesn't lose a list of causes by reloading" with test_tabs {
   })
 }
 
+test "canceling an edit goes back to the draft, and forgets what was typed" with test_tabs {
+  play(() => {
+    admin = signed_in("admin")
+    id = admin.send(Server.drafts.add(spring_plan()))
+    tab = admin.open_tab("/rounds/{id}")
+    tab.click("Edit")
+    tab.type("Title", "May giving")
+    tab.click("Cancel")
+    expect tab.address() == "/rounds/{id}" and tab.texts(css("h1")) == ["Spring giving"]
+    tab.click("Edit")
+    expect tab.value("Title") == "Spring giving"
+  })
+}
+
 test "a form that was saved, canceled or signed out of starts blank the next time" with test_tabs {
   play(() => {
     tab = signed_in("admin").open_tab("/")

@@ -1,4 +1,5 @@
 // Scenes on rounds that only an earlier release could have saved.
+import calls { Seen }
 import test_tabs { css }
 import server/members
 import server/private_rows { Private }
@@ -255,6 +256,23 @@ test "an early draft with a cause listed twice isn't opened, nor is its copy, un
     tab.type("Closing time", "2027-03-09T18:00")
     tab.click("Open the round")
     expect stage_of(admin, id) is :open(_)
+  })
+}
+
+test "of two repeated causes, opening names the first listed, and saving marks the first repeat"
+    with test_tabs {
+  names: [Str] = ["Food bank", "River trust", "River  trust", "Food  bank"]
+  plan = Plan { ..spring_plan(), causes: List.filled_by(4, id => Cause { id, name: names[id] }) }
+  play(() => {
+    start_on_earlier([SavedRound { id: "twice", plan }])
+    admin = signed_in("admin")
+    expect admin.send(Server.schedule.open("twice", Seen.of(plan), march(3))) fails e
+      and e.message == "Food bank is listed twice."
+
+    tab = admin.open_tab("/rounds/twice/edit")
+    tab.click("Save draft")
+    expect tab.texts(css(".field-error")) == ["That cause is already listed."]
+    expect tab.attribute("Name of cause 3", "aria-invalid") == "true"
   })
 }
 

@@ -13,9 +13,9 @@ pub fn spring_plan() -> Plan {
   }
 }
 
-// A plan for $1,000, with a cause for each of these limits. The causes are named A, B, C and D.
+// A plan for $1,000, with a cause for each of these limits. The causes are named from A to F.
 pub fn plan_with(limits: [Grant?], smallest_grant: Grant? = none) -> Plan {
-  names: [Str] = ["A", "B", "C", "D"]
+  names: [Str] = ["A", "B", "C", "D", "E", "F"]
   causes = List.filled_by(limits.size, id => Cause { id, name: names[id], limit: limits[id] })
   Plan { title: "Autumn giving", fund: 1000, causes, smallest_grant }
 }

@@ -24,7 +24,7 @@ fn form_for(plan: Plan) -> BrowserTab {
 fn causes_in(tab: BrowserTab) -> List<Text> { tab.texts(css(".entry .cause strong")) }
 
 // Types these amounts, from the first cause down.
-fn fill_in(tab: BrowserTab, amounts: [Text]) {
+pub fn fill_in(tab: BrowserTab, amounts: [Text]) {
   causes = causes_in(tab)
   for at, amount in amounts { tab.type("Amount for {causes[at]}", amount) }
 }
@@ -218,6 +218,24 @@ test "with Whole amounts, cents are marked and refused, and the proposal before 
     expect amounts_in(tab) == ["500.00", "300.00", "200.00"] and marked_in(tab).is_empty()
     tab.click("Replace my proposal")
     expect sent_by(admin, id) == [500_00, 300_00, 200_00]
+  })
+}
+
+test "an amount with cents is marked for those alone, and the server names the first misfit"
+    with test_tabs {
+  play(() => {
+    admin = signed_in("admin")
+    id = open_round(admin, plan: in_whole_amounts(plan_with([200, none, none], 100)))
+    (tab, no_cents) = (admin.open_tab("/rounds/{id}"), "Give a whole amount, with no cents.")
+    fill_in(tab, ["200.50", "700", "99.50"])
+    expect marked_in(tab) == ["A", "C"] and tab.texts(css(".field-error")) == [no_cents, no_cents]
+    expect propose(admin, id, [200.50, 700, 99.50]) fails e
+      and e.message == "Your amount for A has cents, and this round takes only whole amounts."
+
+    fill_in(tab, ["250", "650.50", "99.50"])
+    expect tab.texts(css(".field-error")) == ["Give at most $200.00.", no_cents, no_cents]
+    expect propose(admin, id, [250, 650.50, 99.50]) fails e
+      and e.message == "Your amount for A is over its limit of 200.00 USD."
   })
 }
 

@@ -3,6 +3,7 @@ import sim
 import test_tabs { css }
 import time
 import server/scenarios { TestClient, becomes_true, checkpoint, wait }
+import ../share/money { Fund, Grant }
 import ../share/poll { Division }
 import ./account { signed_in }
 import ./drafts { set_fund }
@@ -56,6 +57,8 @@ test "only the board opens, reschedules or cancels a round" {
   })
 }
 
+const only_two_causes = "With this smallest grant, a proposal can back only 2 causes, and the limits then leave part of the fund over."
+
 test "a draft whose limits and smallest grant can't be met is saved, but not opened" {
   play(() => {
     admin = signed_in("admin")
@@ -91,7 +94,21 @@ test "a draft with cents that whole awards couldn't keep to opens only with the 
   })
 }
 
-const only_two_causes = "With this smallest grant, a proposal can back only 2 causes, and the limits then leave part of the fund over."
+test "a draft with several faults is refused for cents first, in the fund, the grant and a limit" {
+  play(() => {
+    admin = signed_in("admin")
+    faults: List<(Fund, Grant, Grant, Text)> = [
+      (1000.50, 100.50, 400.50, "With Whole amounts, the fund can't have cents."),
+      (1000, 100.50, 400.50, "With Whole amounts, the smallest grant can't have cents."),
+      (1000, 100, 400.50, "With Whole amounts, the limit for A can't have cents."),
+      (1000, 100, 400, "The limits add up to less than the fund."),
+    ]
+    for (fund, smallest_grant, limit, why) in faults {
+      plan = Plan { ..plan_with([limit, 500], smallest_grant), fund, whole_amounts: true }
+      expect open_round(admin, plan: plan) fails e and e.message == why
+    }
+  })
+}
 
 test "a round that's open can't be edited, deleted or opened again" {
   play(() => {

@@ -7,7 +7,7 @@ import ./drafts
 import ./main { play }
 import ./plan { Plan, plan_with }
 import ./proposals { propose }
-import ./samples { closed_with }
+import ./samples { closed_with, no_limits, one_backs_d }
 import ./schedule { cancel_round, open_round }
 
 with scenarios
@@ -69,6 +69,19 @@ test "a round's sums can be read in full on each screen, at every width" with te
     for cause in ["A", "B"] { tab.type("Amount for {cause}", "{fund}") }
     tab.type("Amount for C", "1")
     expect_readable(tab)
+  })
+}
+
+test "a result's figures are a table where all its columns fit, and otherwise cards"
+    with test_tabs {
+  play(() => {
+    admin = signed_in("admin")
+    tab = admin.open_tab("/rounds/{closed_with(admin, plan_with(no_limits, 200), one_backs_d)}")
+    for (width, is_table) in [(1280, true), (768, false)] {
+      tab.resize(width, 800)
+      cells = tab.bounding_boxes(css("tbody td"))
+      expect cells.size == 4 * 8 and cells[..8].all(cell => cell.y == cells[0].y) == is_table
+    }
   })
 }
 
