@@ -1,4 +1,4 @@
-// Whole amounts. A dollar here is one unit of the round's currency.
+// Rounding to dollars, for terms that have whole amounts. terms.stet says what those allow.
 import decimal
 import ./grants
 import ./money { Cents }
@@ -6,28 +6,6 @@ import ./phantoms
 import ./poll { Division, Poll }
 import ./shares { room_of }
 import ./terms { Terms }
-
-pub fn has_cents(amount: Cents) -> Bool { amount % 100 != 0 }
-
-// Whether whole awards are sure to keep to these terms. None is above the fund, or between nothing
-// and a dollar, so cents don't matter in a limit or a smallest grant that's out there.
-pub fn can_round(terms: Terms) -> Bool {
-  terms.fund % 100 == 0
-    and (terms.smallest_grant <= 100 or terms.smallest_grant % 100 == 0)
-    and terms.limits.all(limit => limit >= terms.fund or limit % 100 == 0)
-}
-
-pub fn why_not_whole(terms: Terms, names: [Text]) -> Text? {
-  claim (result is none) == can_round(terms)
-
-  if has_cents(terms.fund) { return "With Whole amounts, the fund can't have cents." }
-  if terms.smallest_grant > 100 and has_cents(terms.smallest_grant) {
-    return "With Whole amounts, the smallest grant can't have cents."
-  }
-
-  cause = try terms.limits.find_where(limit => limit < terms.fund and has_cents(limit))
-  "With Whole amounts, the limit for {names[cause]} can't have cents."
-}
 
 // Each award is rounded down, and the odd dollars go to the causes that came nearest to them.
 pub fn to_dollars(awards: Division) -> Division {
@@ -48,7 +26,7 @@ pub fn to_dollars(awards: Division) -> Division {
 // A division that everyone submits is the result, so that alone keeps its cents. Only proposals
 // that an earlier release took can have any.
 pub fn whole_awards(counted: Poll, terms: Terms, awards: Division) -> Division {
-  require can_round(terms) and poll.divides(awards, terms.fund, terms.limits.size)
+  require terms.can_round() and poll.divides(awards, terms.fund, terms.limits.size)
   require terms.fund > 0 and terms.is_within_limits(awards)
 
   spec is_unanimous = every proposal in counted.proposals { proposal == awards }
@@ -77,7 +55,7 @@ pub fn whole_awards(counted: Poll, terms: Terms, awards: Division) -> Division {
 // What members were promised of the awards still holds once they're rounded.
 pub proof fn promises_survive_rounding(counted: Poll, terms: Terms) {
   require terms.fund == counted.fund and terms.limits.size == counted.cause_count
-  require can_round(terms)
+  require terms.can_round()
   require every proposal in counted.proposals {
     every cause in 0..proposal.size {
       proposal[cause] == 0 or terms.smallest_grant <= proposal[cause] <= terms.limits[cause]

@@ -1,5 +1,4 @@
 import random
-import ./money { Grant }
 import ./poll { AnyCauseCount }
 
 test to_dollars {
@@ -15,22 +14,6 @@ test to_dollars {
   [999_60, 40]                => [1000_00, 0]
   [33, 34, 33]                => [0, 1_00, 0]
   [999_999_999_99, 1]         => [1_000_000_000_00, 0]
-}
-
-fn why_not(fund: money.Fund, smallest_grant: Grant?, limit: Grant?) -> Text? {
-  why_not_whole(Terms(fund, smallest_grant, [none, limit]), ["A", "B"])
-}
-
-test why_not {
-  1000, none, none    => none
-  1001, 200, 400      => none
-  1000.50, none, none => "With Whole amounts, the fund can't have cents."
-  0.99, none, none    => "With Whole amounts, the fund can't have cents."
-  1000, 1.01, none    => "With Whole amounts, the smallest grant can't have cents."
-  1000, none, 999.99  => "With Whole amounts, the limit for B can't have cents."
-
-  // No whole award could fall on the wrong side of these.
-  1000, 0.99, 1000.01 => none
 }
 
 // ## A plain model, in the ticket's words. Keep it apart from the code that it checks.

@@ -36,3 +36,19 @@ test "a round opens just if no limit is too small and some proposal is possible"
 test "a blank limit doesn't get in the way of the largest fund and the largest smallest grant" {
   expect Terms(1_000_000_000, 1_000_000_000, [none, none]).why_not_open(["A", "B"]) is none
 }
+
+fn why_not_open_whole(fund: Fund, smallest_grant: Grant?, limit: Grant?) -> Text? {
+  Terms(fund, smallest_grant, [none, limit], whole_amounts: true).why_not_open(["A", "B"])
+}
+
+test why_not_open_whole {
+  1000, none, none    => none
+  1001, 200, 400      => none
+  1000.50, none, none => "With Whole amounts, the fund can't have cents."
+  0.99, none, none    => "With Whole amounts, the fund can't have cents."
+  1000, 1.01, none    => "With Whole amounts, the smallest grant can't have cents."
+  1000, none, 999.99  => "With Whole amounts, the limit for B can't have cents."
+
+  // No whole award could fall on the wrong side of these.
+  1000, 0.99, 1000.01 => none
+}

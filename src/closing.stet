@@ -64,16 +64,12 @@ pub fn outcome_of(saved: Proposals, id: Str, plan: Plan, now: Moment) -> Outcome
     every award in result.awards { award % 100 == 0 }
   }
 
-  counted = poll_of(saved, id, plan)
+  (counted, terms) = (poll_of(saved, id, plan), plan.terms())
   medians = phantoms.final_medians(counted)
-  awards = grants.awards(plan.terms(), medians)
+  awards = grants.awards(terms, medians)
   outcome = Outcome { closed_at: now, awards, averages: averages.averages(counted), medians }
-  if not plan.whole_amounts { return outcome }
-  Outcome {
-    ..outcome,
-    awards: rounding.whole_awards(counted, plan.terms(), awards),
-    unrounded: awards,
-  }
+  if not terms.whole_amounts { return outcome }
+  Outcome { ..outcome, awards: rounding.whole_awards(counted, terms, awards), unrounded: awards }
 }
 
 pub fn close(edit db: State, edit tx: Tx, id: Str, round: Round) {

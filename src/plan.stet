@@ -3,7 +3,6 @@ import calls
 import unicode
 import ../share/money { Currency, Fund, Grant, Money }
 import ../share/poll { Division }
-import ../share/rounding
 import ../share/terms { Terms }
 
 pub type Name = Text
@@ -31,13 +30,14 @@ pub data Plan {
   whole_amounts: Bool = false,  // whether proposals and awards are in whole units of the currency
 }
 
+// Code that checks or works out an amount goes by these, and not by the plan's own fields.
 pub fn Plan.terms(self) -> Terms {
   Terms(@fund, @smallest_grant, @causes.map(cause => cause.limit), whole_amounts: @whole_amounts)
 }
 
 pub fn Plan.why_not_open(self) -> Text? {
   // So the count never meets a round that it can't round.
-  claim if result is none and @whole_amounts { rounding.can_round(@terms()) }
+  claim if result is none and @whole_amounts { @terms().can_round() }
 
   // No cause is listed twice, whichever release saved the plan.
   claim if result is none {
@@ -50,7 +50,6 @@ pub fn Plan.why_not_open(self) -> Text? {
 
   names = @causes.map(cause => Text(cause.name))
   if first_repeated(names) is some(at) { return "{names[at]} is listed twice." }
-  if @whole_amounts and rounding.why_not_whole(@terms(), names) is some(why) { return why }
   @terms().why_not_open(names)
 }
 

@@ -2,7 +2,7 @@
 import locale
 import widgets/relative_time { RelativeTime }
 import ../../share/poll { fewest_proposals }
-import ../../share/rounding
+import ../../share/terms { has_cents }
 import ../../src/account
 import ../../src/plan { Plan }
 import ../../src/proposals { OwnProposal }
@@ -83,10 +83,8 @@ view WholeAmounts(stage: Stage) {
     match stage {
       :draft | :open(_) | :stalled => "The awards will be in whole amounts."
       :canceled => "The awards would have been in whole amounts."
-      :closed(outcome)
-        if outcome.awards.any(
-          rounding.has_cents
-        ) => "This round asked for whole amounts, but these awards weren't rounded."
+      :closed(outcome) if outcome.awards.any(has_cents) =>
+        "This round asked for whole amounts, but these awards weren't rounded."
       :closed(_) => "The awards were rounded to whole amounts."
     }
   </p>
