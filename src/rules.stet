@@ -35,7 +35,8 @@ pub fn opened_plans_stay(before: State, after: State) -> Bool {
   })
 }
 
-pub fn opened_plans_can_be_met(before: State, after: State) -> Bool {
+// A plan is sound if its causes' names differ and its terms can be met.
+pub fn only_sound_plans_open(before: State, after: State) -> Bool {
   after.rounds.all_changes(before.rounds, (_, old_round, new_round) => {
     now = new_round else return true
     was_opened = old_round is some(was) and was.stage is not :draft
@@ -71,36 +72,37 @@ pub fn proposals_are_in_time(before: State, after: State, tx: Tx) -> Bool {
   })
 }
 
-pub fn proposals_are_whole(before: State, after: State) -> Bool {
+// Tests each proposal that this change has added or replaced, with its round's plan. One that an
+// earlier release took isn't a change, so it stands.
+fn all_new_proposals(before: State, after: State, is_allowed: fn(Plan, [Cents]) -> Bool) -> Bool {
   after.proposals.all_changes(before.proposals, ((id, _), _, changed) => {
     stored = changed else return true
     after.rounds.get(id) is some(round)
       and stored.read(private_rows.read_as(stored.owner)) is some(proposal)
-      and poll.divides(proposal.division, round.plan.fund.units, round.plan.causes.size)
+      and is_allowed(round.plan, proposal.division)
   })
 }
 
-pub fn proposals_keep_to_the_plan(before: State, after: State) -> Bool {
-  after.proposals.all_changes(before.proposals, ((id, _), _, changed) => {
-    stored = changed else return true
-    after.rounds.get(id) is some(round)
-      and stored.read(private_rows.read_as(stored.owner)) is some(proposal)
-      and is_within_limits(round.plan, proposal.division)
-      and not proposal.division.any(cents => is_too_small(round.plan, cents))
+pub fn proposals_divide_the_fund(before: State, after: State) -> Bool {
+  all_new_proposals(before, after, (plan, division) => {
+    poll.divides(division, plan.fund.units, plan.causes.size)
   })
 }
 
-// A proposal that an earlier release took isn't a change, so it keeps its cents.
+// These two rules and their helpers read the plan for themselves. Keep them apart from
+// share/terms.stet, which they check.
+pub fn proposed_amounts_are_in_range(before: State, after: State) -> Bool {
+  all_new_proposals(before, after, (plan, division) => {
+    is_within_limits(plan, division) and not division.any(cents => is_too_small(plan, cents))
+  })
+}
+
 pub fn proposals_keep_to_whole_amounts(before: State, after: State) -> Bool {
-  after.proposals.all_changes(before.proposals, ((id, _), _, changed) => {
-    stored = changed else return true
-    after.rounds.get(id) is some(round)
-      and stored.read(private_rows.read_as(stored.owner)) is some(proposal)
-      and not (round.plan.whole_amounts and proposal.division.any(cents => cents % 100 != 0))
+  all_new_proposals(before, after, (plan, division) => {
+    not (plan.whole_amounts and division.any(cents => cents % 100 != 0))
   })
 }
 
-// Keep these two apart from share/terms.stet, which they check.
 fn is_within_limits(plan: Plan, amounts: [Cents]) -> Bool {
   for at, cause in plan.causes {
     cents = amounts.get(at) else return false

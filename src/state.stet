@@ -87,11 +87,11 @@ pub State is saved_state.Stored {
     )
     proved require kept_plans
 
-    kept_possible = tx.keeps_rule(
+    kept_sound_plans = tx.keeps_rule(
       "a round opens only if its causes differ and its terms can be met",
-      rules.opened_plans_can_be_met(before, after),
+      rules.only_sound_plans_open(before, after),
     )
-    proved require kept_possible
+    proved require kept_sound_plans
 
     kept_endings =
       tx.keeps_rule("a round that has ended never changes", rules.endings_are_final(before, after))
@@ -115,15 +115,17 @@ pub State is saved_state.Stored {
     )
     proved require kept_in_time
 
-    kept_whole =
-      tx.keeps_rule("a proposal divides the whole fund", rules.proposals_are_whole(before, after))
-    proved require kept_whole
-
-    kept_amounts = tx.keeps_rule(
-      "each amount is nothing, or from the smallest grant up to its cause's limit",
-      rules.proposals_keep_to_the_plan(before, after),
+    kept_fund_divided = tx.keeps_rule(
+      "a proposal divides the whole fund",
+      rules.proposals_divide_the_fund(before, after),
     )
-    proved require kept_amounts
+    proved require kept_fund_divided
+
+    kept_in_range = tx.keeps_rule(
+      "each amount is nothing, or from the smallest grant up to its cause's limit",
+      rules.proposed_amounts_are_in_range(before, after),
+    )
+    proved require kept_in_range
 
     kept_no_cents = tx.keeps_rule(
       "a round with whole amounts takes no proposal with cents",
