@@ -12,7 +12,9 @@ import ../share/poll { Division }
 import ./account { signed_in }
 import ./drafts
 import ./main { play }
-import ./plan { Cause, Plan, in_whole_amounts, plan_with, spring_plan, with_food_bank_twice }
+import ./plan {
+  Cause, Plan, in_whole_amounts, plan_listing, plan_with, spring_plan, with_food_bank_twice,
+}
 import ./proposals { propose, sent_by, withdraw_from }
 import ./results { column_in, has_notes, were_rounded }
 import ./roles { Role }
@@ -261,8 +263,7 @@ test "an early draft with a cause listed twice isn't opened, nor is its copy, un
 
 test "of two repeated causes, opening names the first listed, and saving marks the first repeat"
     with test_tabs {
-  names: [Str] = ["Food bank", "River trust", "River  trust", "Food  bank"]
-  plan = Plan { ..spring_plan(), causes: List.filled_by(4, id => Cause { id, name: names[id] }) }
+  plan = plan_listing(["Food bank", "River trust", "River  trust", "Food  bank"])
   play(() => {
     start_on_earlier([SavedRound { id: "twice", plan }])
     admin = signed_in("admin")

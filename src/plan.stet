@@ -49,7 +49,10 @@ pub fn Plan.why_not_open(self) -> Text? {
   }
 
   names = @causes.map(cause => Text(cause.name))
-  if first_repeated(names) is some(at) { return "{names[at]} is listed twice." }
+  if @repeated_names().map(repeat => repeat.first).min() is some(at) {
+    return "{names[at]} is listed twice."
+  }
+
   @terms().why_not_open(names)
 }
 
@@ -68,32 +71,39 @@ pub fn Plan.check_amounts(self, division: Division) {
   }
 }
 
+// ## Causes that are listed twice
+// Such a cause would split its supporters. Saving marks the first entry that repeats an earlier
+// one, since that's the field to mend. Opening names the first entry that a later one repeats. So
+// of A, B, B and A, saving marks the second B, and opening names A.
+
+pub fn Plan.check_causes_differ(self) {
+  found = @repeated_names() + repeats(@causes.map(cause => cause.id))
+  if found.map(repeat => repeat.again).min() is some(at) {
+    fail calls.invalid("That cause is already listed.", field: "causes[{at}].name")
+  }
+}
+
+fn Plan.repeated_names(self) -> List<Repeat> { repeats(@causes.map(cause => as_read(cause.name))) }
+
 // A page shows any run of spaces as one, and doesn't show marks such as a soft hyphen.
 fn as_read(name: Str) -> Text {
   visible = unicode.split_where(name, unicode.is_default_ignorable).join("")
   unicode.name_key(unicode.words(visible).join(" "))
 }
 
-// The position of the first name that a later one repeats.
-fn first_repeated(names: [Text]) -> Size? {
-  claim (result is none) == every later in 0..names.size {
-    every earlier in 0..later { as_read(names[earlier]) != as_read(names[later]) }
+// The position where a key is first listed, and one where it's listed again.
+data Repeat { first: Size, again: Size }
+
+fn repeats<K: Key + Copy>(keys: [K]) -> List<Repeat> {
+  claim result.is_empty() == every later in 0..keys.size {
+    every earlier in 0..later { keys[earlier] != keys[later] }
   }
 
-  keys = names.map(name => as_read(name))
+  var firsts = Map<K, Size>(), found = List<Repeat>()
   for at, key in keys {
-    if keys[at + 1..].has(key) { return at }
+    first = firsts.get_or_insert(key, at)
+    if first != at { found.push(Repeat { first, again: at }) }
   }
 
-  none
-}
-
-// A cause that was listed twice would split its supporters.
-pub fn Plan.check_causes_differ(self) {
-  var names = Set<Text>(), ids = Set<Int>()
-  for position, cause in @causes {
-    if not names.add(as_read(cause.name)) or not ids.add(cause.id) {
-      fail calls.invalid("That cause is already listed.", field: "causes[{position}].name")
-    }
-  }
+  found
 }

@@ -22,19 +22,16 @@ pub fn plan_with(limits: [Grant?], smallest_grant: Grant? = none) -> Plan {
 
 pub fn in_whole_amounts(plan: Plan) -> Plan { Plan { ..plan, whole_amounts: true } }
 
-// The first release saved this, since it took the two spaces for another name.
-pub fn with_food_bank_twice() -> Plan {
-  names: [Str] = ["Food bank", "Food  bank", "Library"]
-  Plan { ..spring_plan(), causes: List.filled_by(3, id => Cause { id, name: names[id] }) }
+// The spring plan, with causes of these names.
+pub fn plan_listing(names: [Str]) -> Plan {
+  Plan { ..spring_plan(), causes: List.filled_by(names.size, id => Cause { id, name: names[id] }) }
 }
 
-fn are_both_allowed(first: Str, second: Str) -> Bool {
-  plan = Plan {
-    ..spring_plan(),
-    causes: [Cause { id: 1, name: first }, Cause { id: 2, name: second }],
-  }
+// The first release saved this, since it took the two spaces for another name.
+pub fn with_food_bank_twice() -> Plan { plan_listing(["Food bank", "Food  bank", "Library"]) }
 
-  plan.check_causes_differ() catch _ { return false }
+fn are_both_allowed(first: Str, second: Str) -> Bool {
+  plan_listing([first, second]).check_causes_differ() catch _ { return false }
   true
 }
 
@@ -62,8 +59,8 @@ test "two causes are allowed just if their names read differently" (seed: u32) {
     for second in names {
       (one, other) = (respelled(first, edit rng), respelled(second, edit rng))
       expect are_both_allowed(one, other) == (first != second)
-      expect first_repeated(["Library", one, "Choir", other])
-        == if first == second { 1 } else { none }
+      expect plan_listing(["Library", one, "Choir", other]).why_not_open()
+        == if first == second { "{one} is listed twice." } else { none }
     }
   }
 }
