@@ -1,4 +1,6 @@
-// The board's form for a round's fund and causes.
+// The board's form for a round's fund and causes. Each screen has its own <form> tag, since that
+// and Autosave have to be in the view that declares the draft. One draft of a `Plan?` could serve
+// both, but it would no longer match the unsaved new rounds that are kept on the board's devices.
 import drafts as unsaved { Autosave }
 import editing { Draft }
 import icons { Icon }
@@ -17,7 +19,7 @@ view NewDraftScreen() at "/rounds/new" in Shell {
   })
 
   <title>"New round · Giving Split"</title>
-  <hgroup><h1>"New round"</h1><p>"Members won't see it until you open it."</p></hgroup>
+  <Heading text="New round"/>
   <form
     edits={edit @draft}
     key={1}
@@ -28,18 +30,7 @@ view NewDraftScreen() at "/rounds/new" in Shell {
   >
     <PlanFields plan={edit @draft}/>
     <Autosave name="plan"/>
-    <footer>
-      <button
-        type="button"
-        on.click={
-          form.reset()
-          router.push("/")
-        }
-      >
-        "Cancel"
-      </button>
-      <button class="primary">"Save draft"</button>
-    </footer>
+    <Buttons back="/"/>
   </form>
 }
 
@@ -48,7 +39,7 @@ view EditDraftScreen(id: Text) at "/rounds/{id}/edit" in Shell {
   var draft = Draft.of(@saved)
 
   <title>"Edit {@saved.title} · Giving Split"</title>
-  <hgroup><h1>"Edit the draft"</h1><p>"Members won't see it until you open it."</p></hgroup>
+  <Heading text="Edit the draft"/>
   <form
     edits={edit @draft}
     key={id}
@@ -59,19 +50,19 @@ view EditDraftScreen(id: Text) at "/rounds/{id}/edit" in Shell {
   >
     <PlanFields plan={edit @draft}/>
     <Autosave name="plan"/>
-    <footer>
-      <button
-        type="button"
-        on.click={
-          form.reset()
-          router.push("/rounds/{id}")
-        }
-      >
-        "Cancel"
-      </button>
-      <button class="primary">"Save draft"</button>
-    </footer>
+    <Buttons back="/rounds/{id}"/>
   </form>
+}
+
+view Heading(text: Str) {
+  <hgroup><h1>{text}</h1><p>"Members won't see it until you open it."</p></hgroup>
+}
+
+view Buttons(back: Href) {
+  <footer>
+    <button type="button" on.click={form.reset(); router.push(back)}>"Cancel"</button>
+    <button class="primary">"Save draft"</button>
+  </footer>
 }
 
 view PlanFields(edit plan: Draft<Plan>) {
@@ -102,12 +93,12 @@ view PlanFields(edit plan: Draft<Plan>) {
       placeholder="Where the money came from, or how the causes were chosen"
     ></textarea>
   </label>
-  <CauseList plan={edit @plan}/>
+  <CausesEditor plan={edit @plan}/>
 }
 
 fn id_of(cause: Draft<Cause>) -> Int { cause.id.value() else panic("a cause is added with an id") }
 
-view CauseList(edit plan: Draft<Plan>) {
+view CausesEditor(edit plan: Draft<Plan>) {
   <hgroup>
     <h2>"Causes"</h2>
     <p>
