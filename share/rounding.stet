@@ -23,6 +23,15 @@ pub fn to_dollars(awards: Division) -> Division {
   dollars.map(amount => Cents(amount * 100))
 }
 
+// These two make what a form has worked out fit to propose. Without whole amounts, it already is.
+pub fn round_division(terms: Terms, exact: Division) -> Division {
+  if terms.whole_amounts { to_dollars(exact) } else { exact }
+}
+
+pub fn round_down(terms: Terms, cents: Cents) -> Cents {
+  if terms.whole_amounts { cents - cents % 100 } else { cents }
+}
+
 // A division that everyone submits is the result, so that alone keeps its cents. Only proposals
 // that an earlier release took can have any.
 pub fn whole_awards(counted: Poll, terms: Terms, awards: Division) -> Division {

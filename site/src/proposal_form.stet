@@ -17,6 +17,7 @@ import ../../src/plan { Plan }
 import ../../src/proposals { OwnProposal }
 import ./formats
 import ./round_parts { CauseText }
+import ./slider
 
 pub view ProposalForm(id: Text, plan: Plan, sent: OwnProposal?, times_sent: Int) {
   var draft = Draft.of(entries.of(sent?.division, plan.causes.size))
@@ -32,8 +33,7 @@ pub view ProposalForm(id: Text, plan: Plan, sent: OwnProposal?, times_sent: Int)
   live mistyped = @draft.find_where(is_mistyped).map(at => plan.causes[at].name)
 
   fn divide_by(weights: Division) {
-    exact = Shares(@allowed, weights).to_the_cent()
-    divided = if plan.whole_amounts { rounding.to_dollars(exact) } else { exact }
+    divided = rounding.round_division(@allowed, Shares(@allowed, weights).to_the_cent())
     for at, share in divided { @draft[at].set(entries.amount(share)) }
   }
 
@@ -64,7 +64,7 @@ pub view ProposalForm(id: Text, plan: Plan, sent: OwnProposal?, times_sent: Int)
       <hgroup>
         <h2>"How would you divide it?"</h2>
         <p>"Nobody else is shown your proposal, though an award may equal an amount in it."</p>
-        if plan.whole_amounts { <p>"Use whole amounts, with no cents."</p> }
+        if @allowed.whole_amounts { <p>"Use whole amounts, with no cents."</p> }
         if plan.smallest_grant is some(smallest) {
           <p>"Give each cause nothing, or at least {formats.money(smallest.units, plan)}."</p>
         }
@@ -119,6 +119,8 @@ pub view ProposalForm(id: Text, plan: Plan, sent: OwnProposal?, times_sent: Int)
   </form>
 }
 
+// This has to match `Plan.terms`. The page gets the types in src/ but can't call its code, and Plan
+// can't move to share/, since the unsaved forms on the board's devices name its file.
 fn terms_of(plan: Plan) -> Terms {
   Terms(
     plan.fund,
@@ -129,10 +131,6 @@ fn terms_of(plan: Plan) -> Terms {
 }
 
 fn cents_in(entry: Draft<Amount?>) -> Cents { Cents(entry.value()?.units else 0) }
-
-fn rounded_down(cents: Int, plan: Plan) -> Int {
-  if plan.whole_amounts { cents - cents % 100 } else { cents }
-}
 
 fn is_mistyped(entry: Draft<Amount?>) -> Bool {
   entry.value() is none and not entry.text().is_blank()
@@ -149,14 +147,6 @@ view EntryRow(
   live cause = plan.causes[at]
   live cents = cents_in(@entry)
 
-  // The slider isn't moved back by rounding, or the arrow keys could never get it past a dollar.
-  var slid_to = 0
-  live percent = if @cents == rounded_down(plan.fund.units * @slid_to / 100, plan) {
-    @slid_to
-  } else {
-    min((@cents * 100 + plan.fund.units / 2) / plan.fund.units, 100)
-  }
-
   // A proposal that's in needs no mending, even if an earlier release took it with cents.
   live misfit = if is_sent { none } else { allowed.misfit(at, @cents) }
   live problem = @misfit.map(kind => match kind {
@@ -166,23 +156,15 @@ view EntryRow(
       "Give nothing, or at least {formats.money(allowed.smallest_grant, plan)}."
   })
 
-  // The slider stops at the limit, and also where the fund runs out, so the last one lands on the
-  // exact remainder.
-  fn slide_to(new_percent: Int) {
-    wanted = min(plan.fund.units * new_percent / 100, allowed.limits[at])
-    @slid_to = new_percent
-    @entry.set(entries.amount(Cents(rounded_down(min(wanted, @cents + max(left, 0)), plan))))
-  }
-
   <div class="entry">
     <CauseText plan={plan} cause={@cause}/>
-    <input
-      type="range"
-      aria-label="Percent for {@cause.name}"
-      min="0"
-      max="100"
-      value={@percent}
-      on.input={slide_to(value)}
+    <Slider
+      label="Percent for {@cause.name}"
+      allowed={allowed}
+      at={at}
+      cents={@cents}
+      left={left}
+      on.slide={@entry.set(entries.amount(value))}
     />
     <span class="share muted number">{formats.share(@cents, plan)}</span>
     <div class="field">
@@ -203,6 +185,22 @@ view EntryRow(
       <small id="misfit-{at}" class="field-error misfit">{problem}</small>
     }
   </div>
+}
+
+view Slider(label: Str, allowed: Terms, at: Size, cents: Cents, left: Int, on.slide: Cents) {
+  var slid_to = 0
+
+  <input
+    type="range"
+    aria-label={label}
+    min="0"
+    max="100"
+    value={slider.position(allowed, cents, @slid_to)}
+    on.input={
+      @slid_to = value
+      on.slide(slider.amount_at(allowed, at, value, cents + max(left, 0)))
+    }
+  />
 }
 
 view Balance(plan: Plan, left: Int, is_sent: Bool, mistyped: Text?, misfit: Text?) {
