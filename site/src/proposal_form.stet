@@ -7,12 +7,12 @@ import locale
 import router
 import widgets/dialog
 import widgets/toasts
-import ../../share/entries
+import ../../share/entries { Entries }
 import ../../share/money { Amount, Cents }
 import ../../share/poll { Division }
 import ../../share/rounding
 import ../../share/shares { Shares }
-import ../../share/terms { Terms }
+import ../../share/terms { Misfit, Terms }
 import ../../src/plan { Plan }
 import ../../src/proposals { OwnProposal }
 import ./formats
@@ -26,16 +26,14 @@ pub view ProposalForm(id: Text, plan: Plan, sent: OwnProposal?, times_sent: Int)
   live is_sent = sent?.division == @typed
   live allowed = terms_of(plan)
   live misfits = List.filled_by(@typed.size, at => @allowed.misfit(at, @typed[at]))
-  live first_misfit = @misfits.find_where(it => it is not none).map(at => plan.causes[at].name)
   live needs_scaling = @left != 0 or @misfits.any(it => it is some(:has_cents | :over_limit))
+
+  // A proposal that's in needs no mending, even if an earlier release took it with cents.
+  live marks = @misfits.map(misfit => if @is_sent { none } else { misfit })
+  live first_marked = @marks.find_where(it => it is not none).map(at => plan.causes[at].name)
 
   // The first cause whose entry isn't an amount. While there is one, there's no total to go by.
   live mistyped = @draft.find_where(is_mistyped).map(at => plan.causes[at].name)
-
-  fn divide_by(weights: Division) {
-    divided = rounding.round_division(@allowed, Shares(@allowed, weights).to_the_cent())
-    for at, share in divided { @draft[at].set(entries.amount(share)) }
-  }
 
   task ask_first {
     run while form_state.is_dirty("proposal")
@@ -69,22 +67,11 @@ pub view ProposalForm(id: Text, plan: Plan, sent: OwnProposal?, times_sent: Int)
           <p>"Give each cause nothing, or at least {formats.money(smallest.units, plan)}."</p>
         }
       </hgroup>
-      <div class="row end">
-        <button type="button" on.click={divide_by(List.filled(plan.causes.size, 1))}>
-          "Split evenly"
-        </button>
-        <button
-          type="button"
-          data-tip="Keep your proportions, and make them add up to the fund"
-          disabled={@mistyped is not none or not @needs_scaling or @typed.sum() == 0}
-          on.click={divide_by(@typed)}
-        >
-          "Scale to fit"
-        </button>
-        <button type="button" on.click={@draft.set(entries.of(none, plan.causes.size))}>
-          "Clear"
-        </button>
-      </div>
+      <Aids
+        draft={edit @draft}
+        allowed={@allowed}
+        can_scale={@mistyped is none and @needs_scaling and @typed.sum() > 0}
+      />
     </div>
     <div>
       for at in 0..plan.causes.size {
@@ -95,7 +82,7 @@ pub view ProposalForm(id: Text, plan: Plan, sent: OwnProposal?, times_sent: Int)
           left={@left}
           allowed={@allowed}
           at={at}
-          is_sent={@is_sent}
+          mark={@marks[at]}
         />
       }
     </div>
@@ -105,13 +92,13 @@ pub view ProposalForm(id: Text, plan: Plan, sent: OwnProposal?, times_sent: Int)
         left={@left}
         is_sent={@is_sent}
         mistyped={@mistyped}
-        misfit={if @is_sent { none } else { @first_misfit }}
+        marked={@first_marked}
       />
 
       // If an entry is mistyped, a press sends nothing, and has its field say what's wrong.
       <button
         class="primary"
-        disabled={@mistyped is none and (@left != 0 or @first_misfit is not none or @is_sent)}
+        disabled={@mistyped is none and (@left != 0 or @first_marked is not none or @is_sent)}
       >
         if sent is none { "Send my proposal" } else { "Replace my proposal" }
       </button>
@@ -136,25 +123,39 @@ fn is_mistyped(entry: Draft<Amount?>) -> Bool {
   entry.value() is none and not entry.text().is_blank()
 }
 
+// The buttons that fill in every amount at once.
+view Aids(edit draft: Draft<Entries>, allowed: Terms, can_scale: Bool) {
+  live cause_count = allowed.limits.size
+
+  fn divide_by(weights: Division) {
+    divided = rounding.round_division(allowed, Shares(allowed, weights).to_the_cent())
+    for at, share in divided { @draft[at].set(entries.amount(share)) }
+  }
+
+  <div class="row end">
+    <button type="button" on.click={divide_by(List.filled(@cause_count, 1))}>"Split evenly"</button>
+    <button
+      type="button"
+      data-tip="Keep your proportions, and make them add up to the fund"
+      disabled={not can_scale}
+      on.click={divide_by(@draft.map(cents_in))}
+    >
+      "Scale to fit"
+    </button>
+    <button type="button" on.click={@draft.set(entries.of(none, @cause_count))}>"Clear"</button>
+  </div>
+}
+
 view EntryRow(
   plan: Plan,
   edit entry: Draft<Amount?>,
   left: Int,
   allowed: Terms,
   at: Size,
-  is_sent: Bool,
+  mark: Misfit?,
 ) {
   live cause = plan.causes[at]
   live cents = cents_in(@entry)
-
-  // A proposal that's in needs no mending, even if an earlier release took it with cents.
-  live misfit = if is_sent { none } else { allowed.misfit(at, @cents) }
-  live problem = @misfit.map(kind => match kind {
-    :has_cents => "Give a whole amount, with no cents."
-    :over_limit => "Give at most {formats.money(allowed.limits[at], plan)}."
-    :under_smallest_grant =>
-      "Give nothing, or at least {formats.money(allowed.smallest_grant, plan)}."
-  })
 
   <div class="entry">
     <CauseText plan={plan} cause={@cause}/>
@@ -175,16 +176,25 @@ view EntryRow(
           inputmode="decimal"
           placeholder="0.00"
           autocomplete="off"
-          aria-invalid={if @problem is not none { "true" }}
-          aria-describedby={if @problem is not none { "misfit-{at}" }}
+          aria-invalid={if mark is not none { "true" }}
+          aria-describedby={if mark is not none { "misfit-{at}" }}
           value={edit @entry}
         />
       </label>
     </div>
-    if @problem is some(problem) {
-      <small id="misfit-{at}" class="field-error misfit">{problem}</small>
+    if mark is some(misfit) {
+      <small id="misfit-{at}" class="field-error misfit">{advice(misfit, plan, allowed, at)}</small>
     }
   </div>
+}
+
+fn advice(misfit: Misfit, plan: Plan, allowed: Terms, cause: Size) -> Text {
+  match misfit {
+    :has_cents => "Give a whole amount, with no cents."
+    :over_limit => "Give at most {formats.money(allowed.limits[cause], plan)}."
+    :under_smallest_grant =>
+      "Give nothing, or at least {formats.money(allowed.smallest_grant, plan)}."
+  }
 }
 
 view Slider(label: Str, allowed: Terms, at: Size, cents: Cents, left: Int, on.slide: Cents) {
@@ -203,8 +213,8 @@ view Slider(label: Str, allowed: Terms, at: Size, cents: Cents, left: Int, on.sl
   />
 }
 
-view Balance(plan: Plan, left: Int, is_sent: Bool, mistyped: Text?, misfit: Text?) {
-  live is_wrong = mistyped is not none or left < 0 or (left == 0 and misfit is not none)
+view Balance(plan: Plan, left: Int, is_sent: Bool, mistyped: Text?, marked: Text?) {
+  live is_wrong = mistyped is not none or left < 0 or (left == 0 and marked is not none)
 
   <div class="balance">
     <p role="status" class={if @is_wrong { "danger" } else if left == 0 { "success" }}>
@@ -214,7 +224,7 @@ view Balance(plan: Plan, left: Int, is_sent: Bool, mistyped: Text?, misfit: Text
         "{formats.money(left, plan)} left to give"
       } else if left < 0 {
         "{formats.money(-left, plan)} too much"
-      } else if misfit is some(name) {
+      } else if marked is some(name) {
         "Check the amount for {name}"
       } else if is_sent {
         "This is the proposal that counts"
