@@ -6,6 +6,14 @@
 :root {
   --font-heading: "Iowan Old Style", "Palatino Linotype", Charter, Georgia, serif;
   --font-size: 15px;
+
+  /* Room for a sum is its length in characters times the width of one. A view sets that length as
+     --fund-length, to make room for any of a round's sums, or as --sum-length, to fit just one.
+     If you change a font or its size, change these two, and cell_character_width in
+     site/src/results.stet. The tests in src/widths.tests fail if a sum is then cut off. */
+  --award-character-width: 0.56rem;  /* in the chart's label for an award, which is 1rem and bold */
+  --heading-character-width: 0.6;    /* in --font-heading, as a fraction of its size */
+
   --average: light-dark(#c9822b, #e0a458);
 }
 

@@ -5,7 +5,7 @@ import ../../src/plan { Plan }
 pub fn money(cents: Int, plan: Plan) -> Text { locale.money_minor(cents, plan.currency.code) }
 
 // How many characters to leave room for, since no proposed amount or award is longer than the fund.
-pub fn sum_length(plan: Plan) -> Int { money(plan.fund.units, plan).char_count() }
+pub fn fund_length(plan: Plan) -> Int { money(plan.fund.units, plan).char_count() }
 
 pub fn share(cents: Int, plan: Plan) -> Text {
   locale.percent(F64(cents) / F64(plan.fund.units), max_decimals: 1)

@@ -12,7 +12,9 @@ form { max-width: none }
 }
 .entry input { width: 100%; min-width: 0; text-align: end; font-variant-numeric: tabular-nums }
 .share { text-align: end }
-.field { width: calc(var(--sum-length) * 1ch + 4rem); min-width: 10.5rem; max-width: 100% }
+
+/* A ch follows the font by itself. The 4rem is for the currency's code and the padding. */
+.field { width: calc(var(--fund-length) * 1ch + 4rem); min-width: 10.5rem; max-width: 100% }
 
 /* This has a line of its own, so that a slider doesn't jump as it's dragged past the smallest grant. */
 .misfit { grid-column: 1 / -1; margin: 0; text-align: end }
@@ -43,6 +45,6 @@ input { scroll-margin-bottom: 9rem }
   .share { min-width: 3rem }
   .field { min-width: 8.5rem }
   .tally { bottom: 3.5rem; flex-wrap: wrap; justify-content: end; gap: 0.75rem }
-  .balance { flex-basis: calc(var(--sum-length) * 1ch) }
+  .balance { flex-basis: calc(var(--fund-length) * 1ch) }
   input { scroll-margin-bottom: 12rem }
 }

@@ -47,7 +47,7 @@ pub view ProposalForm(id: Text, plan: Plan, sent: OwnProposal?, times_sent: Int)
   <form
     id="proposal"
     class="card"
-    style.--sum-length={formats.sum_length(plan)}
+    style.--fund-length={formats.fund_length(plan)}
     edits={edit @draft}
     key={id}
     data-never-store=""

@@ -26,7 +26,7 @@ view Chart(plan: Plan, rows: List<AwardRow>) {
   live longest = rows.map(row => max(max(row.award, row.average), row.own else 0)).max() else 1
   live moved = rows.sum(row => max(row.difference, 0))
 
-  <figure class="card stack" style.--sum-length={formats.sum_length(plan)}>
+  <figure class="card stack" style.--fund-length={formats.fund_length(plan)}>
     <figcaption class="row">
       <hgroup>
         <h2>"Where the fund goes"</h2>
@@ -97,12 +97,21 @@ view PassedOn(plan: Plan, rows: List<AwardRow>) {
   </p>
 }
 
+// These are in pixels. The first goes with --font-size in style.css.
+const cell_character_width = 8
+const cell_padding = 2 * 12
+const sign_width = 10            // for the + or - before a difference
+const least_column_width = 120   // what data_table gives a column that has no width of its own
+
+// A column cuts off what doesn't fit, so one that holds sums is widened if they're long.
+fn sum_column_width(plan: Plan) -> data_table.Width? {
+  needed = formats.fund_length(plan) * cell_character_width + sign_width + cell_padding
+  if needed > least_column_width { data_table.Width(needed) } else { none }
+}
+
 view AwardTable(plan: Plan, rows: List<AwardRow>) {
   live shows_medians = rows.any(row => row.median != row.award)
-
-  // A column that's left to itself is at least 120 pixels wide, and cuts off what doesn't fit.
-  live needed = 8 * formats.sum_length(plan) + 34
-  live sum_width = if @needed > 120 { data_table.Width(@needed) } else { none }
+  live sum_width = sum_column_width(plan)
   live columns = [
     data_table.column(
       "cause",
