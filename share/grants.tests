@@ -54,7 +54,7 @@ test "passing money on can lift an award above every proposal, and reward a bluf
     == [571_43, 428_57, 0, 0]
 }
 
-// ## A plain model, in the ticket's words. Keep it apart from the code that it checks.
+// ## A plain model of rules 13 and 15 in NOTES.md. Keep it apart from the code that it checks.
 
 // Each share is a fraction of cents, and they all have this denominator.
 data Exact { numerators: List<i128>, denominator: i128 }

@@ -16,7 +16,7 @@ test to_dollars {
   [999_999_999_99, 1]         => [1_000_000_000_00, 0]
 }
 
-// ## A plain model, in the ticket's words. Keep it apart from the code that it checks.
+// ## A plain model of rule 15 in NOTES.md. Keep it apart from the code that it checks.
 
 fn model_dollars(awards: Division) -> Division {
   var rounded = awards.map(cents => Cents(cents - cents % 100))

@@ -6,7 +6,7 @@ import ./drafts
 import ./plan { spring_plan }
 import ./schedule { open_round }
 
-// Starts the server and runs a scene. Put any settings that the server needs here, as in "LIMIT=5".
+// Starts the server and runs a scene. Its mail goes to a simulated relay, the peer "smtp".
 pub fn play(scene: fn()) {
   settings: [Str] = [
     "ADMIN_EMAIL=admin@example.com",

@@ -60,7 +60,15 @@ view Heading(text: Str) {
 
 view Buttons(back: Href) {
   <footer>
-    <button type="button" on.click={form.reset(); router.push(back)}>"Cancel"</button>
+    <button
+      type="button"
+      on.click={
+        form.reset()
+        router.push(back)
+      }
+    >
+      "Cancel"
+    </button>
     <button class="primary">"Save draft"</button>
   </footer>
 }

@@ -100,8 +100,8 @@ view PassedOn(plan: Plan, rows: List<AwardRow>) {
 // These are in pixels. The first goes with --font-size in style.css.
 const cell_character_width = 8
 const cell_padding = 2 * 12
-const sign_width = 10            // for the + or - before a difference
-const least_column_width = 120   // what data_table gives a column that has no width of its own
+const sign_width = 10           // for the + or - before a difference
+const least_column_width = 120  // what data_table gives a column that has no width of its own
 
 // A column cuts off what doesn't fit, so one that holds sums is widened if they're long.
 fn sum_column_width(plan: Plan) -> data_table.Width? {

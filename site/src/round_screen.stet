@@ -83,8 +83,10 @@ view WholeAmounts(stage: Stage) {
     match stage {
       :draft | :open(_) | :stalled => "The awards will be in whole amounts."
       :canceled => "The awards would have been in whole amounts."
-      :closed(outcome) if outcome.awards.any(has_cents) =>
-        "This round asked for whole amounts, but these awards weren't rounded."
+      :closed(outcome)
+        if outcome.awards.any(
+          has_cents
+        ) => "This round asked for whole amounts, but these awards weren't rounded."
       :closed(_) => "The awards were rounded to whole amounts."
     }
   </p>
