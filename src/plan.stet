@@ -101,6 +101,12 @@ fn repeats<K: Key + Copy>(keys: [K]) -> List<Repeat> {
 
   var firsts = Map<K, Size>(), found = List<Repeat>()
   for at, key in keys {
+    invariant every done in 0..at { firsts.has(keys[done]) }
+    invariant every seen, position in firsts { position < at and keys[position] == seen }
+    invariant found.is_empty() == every later in 0..at {
+      every earlier in 0..later { keys[earlier] != keys[later] }
+    }
+
     first = firsts.get_or_insert(key, at)
     if first != at { found.push(Repeat { first, again: at }) }
   }
