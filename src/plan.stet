@@ -30,7 +30,8 @@ pub data Plan {
   whole_amounts: Bool = false,  // whether proposals and awards are in whole units of the currency
 }
 
-// Code that checks or works out an amount goes by these, and not by the plan's own fields.
+// Amounts are checked and worked out by these, and not by the plan's own fields. The page has a
+// copy, `terms_of` in proposal_form.stet.
 pub fn Plan.terms(self) -> Terms {
   Terms(@fund, @smallest_grant, @causes.map(cause => cause.limit), whole_amounts: @whole_amounts)
 }

@@ -83,11 +83,11 @@ view WholeAmounts(stage: Stage) {
     match stage {
       :draft | :open(_) | :stalled => "The awards will be in whole amounts."
       :canceled => "The awards would have been in whole amounts."
-      :closed(outcome)
-        if outcome.awards.any(
-          has_cents
-        ) => "This round asked for whole amounts, but these awards weren't rounded."
-      :closed(_) => "The awards were rounded to whole amounts."
+      :closed(outcome) => if outcome.awards.any(has_cents) {
+        "This round asked for whole amounts, but these awards weren't rounded."
+      } else {
+        "The awards were rounded to whole amounts."
+      }
     }
   </p>
 }
