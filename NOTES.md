@@ -48,13 +48,11 @@ Earlier data:
 
 ## Other rules that a user would notice
 Drafts and rounds:
-- A round has 2 to 40 causes, and is in one of seven currencies. Its fund is from 0.01 to a billion, and so is any limit or smallest grant. Several rounds may be open at once.
-- Whole amounts starts off. Everyone who sees a round is told when it's on.
+- A limit or a smallest grant is blank, for none, or from 0.01 to a billion.
+- Everyone who sees a round sees its limits and smallest grant, and is told if it has Whole amounts.
 - A draft that breaks rule 7 can still be saved, and opening it gives the first reason: a repeated cause, then cents in the fund, the smallest grant or a limit, and then terms that can't be met.
 - Where rule 6 refuses a draft, saving marks the first cause that repeats an earlier one, and opening names the first that a later one repeats. Those can be different causes.
-- An open round's closing time can always be moved later.
-- If time runs out with fewer than five proposals, the round takes no more until the board gives it a new closing time. Those that it has still stand.
-- To mend a mistake in an open round, the board cancels it and copies it to a new draft. A copy has the whole plan, even a cause that's listed twice, but no proposals.
+- A copy of a round has the whole plan, even a cause that's listed twice, but no proposals.
 - The board's unsaved form for a round is kept on the device until it's saved or canceled, or they sign out.
 
 Proposing:
@@ -79,7 +77,6 @@ People:
 - Whoever disables or demotes someone is first told how many of that person's invitations will go, if any, counting expired ones. Any that are sent after that go too, and don't hold up the change.
 
 Mail:
-- Members get an email when a round is first opened, when its closing time changes and when its awards are in, and the board gets one when a round runs out of time. Nobody gets one when a round is canceled, or when someone applies or is let in. Someone who hasn't accepted their invitation gets none of these.
 - A letter that has waited no longer applies if its round isn't at the stage that it tells of, or its reader has been disabled or has lost the role that it's for. One that the relay refused outright, or that an earlier release gave up on, is tried again if the server starts within 30 days.
 - An email about an open round gives the closing time that stands when it's sent, in UTC. So several that were held up may all give the same one.
 
